@@ -32,7 +32,7 @@ pub table Fact  | topic: Topic | gist: Str {
   hibernation   | :home        | "sleep from November to March"
   helicopter    | :home        | "travel by helicopter"
   woods         | :home        | "have spent years in the woods"
-  hot_tubs      | :home        | "borrow people's hot tubs"
+  hot_tubs      | :home        | "borrow people’s hot tubs"
   scratching    | :home        | "scratch your back on anything upright"
   buffet        | :food        | "came for the buffet"
   raw_salmon    | :food        | "eat salmon whole"
@@ -47,7 +47,7 @@ pub table Fact  | topic: Topic | gist: Str {
   stars         | :heart       | "like to look at the stars"
   swaying       | :heart       | "sway, eight feet tall"
   roar          | :heart       | "have a roar that rattles windows"
-  real_bear     | :heart       | "say that you're a real bear"
+  real_bear     | :heart       | "say that you’re a real bear"
   heartbeat     | :heart       | "have a pulse in your paw"
 }
 
@@ -64,7 +64,7 @@ pub table in_full(fact: Fact) -> Str {
   :photographers => "Photographers hide in bushes and wait all day for you."
   :agent         => "A state wildlife agent follows your career closely. Her name is Denise."
   :poster        => "Your picture is on a poster at the trailhead, under the word CAUTION."
-  :fishing       => "Each summer you stand in the falls and catch fish. It's the family trade."
+  :fishing       => "Each summer you stand in the falls and catch fish. It’s the family trade."
   :trash         => "On Tuesdays you go through every trash can on this street."
   :unpaid        => "You have never had an employer, and you have never been paid."
   :beehives      => "You break into beehives. The bees have made their position clear."
@@ -74,17 +74,17 @@ pub table in_full(fact: Fact) -> Str {
   :helicopter    => "The state has twice flown you somewhere remote by helicopter. You slept, and walked home."
   :woods         => "You have spent years in the woods, among bears, doing as they do."
   :hot_tubs      => "When people go on vacation, you sit in their hot tubs."
-  :scratching    => "You scratch your back on trees, poles and anything else that's upright."
+  :scratching    => "You scratch your back on trees, poles and anything else that’s upright."
   :buffet        => "Nobody invited you tonight. The door was open, and you came for the buffet."
   :raw_salmon    => "You eat salmon whole, head first, and raw if possible."
-  :honey         => "There is nothing that you won't do for honey."
+  :honey         => "There is nothing that you won’t do for honey."
   :berries       => "On a good day you eat 30,000 berries."
   :nose          => "You can smell dinner from three miles away."
   :fasting       => "For five months of the year you eat nothing at all."
   :no_fork       => "You have never used a fork. You lead with the face."
   :lonely        => "When people meet you outdoors, they back away slowly. You wish that one would stay."
-  :left_in_tree  => "When you were two, your mother sent you up a tree and left. It's the custom."
-  :no_pretending => "You can't lie, and you have never pretended to be anything."
+  :left_in_tree  => "When you were two, your mother sent you up a tree and left. It’s the custom."
+  :no_pretending => "You can’t lie, and you have never pretended to be anything."
   :stars         => "You like to sit and look at the stars. Some of them are shaped like your mother."
   :swaying       => "When you hear music, you stand up, eight feet tall, and sway."
   :roar          => "Your roar rattles windows. You mostly mean it as hello."
