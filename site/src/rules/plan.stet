@@ -1,0 +1,52 @@
+// All that's settled before the bear walks in: where each guest will be through the evening, and
+// which of them can bear the truth.
+import random
+import ./guests { Guest }
+import ./house { Room }
+
+pub const turn_count = 12
+
+pub type Turn = Int where 0 <= it < turn_count
+pub data Spot { room: Room, place: Int }
+
+pub type Plan {
+  pub readonly confidant: Guest,
+  // For each turn, each guest's spot, in the order of `Guest.all`.
+  spots: List<List<Spot>>,
+}
+
+const movers_each_turn = 2
+
+// The same seed always gives the same evening.
+pub fn Plan.new(seed: Int) -> Plan {
+  var rng = random.new(seed)
+  contestants = Guest.all.filter(guest => not guest.is_judge())
+  confidant = contestants[rng.below(contestants.size)]
+  var spots: List<List<Spot>> = [rng.sample(all_spots(), Guest.all.size)]
+  for turn in 1..turn_count { spots.push(after_wandering(spots[turn - 1], edit rng)) }
+  Plan { confidant, spots }
+}
+
+fn all_spots() -> List<Spot> {
+  var spots = List<Spot>()
+  for room in Room.all {
+    for place in 0..room.places { spots.push(Spot { room, place }) }
+  }
+
+  spots
+}
+
+fn after_wandering(before: [Spot], edit rng: random.Rng) -> List<Spot> {
+  var after: List<Spot> = before
+  for mover in rng.sample(Guest.all, movers_each_turn) {
+    free = all_spots().filter(spot => spot.room != before[Int(mover)].room and not after.has(spot))
+    after[Int(mover)] =
+      rng.choice(free) else panic("four spots are free, and a room has only three")
+  }
+
+  after
+}
+
+pub fn Plan.spot_of(self, guest: Guest, turn: Turn) -> Spot { @spots[turn][Int(guest)] }
+
+pub fn Plan.room_of(self, guest: Guest, turn: Turn) -> Room { @spot_of(guest, turn).room }
