@@ -1,0 +1,48 @@
+// Everything that has happened in front of the guests, and what each of them knows as a result.
+// This is the only code that can change a guest's mind during a party.
+import ./guests { Guest }
+import ./mind { Mind, Source }
+import ./story { Fact }
+
+pub data Event { fact: Fact, source: Source, witnesses: List<Guest> }
+
+pub type Grapevine { pub readonly events: List<Event>, minds: List<Mind> }
+  claim @minds.size == Guest.all.size
+  claim every guest: Guest { @minds[Int(guest)].guest == guest }
+  // A guest knows just the facts that they've witnessed.
+  claim every guest: Guest {
+    every fact: Fact {
+      @minds[Int(guest)].knows(fact)
+        == @events.any(event => event.fact == fact and event.witnesses.has(guest))
+    }
+  }
+
+pub fn Grapevine.new() -> Grapevine {
+  Grapevine { events: [], minds: Guest.all.map(guest => Mind(guest)) }
+}
+
+pub fn Grapevine.mind(self, guest: Guest) -> read Mind { @minds[Int(guest)] }
+
+pub fn Grapevine.spread(edit self, event: Event) {
+  claim @events == old @events + [event]
+  claim every guest: Guest {
+    if not event.witnesses.has(guest) { identical(@mind(guest), (old self).mind(guest)) }
+  }
+
+  claim every guest: Guest {
+    every fact: Fact {
+      @mind(guest).knows(fact)
+        == ((old self).mind(guest).knows(fact)
+          or (fact == event.fact and event.witnesses.has(guest)))
+    }
+  }
+
+  @minds = @minds.map(mind => after_event(mind, event))
+  @events.push(event)
+}
+
+fn after_event(mind: Mind, event: Event) -> Mind {
+  var after = mind
+  if event.witnesses.has(mind.guest) { after.learn(event.fact, event.source) }
+  after
+}
