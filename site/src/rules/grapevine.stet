@@ -4,7 +4,7 @@ import ./guests { Guest }
 import ./mind { Mind, Source }
 import ./story { Fact }
 
-pub data Event { fact: Fact, source: Source, witnesses: List<Guest> }
+pub data Event { facts: List<Fact>, source: Source, witnesses: List<Guest> }
 
 pub type Grapevine { pub readonly events: List<Event>, minds: List<Mind> }
   claim @minds.size == Guest.all.size
@@ -13,7 +13,7 @@ pub type Grapevine { pub readonly events: List<Event>, minds: List<Mind> }
   claim every guest: Guest {
     every fact: Fact {
       @minds[Int(guest)].knows(fact)
-        == @events.any(event => event.fact == fact and event.witnesses.has(guest))
+        == @events.any(event => event.facts.has(fact) and event.witnesses.has(guest))
     }
   }
 
@@ -33,7 +33,7 @@ pub fn Grapevine.spread(edit self, event: Event) {
     every fact: Fact {
       @mind(guest).knows(fact)
         == ((old self).mind(guest).knows(fact)
-          or (fact == event.fact and event.witnesses.has(guest)))
+          or (event.facts.has(fact) and event.witnesses.has(guest)))
     }
   }
 
@@ -42,7 +42,24 @@ pub fn Grapevine.spread(edit self, event: Event) {
 }
 
 fn after_event(mind: Mind, event: Event) -> Mind {
+  claim result.guest == mind.guest
+  claim if not event.witnesses.has(mind.guest) { identical(result, mind) }
+  claim if event.witnesses.has(mind.guest) {
+    every fact: Fact {
+      result.knows(fact) == (mind.knows(fact) or event.facts.has(fact))
+    }
+  }
+
+  if not event.witnesses.has(mind.guest) { return mind }
   var after = mind
-  if event.witnesses.has(mind.guest) { after.learn(event.fact, event.source) }
+  for at, fact in event.facts {
+    invariant after.guest == mind.guest
+    invariant every other: Fact {
+      after.knows(other) == (mind.knows(other) or event.facts[..at].has(other))
+    }
+
+    after.learn(fact, event.source)
+  }
+
   after
 }

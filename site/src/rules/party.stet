@@ -1,0 +1,135 @@
+// One evening, from the first question to midnight.
+import ../script/lines { Answer, Question }
+import ../script/script { part_of }
+import ./grapevine { Event, Grapevine }
+import ./guests { Guest }
+import ./house { Antic, Room }
+import ./mind { Mind, Source }
+import ./plan { Plan, Turn, turn_count }
+import ./story { Fact }
+
+// An answer is named by its position among the ones on offer, so a move has no words of its own.
+pub type Move = answer(guest: Guest, choice: Int) | confess(Guest) | antic(Antic) | mingle
+
+// In each turn the bear makes a move, sees how it went down, and then mingles.
+pub type Phase = choosing | reacting | over
+
+// When this many guests are frightened at once, someone calls the ranger.
+pub const fright_limit = 2
+
+pub type Party {
+  pub readonly plan: Plan,
+  pub readonly grapevine: Grapevine,
+  pub readonly moves: List<Move> = [],
+  pub readonly turn: Turn = 0,
+  pub readonly phase: Phase = :choosing,
+}
+
+pub fn Party.new(seed: Int) -> Party { Party { plan: Plan(seed), grapevine: Grapevine() } }
+
+pub fn Party.mind(self, guest: Guest) -> read Mind { @grapevine.mind(guest) }
+
+pub fn Party.room_of(self, guest: Guest) -> Room { @plan.room_of(guest, @turn) }
+
+pub fn Party.guests_in(self, room: Room) -> List<Guest> {
+  claim every guest: Guest { result.has(guest) == (@room_of(guest) == room) }
+
+  Guest.all.filter(guest => @room_of(guest) == room)
+}
+
+pub fn Party.next_question(self, guest: Guest) -> read Question? {
+  answered = @moves.count(move => move is :answer(asker, _) and asker == guest)
+  part_of(guest).questions.get(answered)
+}
+
+pub fn Party.offered(self, guest: Guest, choice: Int) -> read Answer? {
+  question = try @next_question(guest)
+  question.answers.get(choice)
+}
+
+pub fn Party.has_eaten(self, dish: Antic) -> Bool { dish.is_dish and @moves.has(:antic(dish)) }
+
+pub fn Party.is_frightened(self, guest: Guest) -> Bool {
+  @mind(guest).believes_bear() and guest != @plan.confidant
+}
+
+pub fn Party.frightened(self) -> List<Guest> { Guest.all.filter(guest => @is_frightened(guest)) }
+
+pub fn Party.is_welcome(self) -> Bool { @frightened().size < fright_limit }
+
+pub fn Party.friend(self) -> Guest? {
+  if @mind(@plan.confidant).knows(:heartbeat) { @plan.confidant } else { none }
+}
+
+pub fn Party.allows(self, move: Move) -> Bool {
+  match move {
+    :answer(guest, choice) => @phase == :choosing and @offered(guest, choice) is not none
+    :confess(guest) => @phase == :choosing and not @mind(guest).knows(:heartbeat)
+    :antic(antic) => @phase == :choosing and not @has_eaten(antic)
+    :mingle => @phase == :reacting
+  }
+}
+
+// Who would see or hear a move. A confession is whispered, and the rest reach the whole room.
+pub fn Party.audience(self, move: Move) -> List<Guest> {
+  match move {
+    :answer(guest, _) => @guests_in(@room_of(guest))
+    :confess(guest) => [guest]
+    :antic(antic) => @guests_in(antic.room)
+    :mingle => []
+  }
+}
+
+// The facts that a move would give away. A guest who already suspects asks to hold a paw.
+pub fn Party.reveals(self, move: Move) -> List<Fact> {
+  match move {
+    :answer(guest, choice) => if @offered(guest, choice) is some(answer) {
+      answer.facts
+    } else {
+      []
+    }
+    :confess(guest) if @mind(guest).suspects_bear() => [:real_bear, :heartbeat]
+    :confess(_) => [:real_bear]
+    :antic(antic) => [antic.shows()]
+    :mingle => []
+  }
+}
+
+// Returns false, and changes nothing, if the move isn't allowed now.
+pub fn Party.play(edit self, move: Move) -> Bool {
+  spec before = old self
+  claim result == before.allows(move)
+  claim if not result { identical(self, before) }
+
+  // Whoever is in the audience learns what the move reveals, and nobody learns anything else.
+  claim if result and move != :mingle {
+    every guest: Guest {
+      every fact: Fact {
+        @mind(guest).knows(fact)
+          == (before.mind(guest).knows(fact)
+            or (before.audience(move).has(guest) and before.reveals(move).has(fact)))
+      }
+    }
+  }
+
+  if not @allows(move) { return false }
+  if move == :mingle { @mingle() } else { @perform(move) }
+  @moves.push(move)
+  true
+}
+
+fn Party.perform(edit self, move: Move) {
+  source: Source = if move is :antic(_) { :saw } else { :heard }
+  @grapevine.spread(Event { facts: @reveals(move), source, witnesses: @audience(move) })
+  @phase = :reacting
+}
+
+fn Party.mingle(edit self) {
+  if @turn == turn_count - 1 or not @is_welcome() {
+    @phase = :over
+    return
+  }
+
+  @turn += 1
+  @phase = :choosing
+}
