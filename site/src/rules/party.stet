@@ -1,6 +1,7 @@
 // One evening, from the first question to midnight.
 import ../script/lines { Answer, Question }
 import ../script/script { part_of }
+import ./gossip { learned_only_from_company, trade_gossip }
 import ./grapevine { Event, Grapevine }
 import ./guests { Guest }
 import ./house { Antic, Room }
@@ -112,6 +113,11 @@ pub fn Party.play(edit self, move: Move) -> Bool {
     }
   }
 
+  // While guests mingle, they learn only what someone in the same room already knew.
+  claim if move == :mingle {
+    learned_only_from_company(before.grapevine, @grapevine, @plan, @turn)
+  }
+
   if not @allows(move) { return false }
   if move == :mingle { @mingle() } else { @perform(move) }
   @moves.push(move)
@@ -131,5 +137,6 @@ fn Party.mingle(edit self) {
   }
 
   @turn += 1
-  @phase = :choosing
+  trade_gossip(edit @grapevine, @plan, @turn)
+  @phase = if @is_welcome() { :choosing } else { :over }
 }

@@ -67,3 +67,9 @@ test "a guest runs out of questions" {
   expect party.next_question(:gary) is none and not party.allows(:answer(:gary, 0))
   expect party.allows(:confess(:gary))
 }
+
+test "gossip carries an answer to another room" {
+  party = party_after([:answer(:bea, 2), :mingle])
+  expect who_knows(party, :nine_years) == [:bea, :gary, :imani, :wendell]
+  expect party.mind(:gary).notes[0].source == :gossip(:imani)
+}
