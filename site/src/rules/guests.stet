@@ -38,8 +38,8 @@ pub type Points = Int where 0 <= it <= 200
 
 // What everyone thinks of a stranger in a very good bear suit, before it has said a word.
 pub table first_impression(theory: Theory) -> Points {
-  :actor    => 2
-  :neighbor => 6
+  :actor    => 5
+  :neighbor => 8
   :hunch    => 3
   :bear     => 0
 }

@@ -39,9 +39,9 @@ pub fn bear_card(party: Party) -> Card {
 
 // The judges saw the other costumes before the bear arrived.
 pub const rival_cards: List<Card> = [
-  Card { entrant: :rival(:lou), odile: 8, pruitt: 7, bea: 8 },
-  Card { entrant: :rival(:wendell), odile: 7, pruitt: 8, bea: 6 },
-  Card { entrant: :rival(:imani), odile: 6, pruitt: 6, bea: 7 },
+  Card { entrant: :rival(:lou), odile: 7, pruitt: 7, bea: 8 },
+  Card { entrant: :rival(:wendell), odile: 6, pruitt: 8, bea: 6 },
+  Card { entrant: :rival(:imani), odile: 6, pruitt: 5, bea: 7 },
   Card { entrant: :rival(:gary), odile: 2, pruitt: 5, bea: 1 },
 ]
 

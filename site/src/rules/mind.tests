@@ -8,21 +8,21 @@ pub fn mind_with(guest: Guest, facts: [Fact]) -> Mind {
 pub fn all_points(mind: Mind) -> List<Int> { Theory.all.map(theory => mind.points(theory)) }
 
 test "a stranger is taken for a neighbor" (guest: Guest) {
-  expect all_points(Mind(guest)) == [2, 6, 3, 0]
+  expect all_points(Mind(guest)) == [5, 8, 3, 0]
   expect Mind(guest).leading_theory() == :neighbor
 }
 
 test "guests read the same fact differently" {
-  expect all_points(mind_with(:odile, [:claws])) == [4, 6, 7, 5]
-  expect all_points(mind_with(:bea, [:claws])) == [4, 6, 3, 10]
-  expect all_points(mind_with(:gary, [:claws])) == [6, 6, 3, 5]
+  expect all_points(mind_with(:odile, [:claws])) == [7, 8, 7, 5]
+  expect all_points(mind_with(:bea, [:claws])) == [7, 8, 3, 10]
+  expect all_points(mind_with(:gary, [:claws])) == [9, 8, 3, 5]
 }
 
 test "a fact that's heard, then seen, then gossiped counts once" {
   var mind = mind_with(:odile, [:raw_salmon])
   mind.learn(:raw_salmon, :saw)
   mind.learn(:raw_salmon, :gossip(:lou))
-  expect all_points(mind) == [4, 6, 3, 6]
+  expect all_points(mind) == [7, 8, 3, 6]
   expect mind.notes == [Note { fact: :raw_salmon, source: :heard }]
 }
 
@@ -32,9 +32,10 @@ test "neither order nor repetition changes an opinion" (guest: Guest, facts: Lis
 }
 
 test "Bear loses a tie" {
-  tied = mind_with(:odile, [:raw_salmon])
-  expect tied.suspects_bear() and tied.leading_theory() == :neighbor
-  expect mind_with(:odile, [:raw_salmon, :river_bath, :nose]).leading_theory() == :bear
+  tied = mind_with(:odile, [:raw_salmon, :berries])
+  expect all_points(tied) == [10, 8, 3, 10]
+  expect tied.suspects_bear() and tied.leading_theory() == :actor
+  expect mind_with(:odile, [:raw_salmon, :berries, :nose]).leading_theory() == :bear
 }
 
 test "nothing explains away a pulse" {

@@ -16,7 +16,7 @@ pub type Move = answer(guest: Guest, choice: Int) | confess(Guest) | antic(Antic
 pub type Phase = choosing | reacting | over
 
 // When this many guests are frightened at once, someone calls the ranger.
-pub const fright_limit = 2
+pub const fright_limit = 3
 
 pub type Party {
   pub readonly plan: Plan,
@@ -49,6 +49,8 @@ pub fn Party.offered(self, guest: Guest, choice: Int) -> read Answer? {
 }
 
 pub fn Party.has_eaten(self, dish: Antic) -> Bool { dish.is_dish and @moves.has(:antic(dish)) }
+
+pub fn Party.dishes_eaten(self) -> Int { Antic.all.count(antic => @has_eaten(antic)) }
 
 pub fn Party.is_frightened(self, guest: Guest) -> Bool {
   @mind(guest).believes_bear() and guest != @plan.confidant

@@ -29,7 +29,7 @@ test "a confession is whispered, and is laughed off by a guest who suspects noth
 }
 
 test "a confession makes a friend of the confidant once they suspect" {
-  party = party_after([:answer(:odile, 0), :mingle, :confess(:lou)])
+  party = party_after([:answer(:lou, 0), :mingle, :confess(:lou)])
   expect party.friend() == :lou and not party.is_frightened(:lou)
 }
 
@@ -39,10 +39,12 @@ test "a confession frightens anyone else who suspects" {
   expect party.is_welcome()
 }
 
-test "the evening ends when two guests are frightened at once" {
-  party = party_after([:answer(:bea, 1), :mingle])
-  expect party.frightened() == [:bea, :imani]
-  expect party.phase == :over and party.turn == 0
+test "the evening ends when three guests are frightened at once" {
+  var party = party_after([:answer(:bea, 1), :mingle])
+  expect party.frightened() == [:bea, :imani] and party.phase == :choosing
+  expect party.play(:answer(:odile, 0)) and party.play(:mingle)
+  expect party.frightened() == [:odile, :bea, :imani]
+  expect party.phase == :over and party.turn == 1
 }
 
 test "a dish can be eaten once, and a move made once a turn" {
