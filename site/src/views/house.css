@@ -1,0 +1,104 @@
+/* Everything here is measured in --u, the unit in which a room is 420 by 290. */
+.house { container-type: inline-size; user-select: none; }
+
+.floors {
+  --u: calc(100cqw / 840);
+  --roof: 30;
+  position: relative;
+  height: calc((580 + var(--roof)) * var(--u));
+  font-size: calc(13 * var(--u));
+}
+
+.library { --column: 0; --row: 0; }
+.balcony { --column: 1; --row: 0; }
+.dining_room { --column: 0; --row: 1; }
+.ballroom { --column: 1; --row: 1; }
+
+.room, .guest, .player {
+  position: absolute;
+  left: calc((var(--column) * 420 + var(--x, 0)) * var(--u));
+  top: calc((var(--row) * 290 + var(--roof) + var(--y, 0)) * var(--u));
+}
+
+.roof {
+  position: absolute;
+  left: calc(-10 * var(--u));
+  width: calc(440 * var(--u));
+  height: calc((var(--roof) + 1) * var(--u));
+  background: repeating-linear-gradient(#7a3b52 0 0.6em, #5e2b42 0.6em 0.75em);
+  clip-path: polygon(8% 0, 92% 0, 100% 100%, 0 100%);
+}
+
+.room { width: calc(420 * var(--u)); height: calc(290 * var(--u)); }
+
+/* The walls. */
+.room::after {
+  content: "";
+  position: absolute;
+  inset: 0;
+  border: calc(3 * var(--u)) solid #24152e;
+  pointer-events: none;
+}
+
+.room.balcony::after { border-top: 0; border-right: 0; }
+
+.room-name {
+  position: absolute;
+  top: 0.6em;
+  left: 0.6em;
+  padding: 0.1em 0.7em;
+  border-radius: 1em;
+  background: #1a1230cc;
+  color: #fff6e6;
+  font-family: var(--font-heading);
+  font-style: italic;
+}
+
+.player {
+  --x: 2;
+  --y: 98;
+  width: calc(121 * var(--u));
+  overflow: visible;
+  pointer-events: none;
+  transition: left 0.5s ease-in-out, top 0.5s ease-in-out;
+}
+
+.place-0 { --x: 314; }
+.place-1 { --x: 212; }
+.place-2 { --x: 110; }
+
+.guest {
+  --y: 44;
+  display: grid;
+  justify-items: center;
+  width: calc(102 * var(--u));
+  transition: left 1.1s ease-in-out, top 1.1s ease-in-out;
+}
+
+.guest > svg {
+  width: calc(100 * var(--u));
+  height: calc(150 * var(--u));
+  margin-top: calc(8 * var(--u));
+  overflow: visible;
+}
+
+.name {
+  display: flex;
+  align-items: center;
+  gap: 0.3em;
+  margin-top: -0.2em;
+  padding: 0 0.7em;
+  border-radius: 1em;
+  background: #1a1230dd;
+  color: #fff6e6;
+  font-weight: 600;
+  line-height: 1.45;
+}
+
+.name.judge { background: var(--gold); color: var(--ink); }
+
+@media (prefers-reduced-motion: no-preference) {
+  .frightened > svg { animation: tremble 0.12s infinite alternate; }
+}
+
+@keyframes tremble { to { translate: 0.12em 0; } }
