@@ -1,0 +1,77 @@
+// Explains the latest move, by comparing the party before it and after it.
+import ../script/script { part_of }
+import ./grapevine { Event }
+import ./guests { Guest, Theory, evidence }
+import ./house { Antic }
+import ./party { Move, Party }
+import ./story { Fact }
+
+// What one witness got out of an event. The old news is what they already knew.
+pub data Takeaway { key guest: Guest, news: List<Fact>, old_news: List<Fact> }
+
+pub fn Takeaway.gain(self, theory: Theory) -> Int {
+  @news.sum(fact => Int(evidence(@guest, fact, theory)))
+}
+
+pub fn new_events(before: Party, after: Party) -> List<Event> {
+  after.grapevine.events[before.grapevine.events.size..]
+}
+
+pub fn takeaways(before: Party, after: Party, event: Event) -> List<Takeaway> {
+  event.witnesses.map(guest => {
+    // Two gossips can bring the same fact at once, and the note says whose telling counted.
+    new_notes = after.mind(guest).notes[before.mind(guest).notes.size..]
+    news = new_notes.filter(note => note.source == event.source).map(note => note.fact)
+    Takeaway { guest, news, old_news: event.facts.filter(fact => not news.has(fact)) }
+  })
+}
+
+pub const confession = "I’m a real bear."
+
+pub data Exchange { guest: Guest, said: Text, reply: Text }
+
+// This is none if the move wasn't a conversation.
+pub fn exchange(before: Party, after: Party, move: Move) -> Exchange? {
+  match move {
+    :answer(guest, choice) => {
+      answer = try before.offered(guest, choice)
+      reply = interruption(before, after, guest) else answer.reply
+      Exchange { guest, said: answer.words, reply }
+    }
+    :confess(guest) => Exchange {
+      guest,
+      said: confession,
+      reply: reply_to_confession(after, guest),
+    }
+    else => none
+  }
+}
+
+// A scripted reply takes the answer for fresh news about a costume, which doesn't always fit.
+fn interruption(before: Party, after: Party, guest: Guest) -> Str? {
+  if after.is_frightened(guest) {
+    return if before.is_frightened(guest) { "Good bear. Nice bear." } else { part_of(guest).scream }
+  }
+
+  if after.mind(guest).believes_bear() { return "I believe you. I really do." }
+  if after.mind(guest).notes.size == before.mind(guest).notes.size {
+    "Yes, so I’d gathered."
+  } else {
+    none
+  }
+}
+
+fn reply_to_confession(after: Party, guest: Guest) -> Str {
+  part = part_of(guest)
+  if after.friend() == guest { return part.acceptance }
+  if after.is_frightened(guest) { part.scream } else { part.laugh }
+}
+
+pub table narration(antic: Antic) -> Str {
+  :salmon  => "You pick up the salmon, which serves twenty, and post it in head first."
+  :cake    => "You lower your face into the honey cake. When you come up, there is no cake."
+  :trifle  => "You go through the trifle berry by berry, at a speed that’s hard to follow."
+  :dance   => "You rise to your full height and sway. The mirror ball rests on your head."
+  :scratch => "You back up to the bookcase and bob until you find the spot. Most of Dickens falls out."
+  :roar    => "You say hello to the moon. Down the street, three car alarms say hello back."
+}
