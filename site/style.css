@@ -8,6 +8,7 @@
   --night: #191333;
   --paper: #fff8ec;
   --ink: #2b1b24;
+  --faded: #6f5a55;
   --gold: #ffd45c;
   --actor: #7a3fc4;
   --neighbor: #1f7a52;
@@ -16,6 +17,24 @@
 }
 
 body { min-height: 100dvh; background: linear-gradient(var(--night), #33215a) fixed; }
+
+h2 { font-size: 1.4rem; }
+h2:focus { outline: none; }
+p, h1, h2, h3 { margin: 0; }
+
+.aside { color: var(--faded); font-size: 0.8rem; line-height: 1.35; }
+.earshot { display: flex; align-items: center; gap: 0.35rem; font-weight: 600; }
+.choices { display: grid; gap: 0.45rem; }
+.portrait { flex: none; border-radius: 50%; background: #4a3572; }
+
+.speech {
+  padding: 0.6rem 0.85rem;
+  border-radius: 0.2rem 1rem 1rem 1rem;
+  background: #f3e4c8;
+  font: 1.12rem/1.3 var(--font-heading);
+}
+
+@keyframes arrive { from { opacity: 0; translate: 0 0.4rem; } }
 
 @media (prefers-reduced-motion: reduce) {
   *, ::before, ::after { transition: none !important; animation: none !important; }

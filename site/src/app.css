@@ -1,2 +1,16 @@
-.page { max-width: 860px; margin: auto; background: none; }
-h1 { color: var(--paper); }
+/* The house is as wide as it can be while the whole game still fits the window's height. */
+.page {
+  --house-width: max(36rem, (100dvh - 11.5rem) * 840 / 610);
+  max-width: calc(var(--house-width) + 28rem);
+  min-height: 100dvh;
+  margin: auto;
+  padding: 0 1rem 0.75rem;
+  background: none;
+}
+
+header { display: flex; align-items: center; gap: 0.5rem; min-height: 3.5rem; color: var(--paper); }
+h1 { flex: 1; color: var(--gold); font-size: 1.65rem; font-style: italic; }
+
+main { display: grid; grid-template-columns: minmax(0, 1fr) 25rem; align-items: start; gap: 1rem; }
+main > :global(.panel) { max-height: calc(100dvh - 4.25rem); }
+.scene { display: grid; gap: 0.75rem; }

@@ -1,11 +1,12 @@
-import ./rules/party { Party }
 import ./views/house { House }
-
-var party = Party(1)
+import ./views/panel { Panel }
 
 view Page() {
   <div class="page light">
     <header><h1>"Best Costume Goes to Bear"</h1></header>
-    <main><House party={@party}/></main>
+    <main>
+      <div class="scene"><House/></div>
+      <Panel/>
+    </main>
   </div>
 }

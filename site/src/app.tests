@@ -1,4 +1,5 @@
 import test_tabs { css, open_tab }
+import ./helpers { say }
 
 test "the guests stand in their rooms, and take the bear for a neighbor" with test_tabs {
   tab = open_tab("/")
@@ -6,4 +7,45 @@ test "the guests stand in their rooms, and take the bear for a neighbor" with te
   expect tab.texts(css(".guest.balcony .name")) == ["Odile", "Lou"]
   expect tab.texts(css(".name.judge")) == ["Odile", "Pruitt", "Bea"]
   expect tab.count(css(".bubble", text: "Neighbor?")) == 7
+}
+
+test "a guest asks a question, and the lie is shown but can't be chosen" with test_tabs {
+  tab = open_tab("/")
+  tab.click("Talk to Bea")
+  expect tab.texts(css(".speech")) == ["I can’t find a single seam. Who made this?"]
+  expect tab.texts(css(".lie s")) == ["“It’s a rental.”"]
+  expect tab.texts(css(".choice .words")) == [
+    "My mother, originally. She looked just the same.",
+    "I grew the fur myself.",
+    "It’s been coming along for nine years now.",
+  ]
+  expect tab.texts(css(".leanings")) == ["Soft spot for homes, sharp eye for fur"]
+  expect tab.is_visible("Imani will hear too.") and tab.count(css(".player.library")) == 1
+  tab.click("Step away")
+  tab.click("Talk to Gary")
+  expect tab.is_visible("Nobody else will hear.")
+}
+
+test "an answer moves the theories of those who hear it" with test_tabs {
+  tab = open_tab("/")
+  say(tab, "Odile", "A film, for eleven seconds. I did my own stunt.")
+  expect tab.is_visible("Eleven seconds, and I’m sure you stole the picture.")
+  expect tab.texts(css(".gain")) == ["Actor +5", "Bear +2", "Actor +5", "Chef +4", "Bear +1"]
+  expect tab.texts(css(".balcony .bubble")) == ["Actor?", "Actor?"]
+  expect tab.count(css(".bubble", text: "Neighbor?")) == 5
+  tab.click("Mingle on")
+  tab.click("Talk to Lou")
+  expect tab.texts(css(".bars dt")) == ["Actor", "Neighbor", "Chef", "Bear"]
+  expect tab.texts(css(".bars dd")) == ["10", "8", "7", "1"]
+}
+
+test "old news is marked beforehand, and gains nothing" with test_tabs {
+  tab = open_tab("/")
+  say(tab, "Bea", "My mother, originally. She looked just the same.")
+  tab.click("Talk to Imani")
+  expect tab.texts(css(".fact em")) == ["(old news to Gary, Imani and Wendell)"]
+  tab.click(css(".choice .words", text: "I got them from my mother."))
+  expect tab.count(css(".gain")) == 0
+  expect tab.count(css(".old-news", text: "Already knew that you got the look from your mother."))
+    == 3
 }

@@ -83,7 +83,7 @@ view Balcony() {
     <circle
       class="star"
       cx={110 + star * 97 % 305}
-      cy={6 + star * 53 % 150}
+      cy={6 + star * star * 37 % 151}
       r={if star % 3 == 0 { 1.6 } else { 1.0 }}
       fill="#fff"
       style.animation-delay="{-star}s"

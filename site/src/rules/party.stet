@@ -24,9 +24,17 @@ pub type Party {
   pub readonly moves: List<Move> = [],
   pub readonly turn: Turn = 0,
   pub readonly phase: Phase = :choosing,
+  pub readonly bear_room: Room = :dining_room,
 }
 
 pub fn Party.new(seed: Int) -> Party { Party { plan: Plan(seed), grapevine: Grapevine() } }
+
+// Moves that aren't allowed are skipped.
+pub fn replay(seed: Int, moves: [Move]) -> Party {
+  var party = Party(seed)
+  for move in moves { _ = party.play(move) }
+  party
+}
 
 pub fn Party.mind(self, guest: Guest) -> read Mind { @grapevine.mind(guest) }
 
@@ -130,6 +138,11 @@ fn Party.perform(edit self, move: Move) {
   source: Source = if move is :antic(_) { :saw } else { :heard }
   @grapevine.spread(Event { facts: @reveals(move), source, witnesses: @audience(move) })
   @phase = :reacting
+  match move {
+    :answer(guest, _) | :confess(guest) => @bear_room = @room_of(guest)
+    :antic(antic) => @bear_room = antic.room
+    :mingle => {}
+  }
 }
 
 fn Party.mingle(edit self) {

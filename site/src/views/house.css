@@ -71,7 +71,12 @@
   --y: 44;
   display: grid;
   justify-items: center;
+  gap: 0;
   width: calc(102 * var(--u));
+  padding: 0;
+  background: none;
+  font-size: inherit;
+  cursor: pointer;
   transition: left 1.1s ease-in-out, top 1.1s ease-in-out;
 }
 
@@ -80,7 +85,16 @@
   height: calc(150 * var(--u));
   margin-top: calc(8 * var(--u));
   overflow: visible;
+  transform-origin: bottom;
+  transition: scale 0.15s, filter 0.15s;
 }
+
+.guest:is(:hover, :focus-visible, [aria-pressed="true"]) > svg {
+  scale: 1.05;
+  filter: drop-shadow(0 0 0.12em #fff) drop-shadow(0 0 0.5em var(--gold));
+}
+
+.guest:focus-visible { outline: 2px solid var(--gold); }
 
 .name {
   display: flex;

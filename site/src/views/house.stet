@@ -3,14 +3,14 @@ import icons { Icon }
 import ../art/bear { Bear }
 import ../art/costumes { Figure }
 import ../art/rooms { Backdrop }
+import ../game
 import ../rules/guests { Guest }
 import ../rules/house { Antic, Room }
 import ../rules/mood { mood_of }
-import ../rules/party { Party }
 import ./theories { Bubble }
 
-pub view House(party: Party) {
-  live eaten = Antic.all.filter(antic => party.has_eaten(antic))
+pub view House() {
+  live eaten = Antic.all.filter(antic => game.party.has_eaten(antic))
 
   <section class="house" aria-label="The party">
     <div class="floors">
@@ -21,24 +21,36 @@ pub view House(party: Party) {
           <span class="room-name">{room.title}</span>
         </div>
       }
-      <svg class="player dining_room" viewBox="0 0 130 190" role="img" aria-label="You">
+      <svg
+        class="player {game.bear_room.name}"
+        viewBox="0 0 130 190"
+        role="img"
+        aria-label="You, {game.bear_room.where_in}"
+      >
         <Bear/>
       </svg>
-      for guest in Guest.all { <Partygoer party={party} guest={guest}/> }
+      for guest in Guest.all { <Partygoer guest={guest}/> }
     </div>
   </section>
 }
 
-view Partygoer(party: Party, guest: Guest) {
-  live spot = party.plan.spot_of(guest, party.turn)
-  live mood = mood_of(party, guest)
+view Partygoer(guest: Guest) {
+  live spot = game.party.plan.spot_of(guest, game.party.turn)
+  live mood = mood_of(game.party, guest)
 
-  <div id="guest-{guest.name}" class="guest {@spot.room.name} place-{@spot.place} {@mood.name}">
-    <Bubble mind={party.mind(guest)}/>
+  <button
+    id="guest-{guest.name}"
+    class="guest plain {@spot.room.name} place-{@spot.place} {@mood.name}"
+    aria-label="Talk to {guest.called}"
+    aria-description="{@mood.label}, {@spot.room.where_in}"
+    aria-pressed={game.attention == :guest(guest)}
+    on.click={game.approach(:guest(guest))}
+  >
+    <Bubble mind={game.party.mind(guest)}/>
     <svg viewBox="0 0 100 150" aria-hidden="true"><Figure guest={guest} mood={@mood}/></svg>
     <span class="name" class.judge={guest.is_judge()}>
       if guest.is_judge() { <Icon name={icons.gavel}/> }
       {guest.called}
     </span>
-  </div>
+  </button>
 }

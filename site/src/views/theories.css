@@ -47,3 +47,20 @@
 .discs { display: flex; align-items: center; gap: 0.05em; height: 3.1em; }
 
 @keyframes pop { from { scale: 0.4; opacity: 0; } }
+
+.bars { display: grid; gap: 1px; margin: 0; font-size: 0.82rem; }
+.bars div { display: grid; grid-template-columns: 6rem 1fr; color: var(--theory); }
+.bars :is(dt, dd) { display: flex; align-items: center; gap: 0.35rem; margin: 0; color: inherit; font-size: inherit; font-weight: 700; }
+.bar { flex: none; min-width: 2px; height: 0.6rem; border-radius: 0.3rem; background: var(--theory); }
+
+.gains { display: inline-flex; flex-wrap: wrap; gap: 0.25rem; }
+
+.gain {
+  padding: 0 0.45rem;
+  border-radius: 1rem;
+  background: var(--theory);
+  color: #fff;
+  font-size: 0.75rem;
+  font-weight: 700;
+  white-space: nowrap;
+}

@@ -2,6 +2,7 @@
 import icons { Icon }
 import ../rules/guests { Guest, Theory }
 import ../rules/mind { Mind }
+import ../rules/recap { Takeaway }
 
 pub fn theory_name(guest: Guest, theory: Theory) -> Str {
   match theory {
@@ -45,5 +46,32 @@ pub view Bubble(mind: Mind) {
     <strong key={@leader}>
       if @leader == :bear { "A real bear!" } else { "{theory_name(mind.guest, @leader)}?" }
     </strong>
+  </span>
+}
+
+pub view Bars(mind: Mind) {
+  live most = mind.points(mind.leading_theory())
+
+  <dl class="bars" aria-label="{mind.guest.called}’s theories">
+    for theory in Theory.all {
+      <div class={theory.name}>
+        <dt><Icon name={theory_icon(mind.guest, theory)}/>{theory_name(mind.guest, theory)}</dt>
+        <dd>
+          <span class="bar" style.width="{88 * mind.points(theory) / @most}%"></span>
+          "{mind.points(theory)}"
+        </dd>
+      </div>
+    }
+  </dl>
+}
+
+// A chip for each theory that some news added points to.
+pub view Gains(takeaway: Takeaway) {
+  <span class="gains">
+    for theory in Theory.all if takeaway.gain(theory) > 0 {
+      <span class="gain {theory.name}">
+        "{theory_name(takeaway.guest, theory)} +{takeaway.gain(theory)}"
+      </span>
+    }
   </span>
 }

@@ -1,0 +1,67 @@
+// The panel for a guest whom the bear has walked up to.
+import icons { Icon }
+import ../art/costumes { Portrait }
+import ../game
+import ../rules/guests { Guest, sharp_eye, soft_spot }
+import ../rules/mood { mood_of }
+import ../rules/story { in_full }
+import ../script/lines { Question }
+import ../script/script { part_of }
+import ./choice { Choice }
+import ./theories { Bars }
+import ./wording { names }
+
+pub view Conversation(guest: Guest) {
+  <Introduction guest={guest}/>
+  <Bars mind={game.party.mind(guest)}/>
+  if game.party.next_question(guest) is some(question) {
+    <Asking guest={guest} question={question}/>
+  } else {
+    <p class="speech">
+      if game.party.is_frightened(guest) {
+        "Please don’t eat me."
+      } else {
+        {part_of(guest).small_talk}
+      }
+    </p>
+  }
+}
+
+view Introduction(guest: Guest) {
+  live mood = mood_of(game.party, guest)
+
+  <header class="introduction">
+    <Portrait class="portrait" guest={guest} mood={@mood}/>
+    <div>
+      <h2 tabindex="-1" autofocus>
+        {guest.called}
+        if guest.is_judge() { " " <span class="tag judge">"Judge"</span> }
+        " " <span class="tag mood {@mood.name}">{@mood.label}</span>
+      </h2>
+      <p class="aside">"{guest.job}, dressed as {guest.costume}"</p>
+      <p class="aside leanings">
+        "Soft spot for " <b class="soft">{soft_spot(guest).label}</b>
+        ", sharp eye for " <b class="sharp">{sharp_eye(guest).label}</b>
+      </p>
+    </div>
+  </header>
+}
+
+view Asking(guest: Guest, question: Question) {
+  live others = game.party.guests_in(game.party.room_of(guest)).filter(other => other != guest)
+
+  <p class="speech">{question.words}</p>
+  <p class="aside lie">
+    <s>"“{question.lie.words}”"</s>
+    " You can’t say that. {in_full(question.lie.contradicts)}"
+  </p>
+  <div class="choices">
+    for choice, answer in question.answers key choice {
+      <Choice move={:answer(guest, choice)} words={answer.words}/>
+    }
+  </div>
+  <p class="aside earshot">
+    <Icon name={icons.ear}/>
+    if @others.is_empty() { "Nobody else will hear." } else { "{names(@others)} will hear too." }
+  </p>
+}

@@ -1,0 +1,24 @@
+// The card beside the house, which shows whatever the player is doing now.
+import icons { Icon }
+import ../game
+import ./conversation { Conversation }
+import ./reaction { Reaction }
+
+pub view Panel() {
+  <section
+    class="panel"
+    aria-label="What’s happening"
+    key={(game.party.moves.size, game.attention)}
+  >
+    if game.party.phase == :reacting and game.party.moves.last() is some(move) {
+      <Reaction move={move}/>
+    } else if game.attention is some(:guest(guest)) {
+      <Conversation guest={guest}/>
+      <button class="back ghost icon" aria-label="Step away" on.click={game.step_away()}>
+        <Icon name={icons.x}/>
+      </button>
+    } else {
+      <p>"Choose a guest to talk to."</p>
+    }
+  </section>
+}

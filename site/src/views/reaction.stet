@@ -1,0 +1,51 @@
+// The panel that shows how a move went down.
+import ../art/costumes { Portrait }
+import ../game
+import ../rules/grapevine { Event }
+import ../rules/mood { mood_of }
+import ../rules/party { Move }
+import ../rules/recap { Takeaway, exchange, narration, new_events, takeaways }
+import ./choice { MoveButton }
+import ./theories { Gains }
+import ./wording { gists }
+
+pub view Reaction(move: Move) {
+  <div id="reaction" class="stack">
+    if exchange(game.before, game.party, move) is some(talk) {
+      <p class="speech yours">{talk.said}</p>
+      <div class="reply">
+        <Portrait class="portrait" guest={talk.guest} mood={mood_of(game.party, talk.guest)}/>
+        <p class="speech">{talk.reply}</p>
+      </div>
+    }
+    if move is :antic(antic) { <p class="narration">{narration(antic)}</p> }
+    for i, event in new_events(game.before, game.party) key i { <Witnesses event={event}/> }
+  </div>
+  <MoveButton move={:mingle} class="primary" aria-describedby="reaction" autofocus>
+    "Mingle on"
+  </MoveButton>
+}
+
+pub view Witnesses(event: Event) {
+  if event.witnesses.is_empty() {
+    <p class="aside">"Nobody was there, so nobody thinks any differently."</p>
+  }
+  <ul class="witnesses">
+    for takeaway in takeaways(game.before, game.party, event) { <Witness takeaway={takeaway}/> }
+  </ul>
+}
+
+view Witness(takeaway: Takeaway) {
+  live mood = mood_of(game.party, takeaway.guest)
+
+  <li>
+    <Portrait class="portrait" guest={takeaway.guest} mood={@mood}/>
+    <div>
+      <p class="sign"><b>{takeaway.guest.called}</b> " {@mood.sign}"</p>
+      <Gains takeaway={takeaway}/>
+      if not takeaway.old_news.is_empty() {
+        <p class="aside old-news">"Already knew that you {gists(takeaway.old_news)}."</p>
+      }
+    </div>
+  </li>
+}
