@@ -23,6 +23,7 @@ h2:focus { outline: none; }
 p, h1, h2, h3 { margin: 0; }
 
 .aside { color: var(--faded); font-size: 0.8rem; line-height: 1.35; }
+.narration { font: italic 1.15rem/1.35 var(--font-heading); }
 .earshot { display: flex; align-items: center; gap: 0.35rem; font-weight: 600; }
 .choices { display: grid; gap: 0.45rem; }
 .portrait { flex: none; border-radius: 50%; background: #4a3572; }

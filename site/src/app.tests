@@ -1,5 +1,5 @@
 import test_tabs { css, open_tab }
-import ./helpers { say }
+import ./helpers { act, confess, say }
 
 test "the guests stand in their rooms, and take the bear for a neighbor" with test_tabs {
   tab = open_tab("/")
@@ -48,4 +48,42 @@ test "old news is marked beforehand, and gains nothing" with test_tabs {
   expect tab.count(css(".gain")) == 0
   expect tab.count(css(".old-news", text: "Already knew that you got the look from your mother."))
     == 3
+}
+
+test "a dish is seen being eaten, and leaves the table" with test_tabs {
+  tab = open_tab("/")
+  tab.click("Eat")
+  expect tab.is_visible("Pruitt and Wendell will see.")
+  tab.click(css(".choice .words", text: "Eat the salmon"))
+  expect tab.texts(css(".gain")) == ["Actor +4", "Bear +6", "Actor +4", "Bear +6"]
+  expect tab.count(css("[data-dish]")) == 2 and tab.count(css("[data-dish=salmon]")) == 0
+  expect tab.count(css(".player .eating")) == 1
+  tab.click("Eat")
+  expect tab.texts(css(".choice .words")) == ["Eat the honey cake", "Eat the berry trifle"]
+}
+
+test "an antic that nobody sees changes nothing" with test_tabs {
+  tab = open_tab("/")
+  for _ in 0..5 { act(tab, "Dance", "Dance") }
+  tab.click("Scratch")
+  expect tab.is_visible("Nobody is here to see.")
+  bubbles = tab.texts(css(".bubble"))
+  tab.click(css(".choice"))
+  expect tab.is_visible("Nobody was there, so nobody thinks any differently.")
+  expect tab.count(css(".gain")) == 0 and tab.texts(css(".bubble")) == bubbles
+}
+
+test "a confession does what its button says it will" with test_tabs {
+  tab = open_tab("/")
+  tab.click("Talk to Gary")
+  expect tab.is_visible("Gary doesn’t suspect, and will take it for part of the act.")
+  confess(tab, "Gary")
+  expect tab.is_visible("Ha, same! Grr! Real bears, the two of us!")
+  say(tab, "Lou", "None. I take my salmon whole, head first.")
+  tab.click("Talk to Lou")
+  expect tab.is_visible("Lou suspects, and will believe you for good.")
+  confess(tab, "Lou")
+  expect tab.texts(css(".sign")) == ["Lou knows, and is staying."]
+  tab.click("Talk to Lou")
+  expect tab.count(css(".confession")) == 0
 }

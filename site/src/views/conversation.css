@@ -18,3 +18,18 @@
 .tag.uneasy { background: #ffd3bd; }
 .tag.frightened { background: var(--bear); color: #fff; }
 .tag:is(.curious, .unafraid, .friend) { background: #ffcfe0; }
+
+.confession {
+  display: grid;
+  gap: 0;
+  justify-content: stretch;
+  padding: 0.35rem 0.75rem;
+  border: 1.5px dashed #d98aa9;
+  border-radius: var(--radius);
+  color: var(--primary-text);
+  text-align: start;
+  white-space: normal;
+  cursor: pointer;
+}
+
+.confession:hover { background: #ffe9f0; }

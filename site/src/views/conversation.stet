@@ -4,10 +4,11 @@ import ../art/costumes { Portrait }
 import ../game
 import ../rules/guests { Guest, sharp_eye, soft_spot }
 import ../rules/mood { mood_of }
+import ../rules/recap { confession }
 import ../rules/story { in_full }
 import ../script/lines { Question }
 import ../script/script { part_of }
-import ./choice { Choice }
+import ./choice { Choice, MoveButton }
 import ./theories { Bars }
 import ./wording { names }
 
@@ -25,6 +26,20 @@ pub view Conversation(guest: Guest) {
       }
     </p>
   }
+  if game.party.allows(:confess(guest)) { <Confession guest={guest}/> }
+}
+
+view Confession(guest: Guest) {
+  <MoveButton move={:confess(guest)} class="confession plain">
+    <b>"Whisper, “{confession}”"</b>
+    <span class="aside">
+      if game.party.mind(guest).suspects_bear() {
+        "{guest.called} suspects, and will believe you for good."
+      } else {
+        "{guest.called} doesn’t suspect, and will take it for part of the act."
+      }
+    </span>
+  </MoveButton>
 }
 
 view Introduction(guest: Guest) {

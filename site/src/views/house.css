@@ -46,13 +46,31 @@
   position: absolute;
   top: 0.6em;
   left: 0.6em;
-  padding: 0.1em 0.7em;
-  border-radius: 1em;
-  background: #1a1230cc;
+  display: flex;
+  align-items: center;
+  gap: 0.6em;
+  padding: 0.15em 0.15em 0.15em 0.8em;
+  border-radius: 2em;
+  background: #0f0a20d9;
   color: #fff6e6;
   font-family: var(--font-heading);
   font-style: italic;
 }
+
+.antic {
+  gap: 0.3em;
+  height: 1.9em;
+  min-height: 0;
+  padding: 0 0.75em;
+  border: 0;
+  border-radius: 2em;
+  background: var(--paper);
+  color: var(--ink);
+  font: 700 1em var(--font-sans);
+}
+
+.antic:is(:hover, [aria-pressed="true"]) { background: var(--gold); }
+.antic:focus-visible { outline: 2px solid var(--gold); }
 
 .player {
   --x: 2;

@@ -1,6 +1,6 @@
 // The house in cutaway, with everyone where they're standing.
 import icons { Icon }
-import ../art/bear { Bear }
+import ../art/bear { Bear, Pose }
 import ../art/costumes { Figure }
 import ../art/rooms { Backdrop }
 import ../game
@@ -11,6 +11,11 @@ import ./theories { Bubble }
 
 pub view House() {
   live eaten = Antic.all.filter(antic => game.party.has_eaten(antic))
+  live pose = if game.party.moves.last() is some(:antic(antic)) {
+    pose_for(antic)
+  } else {
+    Pose.standing
+  }
 
   <section class="house" aria-label="The party">
     <div class="floors">
@@ -18,7 +23,7 @@ pub view House() {
       for room in Room.all {
         <div class="room {room.name}">
           <Backdrop room={room} eaten={@eaten}/>
-          <span class="room-name">{room.title}</span>
+          <div class="room-name">{room.title} <AnticButton room={room}/></div>
         </div>
       }
       <svg
@@ -27,11 +32,38 @@ pub view House() {
         role="img"
         aria-label="You, {game.bear_room.where_in}"
       >
-        <Bear/>
+        <Bear pose={@pose}/>
       </svg>
       for guest in Guest.all { <Partygoer guest={guest}/> }
     </div>
   </section>
+}
+
+table pose_for(antic: Antic) -> Pose {
+  :salmon or :cake or :trifle => :eating
+  :dance                      => :dancing
+  :scratch                    => :scratching
+  :roar                       => :roaring
+}
+
+table invitation(room: Room) -> (Str, icons.Drawing) {
+  :library     => ("Scratch", icons.paw_print)
+  :balcony     => ("Roar", icons.moon)
+  :dining_room => ("Eat", icons.fish)
+  :ballroom    => ("Dance", icons.music)
+}
+
+view AnticButton(room: Room) {
+  (label, icon) = invitation(room)
+
+  <button
+    class="antic"
+    aria-pressed={game.attention == :room(room)}
+    on.click={game.approach(:room(room))}
+  >
+    <Icon name={icon}/>
+    {label}
+  </button>
 }
 
 view Partygoer(guest: Guest) {

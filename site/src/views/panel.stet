@@ -1,6 +1,7 @@
 // The card beside the house, which shows whatever the player is doing now.
 import icons { Icon }
 import ../game
+import ./antics { Antics }
 import ./conversation { Conversation }
 import ./reaction { Reaction }
 
@@ -12,8 +13,11 @@ pub view Panel() {
   >
     if game.party.phase == :reacting and game.party.moves.last() is some(move) {
       <Reaction move={move}/>
-    } else if game.attention is some(:guest(guest)) {
-      <Conversation guest={guest}/>
+    } else if game.attention is some(target) {
+      match target {
+        :guest(guest) => <Conversation guest={guest}/>
+        :room(room) => <Antics room={room}/>
+      }
       <button class="back ghost icon" aria-label="Step away" on.click={game.step_away()}>
         <Icon name={icons.x}/>
       </button>

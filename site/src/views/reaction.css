@@ -8,8 +8,6 @@
   color: #fff6e6;
 }
 
-.narration { font: italic 1.15rem/1.35 var(--font-heading); }
-
 .witnesses { display: grid; gap: 0.5rem; margin: 0; padding: 0; list-style: none; }
 .witnesses li { display: flex; align-items: start; gap: 0.6rem; animation: arrive 0.4s; }
 .witnesses .portrait { width: 2.4rem; height: 2.4rem; }

@@ -1,0 +1,33 @@
+// The panel for what there is to do in a room besides talk.
+import icons { Icon }
+import ../game
+import ../rules/house { Antic, Room }
+import ./choice { Choice }
+import ./wording { names }
+
+table temptation(room: Room) -> Str {
+  :library     => "There’s a spot between your shoulders that has itched since August. And there’s a bookcase."
+  :balcony     => "The moon is full, and it would be rude not to say anything."
+  :dining_room => "This is what you came for. There are little forks, which you assume are decorative."
+  :ballroom    => "They’re playing something slow. Your hind legs have ideas."
+}
+
+pub view Antics(room: Room) {
+  live audience = game.party.guests_in(room)
+  live options = Antic.all.filter(antic => antic.room == room and game.party.allows(:antic(antic)))
+
+  <h2 tabindex="-1" autofocus>{room.title}</h2>
+  if @options.is_empty() {
+    <p class="narration">"There’s nothing left but the garnish. You have been thorough."</p>
+    return
+  }
+
+  <p class="narration">{temptation(room)}</p>
+  <div class="choices">
+    for antic in @options { <Choice move={:antic(antic)} words={antic.label}/> }
+  </div>
+  <p class="aside earshot">
+    <Icon name={icons.eye}/>
+    if @audience.is_empty() { "Nobody is here to see." } else { "{names(@audience)} will see." }
+  </p>
+}
