@@ -18,7 +18,7 @@
 
 body { min-height: 100dvh; background: linear-gradient(var(--night), #33215a) fixed; }
 
-h2 { font-size: 1.4rem; }
+h2 { font: 700 1.5rem/1.2 var(--font-heading); letter-spacing: 0; }
 h2:focus { outline: none; }
 p, h1, h2, h3 { margin: 0; }
 

@@ -87,3 +87,38 @@ test "a confession does what its button says it will" with test_tabs {
   tab.click("Talk to Lou")
   expect tab.count(css(".confession")) == 0
 }
+
+test "the paddles follow the judges' theories" with test_tabs {
+  tab = open_tab("/")
+  expect tab.texts(css(".paddle")) == ["3", "3", "3"]
+    and tab.texts(css("#total")) == ["9 23 to win"]
+  say(tab, "Odile", "A film, for eleven seconds. I did my own stunt.")  // That's 12 of 23 points.
+  say(tab, "Pruitt", "Just up the hill.")                               // That's 5 of 21.
+  expect tab.texts(css(".paddle")) == ["5", "2", "3"]
+    and tab.texts(css("#total")) == ["10 23 to win"]
+  expect tab.texts(css(".change")) == ["−1"]
+  expect tab.texts(css("#clock")) == ["9:15 pm 10 moves left"]
+}
+
+test "a frightened guest costs a heart and a score, until they're talked round" with test_tabs {
+  tab = open_tab("/")
+  expect tab.count(css("[data-aim=Welcome] .filled")) == 3
+  say(tab, "Odile", "There’s a poster of me. It has one word on it, in capitals.")
+  expect tab.is_visible("You’ve scared Odile") and tab.texts(css(".paddle")) == ["0", "3", "3"]
+  expect tab.count(css("[data-aim=Welcome] .filled")) == 2
+  expect tab.texts(css("#guest-odile .bubble")) == ["A real bear!"]
+  say(tab, "Odile", "I don’t, really. I sit and look at the stars.")  // That's 20 of 35 points.
+  expect tab.is_visible("Nobody’s scared") and tab.texts(css(".paddle")) == ["6", "3", "3"]
+  expect tab.count(css("[data-aim=Welcome] .filled")) == 3
+}
+
+test "gossip is reported, with what it changed" with test_tabs {
+  tab = open_tab("/")
+  say(tab, "Bea", "It’s been coming along for nine years now.")
+  tab.click("Mingle on")
+  expect tab.texts(css(".rumor"))
+    == ["Imani tells everyone in the ballroom that you have had that coat for nine years."]
+  expect tab.texts(css(".sign b")) == ["Gary", "Wendell"]
+  expect tab.texts(css(".gain")) == ["Actor +8", "Bear +1", "Actor +4", "Bear +1"]
+  expect tab.count(css(".psst")) == 1 and tab.count(css("#guest-imani .psst")) == 1
+}

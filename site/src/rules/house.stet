@@ -18,6 +18,8 @@ pub table Antic | room: Room   | is_dish: Bool | label: Str {
   roar          | :balcony     | false         | "Say hello to the moon"
 }
 
+pub const dish_count: Int = Antic.all.count(antic => antic.is_dish)
+
 // What anyone who's watching learns.
 pub table Antic.shows(self) -> Fact {
   :salmon  => :raw_salmon

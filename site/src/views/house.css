@@ -114,6 +114,19 @@
 
 .guest:focus-visible { outline: 2px solid var(--gold); }
 
+.psst {
+  position: absolute;
+  top: 10.6em;
+  left: -0.6em;
+  padding: 0 0.45em;
+  border-radius: 0.7em 0.2em 0.7em 0.7em;
+  background: #fff;
+  color: var(--ink);
+  font: italic 700 1em/1.4 var(--font-heading);
+  rotate: -8deg;
+  animation: arrive 0.4s 1s backwards;
+}
+
 .name {
   display: flex;
   align-items: center;

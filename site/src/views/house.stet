@@ -7,6 +7,7 @@ import ../game
 import ../rules/guests { Guest }
 import ../rules/house { Antic, Room }
 import ../rules/mood { mood_of }
+import ../rules/recap { new_events }
 import ./theories { Bubble }
 
 pub view House() {
@@ -69,6 +70,8 @@ view AnticButton(room: Room) {
 view Partygoer(guest: Guest) {
   live spot = game.party.plan.spot_of(guest, game.party.turn)
   live mood = mood_of(game.party, guest)
+  live is_gossiping =
+    new_events(game.before, game.party).any(event => event.source == :gossip(guest))
 
   <button
     id="guest-{guest.name}"
@@ -80,6 +83,7 @@ view Partygoer(guest: Guest) {
   >
     <Bubble mind={game.party.mind(guest)}/>
     <svg viewBox="0 0 100 150" aria-hidden="true"><Figure guest={guest} mood={@mood}/></svg>
+    if @is_gossiping { <span class="psst">"psst…"</span> }
     <span class="name" class.judge={guest.is_judge()}>
       if guest.is_judge() { <Icon name={icons.gavel}/> }
       {guest.called}

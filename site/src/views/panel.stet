@@ -3,6 +3,7 @@ import icons { Icon }
 import ../game
 import ./antics { Antics }
 import ./conversation { Conversation }
+import ./lull { Lull }
 import ./reaction { Reaction }
 
 pub view Panel() {
@@ -22,7 +23,7 @@ pub view Panel() {
         <Icon name={icons.x}/>
       </button>
     } else {
-      <p>"Choose a guest to talk to."</p>
+      <Lull/>
     }
   </section>
 }

@@ -1,0 +1,57 @@
+// The panel between conversations: the premise at first, and after that the latest gossip.
+import icons { Icon }
+import ../game
+import ../rules/judging { score_to_beat }
+import ../rules/recap { new_events }
+import ./clock { time_at }
+import ./reaction { Witnesses }
+import ./wording { gists }
+
+pub view Lull() {
+  if game.party.turn == 0 {
+    <Premise/>
+  } else {
+    <h2 tabindex="-1" autofocus>"{time_at(game.party.turn)}. The party shuffles."</h2>
+    <Gossip/>
+  }
+  <p class="prompt"><Icon name={icons.pointer}/>"Choose a guest to talk to, or something to do."</p>
+}
+
+view Premise() {
+  <h2>"You are a bear."</h2>
+  <p class="narration">
+    "You came in for the buffet. It turns out to be a costume party, and everyone loves your suit. They have questions, and you can’t lie."
+  </p>
+  <ul class="aims">
+    <Aim icon={icons.award} title="Win Best Costume.">
+      "Pick truths that sound like an actor’s. You need {score_to_beat + 1} from the three judges by midnight."
+    </Aim>
+    <Aim icon={icons.heart} title="Stay welcome.">
+      "Watch the thought bubbles. If three guests are scared of a real bear at once, they’ll call the ranger."
+    </Aim>
+    <Aim icon={icons.fish} title="Have supper.">"There are three dishes. Mind who’s watching."</Aim>
+    <Aim icon={icons.paw_print} title="Find one person who can bear the truth.">
+      "When they start to suspect, most guests back away. One steps closer."
+    </Aim>
+  </ul>
+}
+
+view Aim(icon: icons.Drawing, title: Str, children: view()) {
+  <li><Icon name={icon}/><p><b>{title}</b> " " children()</p></li>
+}
+
+pub view Gossip() {
+  live rumors = new_events(game.before, game.party)
+
+  if @rumors.is_empty() {
+    <p class="narration">"Drinks are refilled. Nobody passes on anything about you."</p>
+  }
+  for i, rumor in @rumors key i {
+    :gossip(teller) = rumor.source else continue
+    <p class="rumor">
+      <b>{teller.called}</b>
+      " tells everyone {game.party.room_of(teller).where_in} that you {gists(rumor.facts)}."
+    </p>
+    <Witnesses event={rumor}/>
+  }
+}
