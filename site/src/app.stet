@@ -1,3 +1,5 @@
+import ./game
+import ./views/ceremony { Ceremony, Scorecard }
 import ./views/clock { TimeLeft }
 import ./views/house { House }
 import ./views/panel { Panel }
@@ -7,7 +9,9 @@ view Page() {
   <div class="page light">
     <header><h1>"Best Costume Goes to Bear"</h1><TimeLeft/></header>
     <main>
-      <div class="scene"><House/><Scoreboard/></div>
+      <div class="scene">
+        if game.party.phase == :over { <Ceremony/> <Scorecard/> } else { <House/> <Scoreboard/> }
+      </div>
       <Panel/>
     </main>
   </div>

@@ -1,5 +1,7 @@
 import test_tabs { css, open_tab }
-import ./helpers { act, confess, say }
+import ./helpers {
+  act, confess, perfect_evening, play_through, say, tied_evening, undone_by_gossip, won_in_absence,
+}
 
 test "the guests stand in their rooms, and take the bear for a neighbor" with test_tabs {
   tab = open_tab("/")
@@ -121,4 +123,51 @@ test "gossip is reported, with what it changed" with test_tabs {
   expect tab.texts(css(".sign b")) == ["Gary", "Wendell"]
   expect tab.texts(css(".gain")) == ["Actor +8", "Bear +1", "Actor +4", "Bear +1"]
   expect tab.count(css(".psst")) == 1 and tab.count(css("#guest-imani .psst")) == 1
+}
+
+test "a perfect evening ends with the prize, a welcome, supper and a friend" with test_tabs {
+  tab = open_tab("/")
+  play_through(tab, perfect_evening)
+  expect tab.texts(css("h2")) == ["Best Costume goes to Bear"]
+
+  // The judges' shares are 64 of 75, 60 of 71 and 44 of 55.
+  expect tab.texts(css(".placard")) == ["9", "8", "8"]
+  expect tab.texts(css("tbody td")).chunks(5).map(row => row.join(" ")) == [
+    "Bear, as is 9 8 8 25",
+    "Lou, as a lobster 7 7 8 22",
+    "Wendell, as a lighthouse 6 8 6 20",
+    "Imani, as Goldilocks 6 5 7 18",
+    "Gary, as a bear 2 5 1 8",
+  ]
+  expect tab.count(css(".achieved")) == 4 and tab.count(css(".friend")) == 1
+  expect tab.count(css(".rosette")) == 1 and tab.count(css(".rival")) == 0
+  expect tab.texts(css("#clock")) == ["Midnight"]
+}
+
+test "a tie on the displayed scores is shared" with test_tabs {
+  tab = open_tab("/")
+  play_through(tab, tied_evening)
+  expect tab.texts(css("h2")) == ["Best Costume goes to Bear and Lou"]
+  expect tab.texts(css("tbody td:last-child")) == ["22", "22", "20", "18", "8"]
+  expect tab.is_visible("You had 2 of the 3 dishes, and will dream of the rest all winter.")
+  expect tab.is_visible("One guest could have borne the truth. It was Lou.")
+}
+
+test "the prize follows the scores even if the bear is thrown out" with test_tabs {
+  tab = open_tab("/")
+  play_through(tab, won_in_absence)
+  expect tab.texts(css("h2")) == ["Best Costume goes to Bear"]
+  expect tab.texts(css(".achieved h3")) == ["The prize"]
+  expect tab.count(css(".beacon")) == 1
+}
+
+test "gossip that ends the evening is shown, and another party starts afresh" with test_tabs {
+  tab = open_tab("/")
+  play_through(tab, undone_by_gossip)
+  expect tab.texts(css("h2")) == ["Best Costume goes to Lou"]
+  expect tab.count(css(".achieved")) == 0 and tab.is_visible("The last straw")
+  tab.click("Go to another party")
+  expect tab.texts(css("#clock")) == ["9:00 pm 12 moves left"]
+  expect tab.texts(css(".guest.library .name")) == ["Pruitt", "Gary", "Wendell"]
+  expect tab.count(css("[data-dish]")) == 3
 }

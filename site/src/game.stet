@@ -6,15 +6,15 @@ import ./rules/party { Move, Party, replay }
 // What the player has walked up to. Looking costs nothing, so it isn't a move.
 pub type Attention = guest(Guest) | room(Room)
 
-const number = 1
-
+// A party's number is the seed for its plan.
+pub var number = 1
 var moves: List<Move> = []
 pub var attention: Attention? = none
 
-pub live party: Party = replay(number, @moves)
+pub live party: Party = replay(@number, @moves)
 
 // The party as it was one move ago, for showing what has changed.
-pub live before: Party = replay(number, @party.moves[..max(0, @party.moves.size - 1)])
+pub live before: Party = replay(@number, @party.moves[..max(0, @party.moves.size - 1)])
 
 pub live bear_room: Room = match @attention {
   some(:guest(guest)) => @party.room_of(guest)
@@ -35,3 +35,5 @@ pub fn approach(target: Attention) {
 }
 
 pub fn step_away() { @attention = none }
+
+pub fn start(party_number: Int) { (@number, @moves, @attention) = (party_number, [], none) }

@@ -1,4 +1,6 @@
 import test_tabs { BrowserTab, css }
+import ./rules/house { Room }
+import ./rules/party { Move }
 
 // Gives the answer that has these words.
 pub fn say(tab: BrowserTab, guest: Str, words: Str) {
@@ -16,3 +18,48 @@ pub fn confess(tab: BrowserTab, guest: Str) {
   tab.click("Talk to {guest}")
   tab.click(css(".confession"))
 }
+
+table room_button(room: Room) -> Str {
+  :library     => "Scratch"
+  :balcony     => "Roar"
+  :dining_room => "Eat"
+  :ballroom    => "Dance"
+}
+
+// Makes each move by the page's own buttons, and mingles after it.
+pub fn play_through(tab: BrowserTab, moves: [Move]) {
+  for move in moves {
+    match move {
+      :answer(guest, choice) => {
+        tab.click("Talk to {guest.called}")
+        tab.click(css(".choice:nth-child({choice + 1})"))
+      }
+      :confess(guest) => confess(tab, guest.called)
+      :antic(antic) => act(tab, room_button(antic.room), antic.label)
+      :mingle => continue
+    }
+
+    tab.click(css(".panel .primary"))
+  }
+}
+
+// These are whole evenings at the first party.
+pub const perfect_evening: List<Move> = [
+  :antic(:trifle), :answer(:lou, 0), :confess(:lou), :answer(:gary, 0), :antic(:salmon),
+  :antic(:cake), :antic(:dance), :antic(:scratch), :answer(:imani, 2), :answer(:wendell, 0),
+  :answer(:imani, 2), :answer(:odile, 1),
+]
+
+pub const tied_evening: List<Move> = [
+  :answer(:gary, 2), :antic(:scratch), :antic(:cake), :antic(:trifle), :answer(:odile, 0),
+  :answer(:lou, 2), :antic(:roar), :answer(:imani, 2), :answer(:odile, 1), :antic(:roar),
+  :answer(:odile, 2), :antic(:dance),
+]
+
+pub const won_in_absence: List<Move> = [
+  :antic(:roar), :antic(:cake), :antic(:trifle), :answer(:imani, 2), :antic(:scratch),
+  :antic(:dance), :answer(:wendell, 0), :answer(:pruitt, 1), :answer(:wendell, 1),
+  :answer(:odile, 1), :answer(:gary, 1),
+]
+
+pub const undone_by_gossip: List<Move> = [:antic(:cake), :answer(:gary, 1), :answer(:gary, 2)]

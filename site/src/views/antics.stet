@@ -3,7 +3,7 @@ import icons { Icon }
 import ../game
 import ../rules/house { Antic, Room }
 import ./choice { Choice }
-import ./wording { names }
+import ../rules/wording { names }
 
 table temptation(room: Room) -> Str {
   :library     => "There’s a spot between your shoulders that has itched since August. And there’s a bookcase."

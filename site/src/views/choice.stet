@@ -1,7 +1,7 @@
 // The buttons that make moves.
 import ../game
 import ../rules/party { Move }
-import ./wording { names }
+import ../rules/wording { names }
 
 // The second half of a double click is ignored, since it would land on whatever is drawn next.
 pub view MoveButton(move: Move, children: view(), ...button) {

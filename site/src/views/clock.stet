@@ -8,13 +8,18 @@ expect time_at(0) == "9:00 pm" and time_at(11) == "11:45 pm"
 
 pub view TimeLeft() {
   live spent = game.party.moves.count(move => move != :mingle)
+  live is_midnight = @spent == turn_count and game.party.phase == :over
 
   <p id="clock">
-    <b>{time_at(game.party.turn)}</b>
+    <b>
+      if @is_midnight { "Midnight" } else { {time_at(game.party.turn)} }
+    </b>
     " "
     <span class="candles" aria-hidden="true">
       for turn in 0..turn_count { <span class.lit={turn >= @spent}></span> }
     </span>
-    <span>"{(turn_count - @spent).with_noun("move", "moves")} left"</span>
+    if game.party.phase != :over {
+      <span>"{(turn_count - @spent).with_noun("move", "moves")} left"</span>
+    }
   </p>
 }

@@ -10,7 +10,7 @@ import ../script/lines { Question }
 import ../script/script { part_of }
 import ./choice { Choice, MoveButton }
 import ./theories { Bars }
-import ./wording { names }
+import ../rules/wording { names }
 
 pub view Conversation(guest: Guest) {
   <Introduction guest={guest}/>

@@ -5,7 +5,7 @@ import ../rules/judging { score_to_beat }
 import ../rules/recap { new_events }
 import ./clock { time_at }
 import ./reaction { Witnesses }
-import ./wording { gists }
+import ../rules/wording { gists }
 
 pub view Lull() {
   if game.party.turn == 0 {

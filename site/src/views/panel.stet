@@ -3,6 +3,7 @@ import icons { Icon }
 import ../game
 import ./antics { Antics }
 import ./conversation { Conversation }
+import ./epilogue { Epilogue }
 import ./lull { Lull }
 import ./reaction { Reaction }
 
@@ -12,7 +13,9 @@ pub view Panel() {
     aria-label="What’s happening"
     key={(game.party.moves.size, game.attention)}
   >
-    if game.party.phase == :reacting and game.party.moves.last() is some(move) {
+    if game.party.phase == :over {
+      <Epilogue/>
+    } else if game.party.phase == :reacting and game.party.moves.last() is some(move) {
       <Reaction move={move}/>
     } else if game.attention is some(target) {
       match target {

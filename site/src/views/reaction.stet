@@ -3,11 +3,17 @@ import ../art/costumes { Portrait }
 import ../game
 import ../rules/grapevine { Event }
 import ../rules/mood { mood_of }
-import ../rules/party { Move }
+import ../rules/party { Move, Party }
+import ../rules/plan { turn_count }
 import ../rules/recap { Takeaway, exchange, narration, new_events, takeaways }
 import ./choice { MoveButton }
 import ./theories { Gains }
-import ./wording { gists }
+import ../rules/wording { gists }
+
+fn onward(party: Party) -> Str {
+  if not party.is_welcome() { return "Face the music" }
+  if party.turn == turn_count - 1 { "Hear the results" } else { "Mingle on" }
+}
 
 pub view Reaction(move: Move) {
   <div id="reaction" class="stack">
@@ -22,7 +28,7 @@ pub view Reaction(move: Move) {
     for i, event in new_events(game.before, game.party) key i { <Witnesses event={event}/> }
   </div>
   <MoveButton move={:mingle} class="primary" aria-describedby="reaction" autofocus>
-    "Mingle on"
+    {onward(game.party)}
   </MoveButton>
 }
 

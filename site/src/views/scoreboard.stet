@@ -7,7 +7,7 @@ import ../rules/house { dish_count }
 import ../rules/judging { bear_card, score, score_to_beat }
 import ../rules/mood { mood_of }
 import ../rules/party { fright_limit }
-import ./wording { names }
+import ../rules/wording { names }
 
 pub view Scoreboard() {
   live total = bear_card(game.party).total()

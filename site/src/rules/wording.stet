@@ -1,5 +1,6 @@
-import ../rules/guests { Guest }
-import ../rules/story { Fact }
+// Puts lists into sentences.
+import ./guests { Guest }
+import ./story { Fact }
 
 pub fn joined(parts: [Text]) -> Text {
   last = parts.last() else return ""

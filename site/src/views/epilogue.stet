@@ -1,0 +1,43 @@
+// The panel that says how the evening turned out.
+import icons { Icon }
+import ../game
+import ../rules/ending {
+  Outcome, announcement, friend_outcome, prize_outcome, supper_outcome, welcome_outcome,
+}
+import ../rules/recap { new_events }
+import ./lull { Gossip }
+
+pub view Epilogue() {
+  <h2 tabindex="-1" autofocus>{announcement(game.party)}</h2>
+  <ul class="outcomes">
+    <Result title="The prize" icon={icons.award} outcome={prize_outcome(game.party)}/>
+    <Result title="Your welcome" icon={icons.heart} outcome={welcome_outcome(game.party)}/>
+    <Result title="Supper" icon={icons.fish} outcome={supper_outcome(game.party)}/>
+    <Result title="A friend" icon={icons.paw_print} outcome={friend_outcome(game.party)}/>
+  </ul>
+  if not new_events(game.before, game.party).is_empty() {
+    <h3>"The last straw"</h3>
+    <Gossip/>
+  }
+  <div class="row">
+    <button class="primary" on.click={if event.click_count < 2 { game.start(game.number + 1) }}>
+      "Go to another party"
+    </button>
+    <button on.click={if event.click_count < 2 { game.start(game.number) }}>
+      "Try this one again"
+    </button>
+  </div>
+}
+
+view Result(title: Str, icon: icons.Drawing, outcome: Outcome) {
+  <li class.achieved={outcome.is_achieved}>
+    <span
+      class="medal"
+      role="img"
+      aria-label={if outcome.is_achieved { "Achieved" } else { "Missed" }}
+    >
+      <Icon name={icon}/>
+    </span>
+    <div><h3>{title}</h3><p>{outcome.words}</p></div>
+  </li>
+}
