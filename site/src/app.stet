@@ -1,18 +1,23 @@
+import widgets/dialog
+import widgets/tooltips
 import ./game
 import ./views/ceremony { Ceremony, Scorecard }
 import ./views/clock { TimeLeft }
 import ./views/house { House }
 import ./views/panel { Panel }
 import ./views/scoreboard { Scoreboard }
+import ./views/toolbar { Toolbar }
 
 view Page() {
   <div class="page light">
-    <header><h1>"Best Costume Goes to Bear"</h1><TimeLeft/></header>
+    <header><h1>"Best Costume Goes to Bear"</h1><TimeLeft/><Toolbar/></header>
     <main>
       <div class="scene">
         if game.party.phase == :over { <Ceremony/> <Scorecard/> } else { <House/> <Scoreboard/> }
       </div>
       <Panel/>
     </main>
+    <dialog.ConfirmDialog/>
+    <tooltips.Tooltips/>
   </div>
 }

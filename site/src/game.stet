@@ -1,4 +1,6 @@
-// The game's state. Only the moves are stored, and the party is whatever they lead to.
+// The game's state. Only the moves are saved, and the party is whatever they lead to.
+import json { Json }
+import storage
 import ./rules/guests { Guest }
 import ./rules/house { Room }
 import ./rules/party { Move, Party, replay }
@@ -7,11 +9,16 @@ import ./rules/party { Move, Party, replay }
 pub type Attention = guest(Guest) | room(Room)
 
 // A party's number is the seed for its plan.
-pub var number = 1
-var moves: List<Move> = []
+data Saved { number: Int = 1, moves: List<Move> = [] }
+Saved is Json
+
 pub var attention: Attention? = none
 
-pub live party: Party = replay(@number, @moves)
+live store = storage.slot("party", Saved {}, on.outside_change: step_away())
+
+pub live number = @store.value.number
+
+pub live party: Party = replay(@number, @store.value.moves)
 
 // The party as it was one move ago, for showing what has changed.
 pub live before: Party = replay(@number, @party.moves[..max(0, @party.moves.size - 1)])
@@ -24,7 +31,7 @@ pub live bear_room: Room = match @attention {
 
 pub fn play(move: Move) {
   if not @party.allows(move) { return }
-  @moves.push(move)
+  @store.change(saved => saved.moves.push(move))
   @attention = none
 }
 
@@ -36,4 +43,7 @@ pub fn approach(target: Attention) {
 
 pub fn step_away() { @attention = none }
 
-pub fn start(party_number: Int) { (@number, @moves, @attention) = (party_number, [], none) }
+pub fn start(party_number: Int) {
+  @store.set(Saved { number: party_number })
+  step_away()
+}

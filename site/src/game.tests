@@ -1,0 +1,68 @@
+import test_tabs { css, open_blank_tab, open_tab, wait }
+import ./helpers { say }
+
+with test_tabs
+
+const film = "A film, for eleven seconds. I did my own stunt."
+
+test "a reload comes back to the same moment, and counts nothing again" {
+  tab = open_tab("/")
+  say(tab, "Odile", film)
+  tab.reload()
+  expect tab.is_visible(film) and tab.texts(css(".paddle")) == ["5", "3", "3"]
+  expect tab.count(css(".player.balcony")) == 1
+  tab.click("Mingle on")
+  tab.reload()
+  expect tab.texts(css("#clock")) == ["9:15 pm 11 moves left"]
+}
+
+test "a double click makes one move" {
+  tab = open_tab("/")
+  tab.click("Talk to Odile")
+  tab.double_click(css(".choice .words", text: film))
+  expect tab.is_visible("Mingle on") and tab.texts(css("#clock")) == ["9:00 pm 11 moves left"]
+}
+
+test "starting over asks first" {
+  tab = open_tab("/")
+  expect tab.is_disabled("Start over")
+  say(tab, "Odile", film)
+  tab.click("Start over")
+  tab.click("Keep playing")
+  expect tab.is_visible(film)
+  tab.click("Start over")
+  tab.click("Start again")
+  expect tab.is_visible("You are a bear.") and tab.texts(css(".paddle")) == ["3", "3", "3"]
+}
+
+test "a move in another tab closes a question that's out of date" {
+  (first, second) = (open_tab("/"), open_tab("/"))
+  second.click("Talk to Odile")
+  expect second.count(css(".choice")) == 3
+  say(first, "Odile", film)
+  first.click("Mingle on")
+  wait(1s)
+  expect second.count(css(".choice")) == 0
+  expect second.texts(css(".paddle")) == ["5", "3", "3"]
+}
+
+test "a damaged save starts the first party" {
+  tab = open_blank_tab()
+  tab.store(:local, "party", `{"moves": [7`)
+  tab.visit("/")
+  expect tab.is_visible("You are a bear.")
+}
+
+test "the game goes on when it can't be saved" {
+  tab = open_tab("/")
+  tab.set_storage_full(true)
+  say(tab, "Odile", film)
+  tab.click("Mingle on")
+  expect tab.texts(css("#clock")) == ["9:15 pm 11 moves left"]
+}
+
+test "random clicking breaks nothing" {
+  set_time_limit(120s)
+  tab = open_tab("/")
+  tab.run_random_steps(60)
+}

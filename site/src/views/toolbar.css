@@ -1,0 +1,4 @@
+.toolbar { display: flex; gap: 0.3rem; margin-inline-start: 0.75rem; }
+.toolbar > button { background: #ffffff1a; color: var(--paper); }
+.toolbar > button:hover:enabled { background: #ffffff38; }
+.toolbar > button:focus-visible { outline: 2px solid var(--gold); }

@@ -1,0 +1,30 @@
+import icons { Icon }
+import widgets/dialog
+import ../game
+
+action start_over() {
+  skip if running
+
+  is_sure = game.party.phase == :over
+    or await dialog.confirm(
+      "Start this party again?",
+      detail: "Everyone will forget you.",
+      accept: "Start again",
+      decline: "Keep playing",
+    )
+  if is_sure { game.start(game.number) }
+}
+
+pub view Toolbar() {
+  <div class="toolbar">
+    <button
+      class="ghost icon"
+      aria-label="Start over"
+      data-tip="Start over"
+      disabled={game.party.moves.is_empty()}
+      on.click={start_over()}
+    >
+      <Icon name={icons.rotate_ccw}/>
+    </button>
+  </div>
+}
