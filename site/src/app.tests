@@ -171,3 +171,29 @@ test "gossip that ends the evening is shown, and another party starts afresh" wi
   expect tab.texts(css(".guest.library .name")) == ["Pruitt", "Gary", "Wendell"]
   expect tab.count(css("[data-dish]")) == 3
 }
+
+test "a guest's notes give each fact's source, and add up to their bars" with test_tabs {
+  tab = open_tab("/")
+  tab.click("Talk to Wendell")
+  expect tab.is_visible("Wendell knows nothing about you yet.")
+  play_through(tab, [:antic(:salmon), :answer(:bea, 2), :answer(:wendell, 0)])
+  tab.click("Talk to Bea")
+  tab.click(css("summary", text: "Bea knows 2 things about you"))
+  expect tab.texts(css(".notes p")) == [
+    "You have had that coat for nine years (heard from you)",
+    "You are followed by photographers (heard from Odile)",
+  ]
+  expect tab.texts(css(".notes .gain")) == ["Actor +4", "Bear +2", "Actor +4", "Bear +2"]
+  expect tab.texts(css(".bars dd")) == ["13", "8", "3", "4"]
+}
+
+test "the life story marks who knows what" with test_tabs {
+  tab = open_tab("/")
+  act(tab, "Eat", "Eat the salmon")
+  tab.click("Life story")
+  expect tab.count(css(".story li")) == 38
+  expect tab.texts(css(".story li:has(mark)"))
+    == ["You eat salmon whole, head first, and raw if possible. Known to Pruitt and Wendell"]
+  tab.click("Close")
+  expect tab.count(css(".story li")) == 0
+}

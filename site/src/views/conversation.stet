@@ -9,6 +9,7 @@ import ../rules/story { in_full }
 import ../script/lines { Question }
 import ../script/script { part_of }
 import ./choice { Choice, MoveButton }
+import ./dossier { Dossier }
 import ./theories { Bars }
 import ../rules/wording { names }
 
@@ -27,6 +28,7 @@ pub view Conversation(guest: Guest) {
     </p>
   }
   if game.party.allows(:confess(guest)) { <Confession guest={guest}/> }
+  <Dossier mind={game.party.mind(guest)}/>
 }
 
 view Confession(guest: Guest) {

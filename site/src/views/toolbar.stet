@@ -1,6 +1,12 @@
 import icons { Icon }
 import widgets/dialog
 import ../game
+import ./drawer { Drawer }
+import ./life_story { LifeStory }
+
+type Reading = life_story
+
+var reading: Reading? = none
 
 action start_over() {
   skip if running
@@ -17,6 +23,7 @@ action start_over() {
 
 pub view Toolbar() {
   <div class="toolbar">
+    <button class="ghost" aria-label="Life story" on.click={@reading = :life_story}><Icon name={icons.book_open}/><span class="wide-only">"Life story"</span></button>
     <button
       class="ghost icon"
       aria-label="Start over"
@@ -27,4 +34,7 @@ pub view Toolbar() {
       <Icon name={icons.rotate_ccw}/>
     </button>
   </div>
+  if @reading == :life_story {
+    <Drawer title="Your life story" on.close={@reading = none}><LifeStory/></Drawer>
+  }
 }

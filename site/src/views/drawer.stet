@@ -1,0 +1,14 @@
+import icons { Icon }
+import widgets/dialog
+
+pub view Drawer(title: Str, children: view(), on.close) {
+  <dialog.Sheet side={:right} class="drawer" aria-label={title} on.close={on.close()}>
+    <div class="contents">
+      <div class="top">
+        <h2>{title}</h2>
+        <button class="ghost icon" aria-label="Close" on.click={on.close()}><Icon name={icons.x}/></button>
+      </div>
+      children()
+    </div>
+  </dialog.Sheet>
+}
