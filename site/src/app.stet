@@ -1,6 +1,7 @@
 import widgets/dialog
 import widgets/tooltips
 import ./game
+import ./keys
 import ./views/ceremony { Ceremony, Scorecard }
 import ./views/clock { TimeLeft }
 import ./views/house { House }
@@ -9,7 +10,7 @@ import ./views/scoreboard { Scoreboard }
 import ./views/toolbar { Toolbar }
 
 view Page() {
-  <div class="page light">
+  <div class="page light" on.keydown={keys.press(event)}>
     <header><h1>"Best Costume Goes to Bear"</h1><TimeLeft/><Toolbar/></header>
     <main>
       <div class="scene">

@@ -14,7 +14,7 @@ Saved is Json
 
 pub var attention: Attention? = none
 
-live store = storage.slot("party", Saved {}, on.outside_change: step_away())
+live store = storage.slot("party", Saved {}, on.outside_change: @attention = none)
 
 pub live number = @store.value.number
 
@@ -30,6 +30,11 @@ pub live bear_room: Room = match @attention {
 }
 
 pub fn play(move: Move) {
+  record(move)
+  if move == :mingle and @party.phase == :choosing { Window.focus("news") }
+}
+
+fn record(move: Move) {
   if not @party.allows(move) { return }
   @store.change(saved => saved.moves.push(move))
   @attention = none
@@ -37,13 +42,20 @@ pub fn play(move: Move) {
 
 // Walking off in the middle of a reaction lets the evening move on.
 pub fn approach(target: Attention) {
-  play(:mingle)
+  record(:mingle)
   if @party.phase == :choosing { @attention = target }
 }
 
-pub fn step_away() { @attention = none }
+// The panel is about to be redrawn, so the focus goes back to the button that opened it.
+pub fn step_away() {
+  match @attention.take() {
+    some(:guest(guest)) => Window.focus("guest-{guest.name}")
+    some(:room(room)) => Window.focus("antic-{room.name}")
+    none => {}
+  }
+}
 
 pub fn start(party_number: Int) {
   @store.set(Saved { number: party_number })
-  step_away()
+  @attention = none
 }

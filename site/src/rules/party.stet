@@ -58,6 +58,10 @@ pub fn Party.offered(self, guest: Guest, choice: Int) -> read Answer? {
 
 pub fn Party.has_eaten(self, dish: Antic) -> Bool { dish.is_dish and @moves.has(:antic(dish)) }
 
+pub fn Party.antics_in(self, room: Room) -> List<Antic> {
+  Antic.all.filter(antic => antic.room == room and not @has_eaten(antic))
+}
+
 pub fn Party.dishes_eaten(self) -> Int { Antic.all.count(antic => @has_eaten(antic)) }
 
 pub fn Party.is_frightened(self, guest: Guest) -> Bool {

@@ -1,7 +1,7 @@
 // The panel for what there is to do in a room besides talk.
 import icons { Icon }
 import ../game
-import ../rules/house { Antic, Room }
+import ../rules/house { Room }
 import ./choice { Choice }
 import ../rules/wording { names }
 
@@ -14,7 +14,7 @@ table temptation(room: Room) -> Str {
 
 pub view Antics(room: Room) {
   live audience = game.party.guests_in(room)
-  live options = Antic.all.filter(antic => antic.room == room and game.party.allows(:antic(antic)))
+  live options = game.party.antics_in(room)
 
   <h2 tabindex="-1" autofocus>{room.title}</h2>
   if @options.is_empty() {

@@ -18,7 +18,9 @@ pub view Dossier(mind: Mind) {
   }
 
   <details>
-    <summary>"{mind.guest.called} knows {mind.notes.size.with_noun("thing", "things")} about you"</summary>
+    <summary>
+      "{mind.guest.called} knows {mind.notes.size.with_noun("thing", "things")} about you"
+    </summary>
     <ul class="notes">
       for note in mind.notes key note.fact {
         <li>

@@ -6,7 +6,9 @@ pub view Drawer(title: Str, children: view(), on.close) {
     <div class="contents">
       <div class="top">
         <h2>{title}</h2>
-        <button class="ghost icon" aria-label="Close" on.click={on.close()}><Icon name={icons.x}/></button>
+        <button class="ghost icon" aria-label="Close" on.click={on.close()}>
+          <Icon name={icons.x}/>
+        </button>
       </div>
       children()
     </div>

@@ -58,6 +58,7 @@ view AnticButton(room: Room) {
   (label, icon) = invitation(room)
 
   <button
+    id="antic-{room.name}"
     class="antic"
     aria-pressed={game.attention == :room(room)}
     on.click={game.approach(:room(room))}

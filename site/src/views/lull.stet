@@ -7,12 +7,22 @@ import ./clock { time_at }
 import ./reaction { Witnesses }
 import ../rules/wording { gists }
 
+const tips: List<Text> = [
+  "Everyone in the room hears your answer, so talk where the judges are.",
+  "A fact only counts once for each guest. Watch for “old news” under an answer.",
+  "Bear points raise a judge’s score too, right up until Bear takes the lead.",
+  "Neighborly answers calm people down, but nobody gives a prize to a neighbor.",
+  "A guest who’s uneasy isn’t the one. Look for someone curious.",
+  "The buffet is safest when the guests nearby are sure that you’re an actor.",
+]
+
 pub view Lull() {
   if game.party.turn == 0 {
     <Premise/>
   } else {
-    <h2 tabindex="-1" autofocus>"{time_at(game.party.turn)}. The party shuffles."</h2>
+    <h2 id="news" tabindex="-1">"{time_at(game.party.turn)}. The party shuffles."</h2>
     <Gossip/>
+    <p class="aside"><b>"Tip:"</b> " {tips[(game.party.turn - 1) % tips.size]}"</p>
   }
   <p class="prompt"><Icon name={icons.pointer}/>"Choose a guest to talk to, or something to do."</p>
 }

@@ -1,12 +1,10 @@
 import icons { Icon }
 import widgets/dialog
 import ../game
+import ../keys
 import ./drawer { Drawer }
+import ./help { Help }
 import ./life_story { LifeStory }
-
-type Reading = life_story
-
-var reading: Reading? = none
 
 action start_over() {
   skip if running
@@ -23,7 +21,9 @@ action start_over() {
 
 pub view Toolbar() {
   <div class="toolbar">
-    <button class="ghost" aria-label="Life story" on.click={@reading = :life_story}><Icon name={icons.book_open}/><span class="wide-only">"Life story"</span></button>
+    <button class="ghost" aria-label="Life story" on.click={keys.open(:life_story)}>
+      <Icon name={icons.book_open}/><span class="wide-only">"Life story"</span>
+    </button>
     <button
       class="ghost icon"
       aria-label="Start over"
@@ -33,8 +33,20 @@ pub view Toolbar() {
     >
       <Icon name={icons.rotate_ccw}/>
     </button>
+    <button
+      class="ghost icon"
+      aria-label="How to play"
+      data-tip="How to play"
+      on.click={keys.open(:help)}
+    >
+      <Icon name={icons.circle_question_mark}/>
+    </button>
   </div>
-  if @reading == :life_story {
-    <Drawer title="Your life story" on.close={@reading = none}><LifeStory/></Drawer>
+  match keys.reading {
+    some(:life_story) => <Drawer title="Your life story" on.close={keys.close()}>
+      <LifeStory/>
+    </Drawer>
+    some(:help) => <Drawer title="How to play" on.close={keys.close()}><Help/></Drawer>
+    none => {}
   }
 }

@@ -1,0 +1,45 @@
+import test_tabs { css, open_tab, role }
+
+with test_tabs
+
+test "a turn can be played from the keyboard" {
+  tab = open_tab("/")
+  tab.press_in("Talk to Odile", "enter")
+  tab.press("2")
+  expect tab.is_visible("A film, for eleven seconds. I did my own stunt.")
+  tab.press("2")
+  expect tab.is_focused("Mingle on") and tab.texts(css("#clock")) == ["9:00 pm 11 moves left"]
+  tab.press("enter")
+  expect tab.is_visible("9:15 pm. The party shuffles.")
+}
+
+test "the numbers follow the dishes that are left" {
+  tab = open_tab("/")
+  for _ in 0..2 {
+    tab.click("Eat")
+    tab.press("1")
+  }
+
+  expect tab.count(css("[data-dish]")) == 1 and tab.count(css("[data-dish=trifle]")) == 1
+  tab.click("Eat")
+  tab.press("2")
+  expect tab.texts(css("#clock")) == ["9:30 pm 10 moves left"]
+}
+
+test "stepping away costs nothing, and gives the focus back" {
+  tab = open_tab("/")
+  tab.click("Talk to Bea")
+  tab.press("escape")
+  expect tab.is_focused("Talk to Bea") and tab.count(css(".choice")) == 0
+  expect tab.texts(css("#clock")) == ["9:00 pm 12 moves left"]
+}
+
+test "no answer is given while a drawer is open" {
+  tab = open_tab("/")
+  tab.click("Talk to Bea")
+  tab.press("?")
+  expect tab.is_visible(role(:dialog, "How to play"))
+  tab.press("1")
+  tab.press("escape")
+  expect not tab.is_visible(role(:dialog, "How to play")) and tab.count(css(".choice")) == 3
+}

@@ -1,0 +1,36 @@
+import widgets/shortcuts
+import ../keys
+import ../rules/judging { score_to_beat }
+
+pub view Help() {
+  <h3>"An evening"</h3>
+  <p>
+    "You have twelve moves. Each is an answer, an antic or a whisper. Walking up to someone costs nothing, so hear their question before you commit."
+  </p>
+  <h3>"Theories"</h3>
+  <p>
+    "Every guest weighs four: "
+    <b class="actor">"an actor"</b> ", "
+    <b class="neighbor">"an eccentric neighbor"</b> ", "
+    <b class="hunch">"a hunch of their own"</b> " and " <b class="bear">"a real bear"</b>
+    ". Each fact that they learn adds points to some of them, once and only once. A fact counts double toward Actor if it’s on their soft spot, and double toward Bear if they have a sharp eye for it."
+  </p>
+  <h3>"Who finds out"</h3>
+  <p>
+    "Everyone in the room hears an answer and sees an antic. After each move two guests change rooms, and they may pass on the juiciest thing that they had from you."
+  </p>
+  <h3>"The prize"</h3>
+  <p>
+    "A judge’s score is the share of their points that Actor and Bear have between them, rounded to a whole number out of 10. So a little Bear helps. But if Bear takes the lead, they see no costume, and give 0. The highest total wins, a tie is shared, and the lobster has {score_to_beat}."
+  </p>
+  <h3>"Your welcome"</h3>
+  <p>
+    "A guest is scared while Bear is in the lead, and you can talk them round. If three are scared at once, the evening is over."
+  </p>
+  <h3>"A friend"</h3>
+  <p>
+    "Guests start to suspect when Bear has three quarters of the leader’s points. Most turn uneasy, but one turns curious. That one isn’t a judge, never gossips, and can’t be scared. Whisper the truth to them while they suspect."
+  </p>
+  <h3>"Keys"</h3>
+  <shortcuts.Sheet commands={keys.commands}/>
+}
