@@ -16,7 +16,7 @@
   --bear: #bd3a17;
 }
 
-body { min-height: 100dvh; background: linear-gradient(var(--night), #33215a) fixed; }
+body { min-height: 100dvh; background: #33215a linear-gradient(var(--night), #33215a) no-repeat; }
 
 h2 { font: 700 1.5rem/1.2 var(--font-heading); letter-spacing: 0; }
 h2:focus { outline: none; }

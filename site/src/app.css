@@ -14,3 +14,19 @@ h1 { flex: 1; color: var(--gold); font-size: 1.65rem; font-style: italic; }
 main { display: grid; grid-template-columns: minmax(0, 1fr) 25rem; align-items: start; gap: 1rem; }
 main > :global(.panel) { max-height: calc(100dvh - 4.25rem); }
 .scene { display: grid; gap: 0.75rem; }
+
+@media (width < 960px) {
+  .page { max-width: 52rem; padding-inline: 0.6rem; }
+  main { grid-template-columns: minmax(0, 1fr); gap: 0.6rem; }
+  main > :global(.panel) { max-height: none; }
+  .scene { display: contents; }
+  .scene > :global(.scoreboard) { order: -2; }
+  .scene > :global(.scorecard) { order: 1; }
+  .panel-first > :global(.panel) { order: -1; }
+}
+
+@media (width < 760px) {
+  header { flex-wrap: wrap; gap: 0.2rem; padding-block: 0.5rem; }
+  h1 { font-size: 1.2rem; white-space: nowrap; }
+  header > :global(#clock) { order: 1; width: 100%; }
+}

@@ -12,7 +12,7 @@ import ./views/toolbar { Toolbar }
 view Page() {
   <div class="page light" on.keydown={keys.press(event)}>
     <header><h1>"Best Costume Goes to Bear"</h1><TimeLeft/><Toolbar/></header>
-    <main>
+    <main id="top" class.panel-first={not game.is_engaged and game.party.phase != :over}>
       <div class="scene">
         if game.party.phase == :over { <Ceremony/> <Scorecard/> } else { <House/> <Scoreboard/> }
       </div>

@@ -1,4 +1,4 @@
-import test_tabs { css, open_tab }
+import test_tabs { css, open_tab, wait }
 import ./helpers {
   act, confess, perfect_evening, play_through, say, tied_evening, undone_by_gossip, won_in_absence,
 }
@@ -33,7 +33,7 @@ test "an answer moves the theories of those who hear it" with test_tabs {
   say(tab, "Odile", "A film, for eleven seconds. I did my own stunt.")
   expect tab.is_visible("Eleven seconds, and I’m sure you stole the picture.")
   expect tab.texts(css(".gain")) == ["Actor +5", "Bear +2", "Actor +5", "Chef +4", "Bear +1"]
-  expect tab.texts(css(".balcony .bubble")) == ["Actor?", "Actor?"]
+  expect tab.texts(css(".guest.balcony .bubble")) == ["Actor?", "Actor?"]
   expect tab.count(css(".bubble", text: "Neighbor?")) == 5
   tab.click("Mingle on")
   tab.click("Talk to Lou")
@@ -196,4 +196,19 @@ test "the life story marks who knows what" with test_tabs {
     == ["You eat salmon whole, head first, and raw if possible. Known to Pruitt and Wendell"]
   tab.click("Close")
   expect tab.count(css(".story li")) == 0
+}
+
+test "a phone shows the bear's room above the question, and nothing overflows" with test_tabs {
+  tab = open_tab("/")
+  tab.resize(360, 740)
+  expect not tab.overflows_horizontally(css("html"))
+  tab.click("Talk to Gary")
+  wait(2s)
+  gary = tab.bounding_box("Talk to Gary")
+  expect gary.y >= 0.0 and gary.y + gary.height <= tab.bounding_box(css(".panel")).y
+  expect tab.bounding_box(css(".speech")).y < 740.0
+  expect not tab.overflows_horizontally(css("html"))
+  tab.click("Step away")
+  play_through(tab, undone_by_gossip)
+  expect not tab.overflows_horizontally(css("html"))
 }

@@ -23,6 +23,9 @@ pub live party: Party = replay(@number, @store.value.moves)
 // The party as it was one move ago, for showing what has changed.
 pub live before: Party = replay(@number, @party.moves[..max(0, @party.moves.size - 1)])
 
+// Whether the player is busy in one room, which is then all that a phone shows.
+pub live is_engaged = @attention is not none or @party.phase == :reacting
+
 pub live bear_room: Room = match @attention {
   some(:guest(guest)) => @party.room_of(guest)
   some(:room(room)) => room
@@ -43,7 +46,9 @@ fn record(move: Move) {
 // Walking off in the middle of a reaction lets the evening move on.
 pub fn approach(target: Attention) {
   record(:mingle)
-  if @party.phase == :choosing { @attention = target }
+  if @party.phase != :choosing { return }
+  @attention = target
+  Window.scroll_to("top")
 }
 
 // The panel is about to be redrawn, so the focus goes back to the button that opened it.

@@ -3,3 +3,7 @@
 
 .scorecard { --background: var(--paper); --card: var(--paper); overflow: hidden; border-radius: 1rem; background: var(--paper); padding: 0.3rem 0.8rem; color: var(--ink); }
 .scorecard :global(td:last-child) { font-weight: 700; }
+
+@media (width < 600px) {
+  .scorecard :global(:is(th, td)) { padding-inline: 0.3rem; white-space: normal; }
+}

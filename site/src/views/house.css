@@ -1,5 +1,5 @@
 /* Everything here is measured in --u, the unit in which a room is 420 by 290. */
-.house { container-type: inline-size; user-select: none; }
+.house { position: relative; container-type: inline-size; user-select: none; }
 
 .floors {
   --u: calc(100cqw / 840);
@@ -147,3 +147,16 @@
 }
 
 @keyframes tremble { to { translate: 0.12em 0; } }
+
+/* A phone stacks the rooms, and closes in on the bear's while it's busy. */
+@media (width < 600px) {
+  .house { overflow: clip; border-radius: 0.75rem; }
+  .house.close-up { aspect-ratio: 420 / 290; min-height: 0; }
+  .floors { --u: calc(100cqw / 420); --roof: 0; height: calc(1160 * var(--u)); }
+  .close-up .floors { position: absolute; width: 100%; top: calc(var(--row) * -290 * var(--u)); }
+  .roof { display: none; }
+  .balcony { --column: 0; --row: 1; }
+  .dining_room { --row: 2; }
+  .ballroom { --column: 0; --row: 3; }
+  .antic { height: 2.4em; }
+}

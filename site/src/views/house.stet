@@ -18,8 +18,8 @@ pub view House() {
     Pose.standing
   }
 
-  <section class="house" aria-label="The party">
-    <div class="floors">
+  <section id="house" class="house" class.close-up={game.is_engaged} aria-label="The party">
+    <div class="floors {game.bear_room.name}">
       <div class="roof"></div>
       for room in Room.all {
         <div class="room {room.name}">

@@ -1,5 +1,6 @@
 // The panel between conversations: the premise at first, and after that the latest gossip.
 import icons { Icon }
+import ../art/bear { Bear }
 import ../game
 import ../rules/judging { score_to_beat }
 import ../rules/recap { new_events }
@@ -28,7 +29,10 @@ pub view Lull() {
 }
 
 view Premise() {
-  <h2>"You are a bear."</h2>
+  <div class="row">
+    <svg class="portrait" viewBox="15 -6 100 100" width="64" aria-hidden="true"><Bear/></svg>
+    <h2>"You are a bear."</h2>
+  </div>
   <p class="narration">
     "You came in for the buffet. It turns out to be a costume party, and everyone loves your suit. They have questions, and you can’t lie."
   </p>

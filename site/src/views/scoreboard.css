@@ -48,3 +48,14 @@ small { color: #cfc3e6; font-size: 0.78rem; line-height: 1.2; }
 [data-aim="Welcome"] .filled :global(svg) { fill: currentcolor; }
 
 @keyframes raise { from { translate: 0 1rem; rotate: 40deg; opacity: 0; } }
+
+@media (width < 600px) {
+  .scoreboard { gap: 0.3rem; }
+  .aim { min-height: 0; padding: 0.3rem; }
+  .aim.prize { flex-basis: 100%; }
+  .judge { padding-top: 0.2rem; }
+  .judge .portrait { width: 2.3rem; height: 2.3rem; }
+  h3 { font-size: 0.8rem; }
+  .pips { font-size: 1rem; }
+  .aim:not(.prize) small { display: none; }
+}
