@@ -48,6 +48,8 @@ test "old news is marked beforehand, and gains nothing" with test_tabs {
   expect tab.texts(css(".fact em")) == ["(old news to Gary, Imani and Wendell)"]
   tab.click(css(".choice .words", text: "I got them from my mother."))
   expect tab.count(css(".gain")) == 0
+  expect tab.texts(css(".sign"))
+    == ["Gary is still at ease.", "Imani is still at ease.", "Wendell is still at ease."]
   expect tab.count(css(".old-news", text: "Already knew that you got the look from your mother."))
     == 3
 }
@@ -211,4 +213,17 @@ test "a phone shows the bear's room above the question, and nothing overflows" w
   tab.click("Step away")
   play_through(tab, undone_by_gossip)
   expect not tab.overflows_horizontally(css("html"))
+}
+
+test "a bubble's discs are sized by their theories' shares" with test_tabs {
+  tab = open_tab("/")
+  act(tab, "Eat", "Eat the salmon")
+
+  // Pruitt now has 9, 8, 3 and 6 points of 26, and a width is 3.5 times the root of a share.
+  for (theory, width) in [
+    ("actor", "2.06"), ("neighbor", "1.94"), ("hunch", "1.19"), ("bear", "1.68"),
+  ] {
+    style = tab.attribute(css("#guest-pruitt .disc.{theory}"), "style") else ""
+    expect style.contains("{width}em")
+  }
 }

@@ -114,12 +114,24 @@ view Pumpkin() {
 view DiningRoom(eaten: [Antic]) {
   <Interior wall="#b8623c" stripes="#c06b43" paneling="#6e3626"/>
   <Bunting/>
+  <MoonlitWindow/>
   <Dishes eaten={eaten}/>
   <path d="M122 240 v28 M206 240 v28" stroke="#4d3326" stroke-width="7"/>
   <path
     d="M112 216 h104 l3 34 q-11 8 -22 0 q-11 8 -22 0 q-11 8 -22 0 q-11 8 -22 0 q-11 8 -22 0z"
     fill="#fff6e6"
   />
+}
+
+view MoonlitWindow() {
+  <rect x="262" y="70" width="104" height="108" fill="#1d2250" stroke="#fff0d6" stroke-width="5"/>
+  <path d="M272 176 l16 -52 l16 52 l20 -66 l20 66z" fill="#2c3f6b"/>
+  <path d="M314 70 v108 M262 124 h104" stroke="#fff0d6" stroke-width="3"/>
+  <path
+    d="M250 62 h34 q0 70 -24 90 l6 38 h-16z M378 62 h-34 q0 70 24 90 l-6 38 h16z"
+    fill="#7c2436"
+  />
+  <path d="M244 62 h140" stroke="#d9a441" stroke-width="4"/>
 }
 
 view Bunting() {
@@ -173,11 +185,12 @@ view Dishes(eaten: [Antic]) {
   }
 }
 
-const tile_colors: List<Literal> = ["#f06fa8", "#55c7d9", "#ffd45c"]
+const party_colors: List<Literal> = ["#f06fa8", "#55c7d9", "#ffd45c"]
 
 view Ballroom() {
   <Interior wall="#5b3a8c" stripes="#634195" paneling="#3a2560"/>
   <Bunting/>
+  <Balloons/>
   <g class="beams" opacity="0.12">
     <path d="M62 52 l120 198 h90z" fill="#ff9fd0"/>
     <path d="M62 52 l290 198 h110z" fill="#8fe9ff"/>
@@ -199,8 +212,16 @@ view Ballroom() {
       width="40"
       height="18"
       opacity="0.5"
-      fill={tile_colors[tile % 3]}
+      fill={party_colors[tile % 3]}
       style.animation-delay="{-(tile % 3)}s"
     />
+  }
+}
+
+view Balloons() {
+  for balloon in 0..3 {
+    (x, y) = (228 + 26 * balloon, 132 - balloon % 2 * 22)
+    <path d="M{x} {y} L254 250" stroke="#c9c3de" stroke-width="0.8"/>
+    <ellipse cx={x} cy={y} rx="15" ry="19" fill={party_colors[balloon]} opacity="0.8"/>
   }
 }

@@ -6,7 +6,7 @@ pub type Theory = actor | neighbor | hunch | bear
 
 pub table Guest | called: Str | costume: Str   | hunch: Str | job: Str {
   odile         | "Odile"     | "a queen"      | "Critic"   | "Retired stage director"
-  pruitt        | "Pruitt"    | "a vampire"    | "Burglar"  | "Head of the neighborhood watch"
+  pruitt        | "Pruitt"    | "a vampire"    | "Burglar"  | "Block captain"
   bea           | "Bea"       | "a bee"        | "Robot"    | "Costume maker"
   gary          | "Gary"      | "a bear"       | "Dave"     | "Accountant"
   imani         | "Imani"     | "Goldilocks"   | "Two kids" | "Veterinarian"

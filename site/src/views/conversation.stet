@@ -67,6 +67,9 @@ view Introduction(guest: Guest) {
 view Asking(guest: Guest, question: Question) {
   live others = game.party.guests_in(game.party.room_of(guest)).filter(other => other != guest)
 
+  if game.party.is_frightened(guest) {
+    <p class="aside">"{guest.called} keeps talking, in a very small voice."</p>
+  }
   <p class="speech">{question.words}</p>
   <p class="aside lie">
     <s>"“{question.lie.words}”"</s>

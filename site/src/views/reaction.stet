@@ -17,6 +17,9 @@ fn onward(party: Party) -> Str {
 
 pub view Reaction(move: Move) {
   <div id="reaction" class="stack">
+    if move is :answer(guest, _) and game.before.next_question(guest) is some(question) {
+      <p class="aside">"{guest.called} asked, “{question.words}”"</p>
+    }
     if exchange(game.before, game.party, move) is some(talk) {
       <p class="speech yours">{talk.said}</p>
       <div class="reply">
@@ -43,11 +46,13 @@ pub view Witnesses(event: Event) {
 
 view Witness(takeaway: Takeaway) {
   live mood = mood_of(game.party, takeaway.guest)
+  live has_changed = @mood != mood_of(game.before, takeaway.guest)
+  live sign = if @has_changed { Text(@mood.sign) } else { "is still {@mood.label.lower_ascii()}." }
 
   <li>
     <Portrait class="portrait" guest={takeaway.guest} mood={@mood}/>
     <div>
-      <p class="sign"><b>{takeaway.guest.called}</b> " {@mood.sign}"</p>
+      <p class="sign"><b>{takeaway.guest.called}</b> " {@sign}"</p>
       <Gains takeaway={takeaway}/>
       if not takeaway.old_news.is_empty() {
         <p class="aside old-news">"Already knew that you {gists(takeaway.old_news)}."</p>
