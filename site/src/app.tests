@@ -87,6 +87,7 @@ test "a confession does what its button says it will" with test_tabs {
   tab.click("Talk to Lou")
   expect tab.is_visible("Lou suspects, and will believe you for good.")
   confess(tab, "Lou")
+  expect tab.is_visible("Lou puts an ear to your chest, and listens.")
   expect tab.texts(css(".sign")) == ["Lou knows, and is staying."]
   tab.click("Talk to Lou")
   expect tab.count(css(".confession")) == 0

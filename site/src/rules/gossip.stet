@@ -74,7 +74,7 @@ fn rumor_from(teller: Guest, plan: Plan, turn: Turn, grapevine: Grapevine) -> Ev
   Event { facts: [best.fact], source: :gossip(teller), witnesses: listeners }
 }
 
-// Guests repeat only what they had from the bear itself, and a pulse has to be felt.
+// Guests repeat only what they had from the bear itself, and a heartbeat can't be passed on.
 fn can_pass_on(note: Note) -> Bool { note.source is not :gossip(_) and note.fact != :heartbeat }
 
 // The alarming travels faster than the impressive.

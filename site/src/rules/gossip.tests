@@ -21,7 +21,7 @@ test "what everyone in the room knows is passed over" {
   expect rumors(Plan(1), 1, grapevine).flat_map(event => event.facts) == [:stars]
 }
 
-test "neither hearsay nor a pulse is passed on" {
+test "neither hearsay nor a heartbeat is passed on" {
   var grapevine = knowing(:imani, [:heartbeat])
   grapevine.spread(Event { facts: [:cave], source: :gossip(:bea), witnesses: [:imani] })
   expect rumors(Plan(1), 1, grapevine) == []

@@ -38,7 +38,7 @@ test "Bear loses a tie" {
   expect mind_with(:odile, [:raw_salmon, :berries, :nose]).leading_theory() == :bear
 }
 
-test "nothing explains away a pulse" {
+test "nothing explains away a heartbeat" {
   for guest in Guest.all {
     for excuse in [Theory.actor, :neighbor, :hunch] {
       best_case =

@@ -95,7 +95,7 @@ pub fn Party.audience(self, move: Move) -> List<Guest> {
   }
 }
 
-// The facts that a move would give away. A guest who already suspects asks to hold a paw.
+// The facts that a move would give away. A guest who already suspects listens for a heartbeat.
 pub fn Party.reveals(self, move: Move) -> List<Fact> {
   match move {
     :answer(guest, choice) => if @offered(guest, choice) is some(answer) {

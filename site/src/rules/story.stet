@@ -48,7 +48,7 @@ pub table Fact  | topic: Topic | gist: Str {
   swaying       | :heart       | "sway, eight feet tall"
   roar          | :heart       | "have a roar that rattles windows"
   real_bear     | :heart       | "say that you’re a real bear"
-  heartbeat     | :heart       | "have a pulse in your paw"
+  heartbeat     | :heart       | "have a bear’s heartbeat"
 }
 
 pub table in_full(fact: Fact) -> Str {
@@ -89,7 +89,7 @@ pub table in_full(fact: Fact) -> Str {
   :swaying       => "When you hear music, you stand up, eight feet tall, and sway."
   :roar          => "Your roar rattles windows. You mostly mean it as hello."
   :real_bear     => "You are a real bear."
-  :heartbeat     => "Anyone who held your paw would feel your pulse. It is slow, and very large."
+  :heartbeat     => "Anyone who put an ear to your chest would hear your heart. It is slow, and very large."
 }
 
 pub fn facts_about(topic: Topic) -> List<Fact> {

@@ -46,7 +46,7 @@ table cues(fact: Fact) -> Str {
   :swaying       => "sway"
   :roar          => "roar"
   :real_bear     => "real bear"
-  :heartbeat     => "pulse"
+  :heartbeat     => "heartbeat"
 }
 
 fn mentions(words: Str, fact: Fact) -> Bool {

@@ -22,6 +22,9 @@ pub view Reaction(move: Move) {
     }
     if exchange(game.before, game.party, move) is some(talk) {
       <p class="speech yours">{talk.said}</p>
+      if game.before.reveals(move).has(:heartbeat) {
+        <p class="narration">"{talk.guest.called} puts an ear to your chest, and listens."</p>
+      }
       <div class="reply">
         <Portrait class="portrait" guest={talk.guest} mood={mood_of(game.party, talk.guest)}/>
         <p class="speech">{talk.reply}</p>
