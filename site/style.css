@@ -16,6 +16,10 @@
   --bear: #bd3a17;
 }
 
+@media (width >= 1700px) and (height >= 900px) {
+  html { font-size: 120%; }
+}
+
 body { min-height: 100dvh; background: #33215a linear-gradient(var(--night), #33215a) no-repeat; }
 
 h2 { font: 700 1.5rem/1.2 var(--font-heading); letter-spacing: 0; }

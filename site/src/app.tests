@@ -168,6 +168,9 @@ test "gossip that ends the evening is shown, and another party starts afresh" wi
   tab = open_tab("/")
   play_through(tab, undone_by_gossip)
   expect tab.texts(css("h2")) == ["Best Costume goes to Lou"]
+  expect tab.is_visible(
+    "You score 11 to the lobster’s 22. Odile felt that a costume should involve a costume."
+  )
   expect tab.count(css(".achieved")) == 0 and tab.is_visible("The last straw")
   tab.click("Go to another party")
   expect tab.texts(css("#clock")) == ["9:00 pm 12 moves left"]

@@ -1,7 +1,7 @@
 .ceremony { display: block; width: 100%; height: auto; border-radius: 1rem; }
 .placard { font: 700 38px var(--font-heading); animation: arrive 0.5s backwards; }
 
-.scorecard { --background: var(--paper); --card: var(--paper); overflow: hidden; border-radius: 1rem; background: var(--paper); padding: 0.3rem 0.8rem; color: var(--ink); }
+.scorecard { overflow: hidden; border-radius: 1rem; background: var(--background); padding: 0.3rem 0.8rem; color: var(--ink); }
 .scorecard :global(td:last-child) { font-weight: 700; }
 
 @media (width < 600px) {

@@ -8,7 +8,7 @@ import ../rules/guests { Guest }
 import ../rules/house { Antic, Room }
 import ../rules/mood { mood_of }
 import ../rules/recap { new_events }
-import ./theories { Bubble }
+import ./theories { Bubble, theory_name }
 
 pub view House() {
   live eaten = Antic.all.filter(antic => game.party.has_eaten(antic))
@@ -71,6 +71,7 @@ view AnticButton(room: Room) {
 view Partygoer(guest: Guest) {
   live spot = game.party.plan.spot_of(guest, game.party.turn)
   live mood = mood_of(game.party, guest)
+  live theory = theory_name(guest, game.party.mind(guest).leading_theory())
   live is_gossiping =
     new_events(game.before, game.party).any(event => event.source == :gossip(guest))
 
@@ -78,7 +79,7 @@ view Partygoer(guest: Guest) {
     id="guest-{guest.name}"
     class="guest plain {@spot.room.name} place-{@spot.place} {@mood.name}"
     aria-label="Talk to {guest.called}"
-    aria-description="{@mood.label}, {@spot.room.where_in}"
+    aria-description="{@mood.label}, {@spot.room.where_in}. Leading theory: {@theory}."
     aria-pressed={game.attention == :guest(guest)}
     on.click={game.approach(:guest(guest))}
   >
