@@ -1,7 +1,8 @@
-import test_tabs { css, open_tab, wait }
+import test_tabs { css, open_blank_tab, open_tab, wait }
 import ./helpers {
   act, confess, perfect_evening, play_through, say, tied_evening, undone_by_gossip, won_in_absence,
 }
+import ./rules/guests { Guest }
 
 test "the guests stand in their rooms, and take the bear for a neighbor" with test_tabs {
   tab = open_tab("/")
@@ -230,4 +231,32 @@ test "a bubble's discs are sized by their theories' shares" with test_tabs {
     style = tab.attribute(css("#guest-pruitt .disc.{theory}"), "style") else ""
     expect style.contains("{width}em")
   }
+}
+
+test "at any party, the prize goes to the highest total on the scorecard" (
+  number: u8,
+  picks: [u8; 12],
+) with test_tabs {
+  set_time_limit(120s)
+  tab = open_blank_tab()
+  tab.store(:local, "party", "\{\"number\": {number}}")
+  tab.visit("/")
+  for pick in picks {
+    if tab.count(css(".house")) == 0 { break }
+    tab.click("Talk to {Guest.all[pick % 7].called}")
+    if tab.count(css(".choice")) == 0 { tab.click("Dance") }
+    tab.click(css(".choice:nth-child({1 + Int(pick) % tab.count(css(".choice"))})"))
+    tab.click(css(".panel .primary"))
+  }
+
+  var totals = List<(Text, Int)>()
+  for row in tab.texts(css("tbody td")).chunks(5) {
+    scores = row[1..].map(cell => cell.to_int() else panic("a score isn't a whole number"))
+    expect scores[..3].sum() == scores[3]
+    totals.push((row[0].cut(',').0, scores[3]))
+  }
+
+  best = totals.filter(entry => totals.all(other => other.1 <= entry.1)).map(entry => entry.0)
+  expect totals.size == 5
+  expect tab.texts(css("h2")) == ["Best Costume goes to {best.join(" and ")}"]
 }

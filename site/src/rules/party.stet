@@ -127,6 +127,19 @@ pub fn Party.play(edit self, move: Move) -> Bool {
     }
   }
 
+  // Nothing carries through a wall, and a whisper reaches only the guest that it's for.
+  claim if move != :mingle {
+    every guest: Guest {
+      if @room_of(guest) != @bear_room { identical(@mind(guest), before.mind(guest)) }
+    }
+  }
+
+  claim if move is :confess(listener) {
+    every guest: Guest {
+      guest == listener or identical(@mind(guest), before.mind(guest))
+    }
+  }
+
   // While guests mingle, they learn only what someone in the same room already knew.
   claim if move == :mingle {
     learned_only_from_company(before.grapevine, @grapevine, @plan, @turn)
