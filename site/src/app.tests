@@ -1,3 +1,4 @@
+import random
 import test_tabs { css, open_blank_tab, open_tab, wait }
 import ./helpers {
   act, confess, perfect_evening, play_through, say, tied_evening, undone_by_gossip, won_in_absence,
@@ -233,19 +234,17 @@ test "a bubble's discs are sized by their theories' shares" with test_tabs {
   }
 }
 
-test "at any party, the prize goes to the highest total on the scorecard" (
-  number: u8,
-  picks: [u8; 12],
-) with test_tabs {
+test "at other parties, the prize goes to the highest total on the scorecard" with test_tabs {
+  number = each(2..=9)
+  var rng = random.new(number)
   set_time_limit(120s)
   tab = open_blank_tab()
   tab.store(:local, "party", "\{\"number\": {number}}")
   tab.visit("/")
-  for pick in picks {
-    if tab.count(css(".house")) == 0 { break }
-    tab.click("Talk to {Guest.all[pick % 7].called}")
+  while tab.count(css(".house")) == 1 {
+    tab.click("Talk to {Guest.all[rng.below(7)].called}")
     if tab.count(css(".choice")) == 0 { tab.click("Dance") }
-    tab.click(css(".choice:nth-child({1 + Int(pick) % tab.count(css(".choice"))})"))
+    tab.click(css(".choice:nth-child({1 + rng.below(tab.count(css(".choice")))})"))
     tab.click(css(".panel .primary"))
   }
 
