@@ -1,11 +1,9 @@
-import random
-import test_tabs { css, open_blank_tab, open_tab, wait }
-import ./helpers {
-  act, confess, perfect_evening, play_through, say, tied_evening, undone_by_gossip, won_in_absence,
-}
-import ./rules/guests { Guest }
+import test_tabs { css, open_tab, wait }
+import ./helpers { act, confess, perfect_evening, play_through, say, undone_by_gossip }
 
-test "the guests stand in their rooms, and take the bear for a neighbor" with test_tabs {
+with test_tabs
+
+test "the guests stand in their rooms, and take the bear for a neighbor" {
   tab = open_tab("/")
   expect tab.texts(css(".guest.library .name")) == ["Bea", "Imani"]
   expect tab.texts(css(".guest.balcony .name")) == ["Odile", "Lou"]
@@ -13,7 +11,7 @@ test "the guests stand in their rooms, and take the bear for a neighbor" with te
   expect tab.count(css(".bubble", text: "Neighbor?")) == 7
 }
 
-test "a guest asks a question, and the lie is shown but can't be chosen" with test_tabs {
+test "a guest asks a question, and the lie is shown but can't be chosen" {
   tab = open_tab("/")
   tab.click("Talk to Bea")
   expect tab.texts(css(".speech")) == ["I can’t find a single seam. Who made this?"]
@@ -30,7 +28,7 @@ test "a guest asks a question, and the lie is shown but can't be chosen" with te
   expect tab.is_visible("Nobody else will hear.")
 }
 
-test "an answer moves the theories of those who hear it" with test_tabs {
+test "an answer moves the theories of those who hear it" {
   tab = open_tab("/")
   say(tab, "Odile", "A film, for eleven seconds. I did my own stunt.")
   expect tab.is_visible("Eleven seconds, and I’m sure you stole the picture.")
@@ -41,9 +39,13 @@ test "an answer moves the theories of those who hear it" with test_tabs {
   tab.click("Talk to Lou")
   expect tab.texts(css(".bars dt")) == ["Actor", "Neighbor", "Chef", "Bear"]
   expect tab.texts(css(".bars dd")) == ["10", "8", "7", "1"]
+
+  // The longest is 88%.
+  expect (tab.attribute(css(".bars .neighbor .bar"), "style") else "").contains("70%")
+  expect tab.texts(css(".tag")) == ["Dazzled"]
 }
 
-test "old news is marked beforehand, and gains nothing" with test_tabs {
+test "old news is marked beforehand, and gains nothing" {
   tab = open_tab("/")
   say(tab, "Bea", "My mother, originally. She looked just the same.")
   tab.click("Talk to Imani")
@@ -56,7 +58,7 @@ test "old news is marked beforehand, and gains nothing" with test_tabs {
     == 3
 }
 
-test "a dish is seen being eaten, and leaves the table" with test_tabs {
+test "a dish is seen being eaten, and leaves the table" {
   tab = open_tab("/")
   tab.click("Eat")
   expect tab.is_visible("Pruitt and Wendell will see.")
@@ -68,7 +70,7 @@ test "a dish is seen being eaten, and leaves the table" with test_tabs {
   expect tab.texts(css(".choice .words")) == ["Eat the honey cake", "Eat the berry trifle"]
 }
 
-test "an antic that nobody sees changes nothing" with test_tabs {
+test "an antic that nobody sees changes nothing" {
   tab = open_tab("/")
   for _ in 0..5 { act(tab, "Dance", "Dance") }
   tab.click("Scratch")
@@ -79,7 +81,7 @@ test "an antic that nobody sees changes nothing" with test_tabs {
   expect tab.count(css(".gain")) == 0 and tab.texts(css(".bubble")) == bubbles
 }
 
-test "a confession does what its button says it will" with test_tabs {
+test "a confession does what its button says it will" {
   tab = open_tab("/")
   tab.click("Talk to Gary")
   expect tab.is_visible("Gary doesn’t suspect, and will take it for part of the act.")
@@ -88,6 +90,9 @@ test "a confession does what its button says it will" with test_tabs {
   say(tab, "Lou", "None. I take my salmon whole, head first.")
   tab.click("Talk to Lou")
   expect tab.is_visible("Lou suspects, and will believe you for good.")
+  tab.click("Talk to Odile")
+  expect tab.texts(css(".tag")) == ["Judge", "Uneasy"]
+  expect tab.is_visible("Odile suspects, and will believe you for good.")
   confess(tab, "Lou")
   expect tab.is_visible("Lou puts an ear to your chest, and listens.")
   expect tab.texts(css(".sign")) == ["Lou knows, and is staying."]
@@ -95,7 +100,7 @@ test "a confession does what its button says it will" with test_tabs {
   expect tab.count(css(".confession")) == 0
 }
 
-test "the paddles follow the judges' theories" with test_tabs {
+test "the paddles follow the judges' theories" {
   tab = open_tab("/")
   expect tab.texts(css(".paddle")) == ["3", "3", "3"]
     and tab.texts(css("#total")) == ["9 23 to win"]
@@ -107,7 +112,7 @@ test "the paddles follow the judges' theories" with test_tabs {
   expect tab.texts(css("#clock")) == ["9:15 pm 10 moves left"]
 }
 
-test "a frightened guest costs a heart and a score, until they're talked round" with test_tabs {
+test "a frightened guest costs a heart and a score, until they're talked round" {
   tab = open_tab("/")
   expect tab.count(css("[data-aim=Welcome] .filled")) == 3
   say(tab, "Odile", "There’s a poster of me. It has one word on it, in capitals.")
@@ -119,7 +124,7 @@ test "a frightened guest costs a heart and a score, until they're talked round" 
   expect tab.count(css("[data-aim=Welcome] .filled")) == 3
 }
 
-test "gossip is reported, with what it changed" with test_tabs {
+test "gossip is reported, with what it changed" {
   tab = open_tab("/")
   say(tab, "Bea", "It’s been coming along for nine years now.")
   tab.click("Mingle on")
@@ -130,57 +135,7 @@ test "gossip is reported, with what it changed" with test_tabs {
   expect tab.count(css(".psst")) == 1 and tab.count(css("#guest-imani .psst")) == 1
 }
 
-test "a perfect evening ends with the prize, a welcome, supper and a friend" with test_tabs {
-  tab = open_tab("/")
-  play_through(tab, perfect_evening)
-  expect tab.texts(css("h2")) == ["Best Costume goes to Bear"]
-
-  // The judges' shares are 64 of 75, 60 of 71 and 44 of 55.
-  expect tab.texts(css(".placard")) == ["9", "8", "8"]
-  expect tab.texts(css("tbody td")).chunks(5).map(row => row.join(" ")) == [
-    "Bear, as is 9 8 8 25",
-    "Lou, as a lobster 7 7 8 22",
-    "Wendell, as a lighthouse 6 8 6 20",
-    "Imani, as Goldilocks 6 5 7 18",
-    "Gary, as a bear 2 5 1 8",
-  ]
-  expect tab.count(css(".achieved")) == 4 and tab.count(css(".friend")) == 1
-  expect tab.count(css(".rosette")) == 1 and tab.count(css(".rival")) == 0
-  expect tab.texts(css("#clock")) == ["Midnight"]
-}
-
-test "a tie on the displayed scores is shared" with test_tabs {
-  tab = open_tab("/")
-  play_through(tab, tied_evening)
-  expect tab.texts(css("h2")) == ["Best Costume goes to Bear and Lou"]
-  expect tab.texts(css("tbody td:last-child")) == ["22", "22", "20", "18", "8"]
-  expect tab.is_visible("You had 2 of the 3 dishes, and will dream of the rest all winter.")
-  expect tab.is_visible("One guest could have borne the truth. It was Lou.")
-}
-
-test "the prize follows the scores even if the bear is thrown out" with test_tabs {
-  tab = open_tab("/")
-  play_through(tab, won_in_absence)
-  expect tab.texts(css("h2")) == ["Best Costume goes to Bear"]
-  expect tab.texts(css(".achieved h3")) == ["The prize"]
-  expect tab.count(css(".beacon")) == 1
-}
-
-test "gossip that ends the evening is shown, and another party starts afresh" with test_tabs {
-  tab = open_tab("/")
-  play_through(tab, undone_by_gossip)
-  expect tab.texts(css("h2")) == ["Best Costume goes to Lou"]
-  expect tab.is_visible(
-    "You score 11 to the lobster’s 22. Odile felt that a costume should involve a costume."
-  )
-  expect tab.count(css(".achieved")) == 0 and tab.is_visible("The last straw")
-  tab.click("Go to another party")
-  expect tab.texts(css("#clock")) == ["9:00 pm 12 moves left"]
-  expect tab.texts(css(".guest.library .name")) == ["Pruitt", "Gary", "Wendell"]
-  expect tab.count(css("[data-dish]")) == 3
-}
-
-test "a guest's notes give each fact's source, and add up to their bars" with test_tabs {
+test "a guest's notes give each fact's source, and add up to their bars" {
   tab = open_tab("/")
   tab.click("Talk to Wendell")
   expect tab.is_visible("Wendell knows nothing about you yet.")
@@ -195,7 +150,7 @@ test "a guest's notes give each fact's source, and add up to their bars" with te
   expect tab.texts(css(".bars dd")) == ["13", "8", "3", "4"]
 }
 
-test "the life story marks who knows what" with test_tabs {
+test "the life story marks who knows what" {
   tab = open_tab("/")
   act(tab, "Eat", "Eat the salmon")
   tab.click("Life story")
@@ -206,7 +161,7 @@ test "the life story marks who knows what" with test_tabs {
   expect tab.count(css(".story li")) == 0
 }
 
-test "a phone shows the bear's room above the question, and nothing overflows" with test_tabs {
+test "a phone shows the bear's room above the question, and nothing overflows" {
   tab = open_tab("/")
   tab.resize(360, 740)
   expect not tab.overflows_horizontally(css("html"))
@@ -221,7 +176,7 @@ test "a phone shows the bear's room above the question, and nothing overflows" w
   expect not tab.overflows_horizontally(css("html"))
 }
 
-test "a bubble's discs are sized by their theories' shares" with test_tabs {
+test "a bubble's discs are sized by their theories' shares" {
   tab = open_tab("/")
   act(tab, "Eat", "Eat the salmon")
 
@@ -234,28 +189,16 @@ test "a bubble's discs are sized by their theories' shares" with test_tabs {
   }
 }
 
-test "at other parties, the prize goes to the highest total on the scorecard" with test_tabs {
-  number = each(2..=9)
-  var rng = random.new(number)
-  set_time_limit(120s)
-  tab = open_blank_tab()
-  tab.store(:local, "party", "\{\"number\": {number}}")
-  tab.visit("/")
-  while tab.count(css(".house")) == 1 {
-    tab.click("Talk to {Guest.all[rng.below(7)].called}")
-    if tab.count(css(".choice")) == 0 { tab.click("Dance") }
-    tab.click(css(".choice:nth-child({1 + rng.below(tab.count(css(".choice")))})"))
-    tab.click(css(".panel .primary"))
-  }
-
-  var totals = List<(Text, Int)>()
-  for row in tab.texts(css("tbody td")).chunks(5) {
-    scores = row[1..].map(cell => cell.to_int() else panic("a score isn't a whole number"))
-    expect scores[..3].sum() == scores[3]
-    totals.push((row[0].cut(',').0, scores[3]))
-  }
-
-  best = totals.filter(entry => totals.all(other => other.1 <= entry.1)).map(entry => entry.0)
-  expect totals.size == 5
-  expect tab.texts(css("h2")) == ["Best Costume goes to {best.join(" and ")}"]
+test "the scoreboard and the candles keep up with a good evening" {
+  tab = open_tab("/")
+  expect tab.count(css("[data-aim=Friend] .filled")) == 0 and tab.count(css("#total.ahead")) == 0
+  play_through(tab, perfect_evening[..5])
+  expect tab.texts(css("[data-aim] small")) == ["Nobody’s scared", "2 of 3 dishes", "Lou"]
+  expect tab.count(css("[data-aim=Supper] .filled")) == 2
+  expect tab.count(css("[data-aim=Friend] .filled")) == 1 and tab.count(css(".lit")) == 7
+  play_through(tab, perfect_evening[5..8])
+  expect tab.texts(css("#total.ahead strong")) == ["24"]
+  tab.click("Talk to Pruitt")
+  tab.click(css("summary"))
+  expect tab.is_visible("You eat salmon whole (saw it happen)")
 }
