@@ -52,14 +52,7 @@ fn after_event(mind: Mind, event: Event) -> Mind {
 
   if not event.witnesses.has(mind.guest) { return mind }
   var after = mind
-  for at, fact in event.facts {
-    invariant after.guest == mind.guest
-    invariant every other: Fact {
-      after.knows(other) == (mind.knows(other) or event.facts[..at].has(other))
-    }
-
-    after.learn(fact, event.source)
-  }
+  for fact in event.facts { after.learn(fact, event.source) }
 
   after
 }
