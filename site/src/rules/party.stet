@@ -38,7 +38,11 @@ pub fn replay(seed: Int, moves: [Move]) -> Party {
 
 pub fn Party.mind(self, guest: Guest) -> read Mind { @grapevine.mind(guest) }
 
-pub fn Party.room_of(self, guest: Guest) -> Room { @plan.room_of(guest, @turn) }
+pub fn Party.room_of(self, guest: Guest) -> Room {
+  claim never panics
+
+  @plan.room_of(guest, @turn)
+}
 
 pub fn Party.guests_in(self, room: Room) -> List<Guest> {
   claim every guest: Guest { result.has(guest) == (@room_of(guest) == room) }
@@ -87,6 +91,8 @@ pub fn Party.allows(self, move: Move) -> Bool {
 
 // Who would see or hear a move. A confession is whispered, and the rest reach the whole room.
 pub fn Party.audience(self, move: Move) -> List<Guest> {
+  claim never panics
+
   match move {
     :answer(guest, _) => @guests_in(@room_of(guest))
     :confess(guest) => [guest]

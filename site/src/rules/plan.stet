@@ -14,20 +14,25 @@ pub type Plan {
   // For each turn, each guest's spot, in the order of `Guest.all`.
   spots: List<List<Spot>>,
 }
+  // Every guest is somewhere in every turn.
+  claim @spots.size == turn_count and @spots.all(row => row.size == Guest.all.size)
+  // A friend needn't cost the prize.
+  claim not @confidant.is_judge()
 
 const movers_each_turn = 2
+const all_spots: List<Spot> = list_spots()
 
 // The same seed always gives the same evening.
 pub fn Plan.new(seed: Int) -> Plan {
   var rng = random.new(seed)
   contestants = Guest.all.filter(guest => not guest.is_judge())
   confidant = contestants[rng.below(contestants.size)]
-  var spots: List<List<Spot>> = [rng.sample(all_spots(), Guest.all.size)]
+  var spots: List<List<Spot>> = [rng.sample(all_spots, Guest.all.size)]
   for turn in 1..turn_count { spots.push(after_wandering(spots[turn - 1], edit rng)) }
   Plan { confidant, spots }
 }
 
-fn all_spots() -> List<Spot> {
+fn list_spots() -> List<Spot> {
   var spots = List<Spot>()
   for room in Room.all {
     for place in 0..room.places { spots.push(Spot { room, place }) }
@@ -37,9 +42,11 @@ fn all_spots() -> List<Spot> {
 }
 
 fn after_wandering(before: [Spot], edit rng: random.Rng) -> List<Spot> {
+  claim result.size == before.size
+
   var after: List<Spot> = before
   for mover in rng.sample(Guest.all, movers_each_turn) {
-    free = all_spots().filter(spot => spot.room != before[Int(mover)].room and not after.has(spot))
+    free = all_spots.filter(spot => spot.room != before[Int(mover)].room and not after.has(spot))
     after[Int(mover)] =
       rng.choice(free) else panic("four spots are free, and a room has only three")
   }
@@ -49,4 +56,8 @@ fn after_wandering(before: [Spot], edit rng: random.Rng) -> List<Spot> {
 
 pub fn Plan.spot_of(self, guest: Guest, turn: Turn) -> Spot { @spots[turn][Int(guest)] }
 
-pub fn Plan.room_of(self, guest: Guest, turn: Turn) -> Room { @spot_of(guest, turn).room }
+pub fn Plan.room_of(self, guest: Guest, turn: Turn) -> Room {
+  claim never panics
+
+  @spot_of(guest, turn).room
+}
