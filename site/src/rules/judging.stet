@@ -29,6 +29,12 @@ pub fn score(mind: Mind) -> Score {
 }
 
 pub fn bear_card(party: Party) -> Card {
+  // No judge is given another's score.
+  claim result.entrant == :bear
+  claim result.odile == score(party.mind(:odile))
+  claim result.pruitt == score(party.mind(:pruitt))
+  claim result.bea == score(party.mind(:bea))
+
   Card {
     entrant: :bear,
     odile: score(party.mind(:odile)),
@@ -47,7 +53,15 @@ pub const rival_cards: List<Card> = [
 
 pub const score_to_beat: Int = rival_cards.map(card => card.total()).max() else 0
 
-pub fn all_cards(party: Party) -> List<Card> { [bear_card(party)] + rival_cards }
+pub fn all_cards(party: Party) -> List<Card> {
+  // The bear is entered once, on its own card, and so is every guest who isn't judging.
+  claim result.filter(card => card.entrant == :bear) == [bear_card(party)]
+  claim every guest: Guest {
+    result.count(card => card.entrant == :rival(guest)) == if guest.is_judge() { 0 } else { 1 }
+  }
+
+  [bear_card(party)] + rival_cards
+}
 
 // The highest total wins, and a tie is shared.
 pub fn winners(cards: [Card]) -> List<Card> {

@@ -36,7 +36,11 @@ pub fn replay(seed: Int, moves: [Move]) -> Party {
   party
 }
 
-pub fn Party.mind(self, guest: Guest) -> read Mind { @grapevine.mind(guest) }
+pub fn Party.mind(self, guest: Guest) -> read Mind {
+  claim result.guest == guest
+
+  @grapevine.mind(guest)
+}
 
 pub fn Party.room_of(self, guest: Guest) -> Room {
   claim never panics

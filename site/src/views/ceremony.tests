@@ -1,8 +1,15 @@
 import random
-import test_tabs { css, open_blank_tab, open_tab }
-import ../helpers { perfect_evening, play_through, tied_evening, undone_by_gossip, won_in_absence }
+import test_tabs { BrowserTab, css, open_blank_tab, open_tab }
+import ../helpers {
+  confess, perfect_evening, play_through, tied_evening, undone_by_gossip, won_in_absence,
+}
+import ../rules/party { Move }
 
 with test_tabs
+
+fn scorecard(tab: BrowserTab) -> List<Text> {
+  tab.texts(css("tbody td")).chunks(5).map(row => row.join(" "))
+}
 
 test "a perfect evening ends with the prize, a welcome, supper and a friend" {
   tab = open_tab("/")
@@ -11,16 +18,34 @@ test "a perfect evening ends with the prize, a welcome, supper and a friend" {
 
   // The judges' shares are 64 of 75, 60 of 71 and 44 of 55.
   expect tab.texts(css(".placard")) == ["9", "8", "8"]
-  expect tab.texts(css("tbody td")).chunks(5).map(row => row.join(" ")) == [
+  expect scorecard(tab) == [
     "Bear, as is 9 8 8 25",
     "Lou, as a lobster 7 7 8 22",
     "Wendell, as a lighthouse 6 8 6 20",
     "Imani, as Goldilocks 6 5 7 18",
     "Gary, as a bear 2 5 1 8",
   ]
+  expect tab.texts(css(".outcomes p"))[0].starts_with("You win with 25 points, and without")
   expect tab.count(css(".achieved")) == 4 and tab.count(css(".friend")) == 1
   expect tab.count(css(".rosette")) == 1 and tab.count(css(".rival")) == 0
   expect tab.texts(css("#clock")) == ["Midnight"]
+}
+
+test "each judge has the same score on their paddle, their placard and the scorecard" {
+  tab = open_tab("/")
+
+  // Bea hears of the film from Odile. Whispering to Lou, who never gossips, passes the time.
+  play_through(tab, [:answer(:odile, 1), :answer(:pruitt, 0)])
+  play_through(tab, List.filled(9, Move.confess(:lou)))
+  confess(tab, "Odile")
+
+  // The shares are 22 of 33, 5 of 21 and 11 of 22, so no two scores are alike.
+  expect tab.texts(css(".paddles small")) == ["Odile", "Pruitt", "Bea"]
+  expect tab.texts(css(".paddle")) == ["7", "2", "5"]
+  tab.click("Hear the results")
+  expect tab.texts(css(".placard")) == ["7", "2", "5"]
+  expect tab.texts(css("th")) == ["Entrant", "Odile", "Pruitt", "Bea", "Total"]
+  expect scorecard(tab).has("Bear, as is 7 2 5 14")
 }
 
 test "a tie on the displayed scores is shared" {
@@ -28,6 +53,8 @@ test "a tie on the displayed scores is shared" {
   play_through(tab, tied_evening)
   expect tab.texts(css("h2")) == ["Best Costume goes to Bear and Lou"]
   expect tab.texts(css("tbody td:last-child")) == ["22", "22", "20", "18", "8"]
+  expect tab.texts(css(".achieved h3")) == ["The prize", "Your welcome"]
+  expect tab.texts(css(".outcomes p"))[0].starts_with("You tie on 22 points.")
   expect tab.is_visible("You had 2 of the 3 dishes, and will dream of the rest all winter.")
   expect tab.is_visible("One guest could have borne the truth. It was Lou.")
   expect tab.count(css(".rosette")) == 1 and tab.count(css(".rival")) == 1
@@ -39,7 +66,9 @@ test "the prize follows the scores even if the bear is thrown out" {
   tab = open_tab("/")
   play_through(tab, won_in_absence)
   expect tab.texts(css("h2")) == ["Best Costume goes to Bear"]
+  expect scorecard(tab)[0] == "Bear, as is 8 8 7 23"
   expect tab.texts(css(".achieved h3")) == ["The prize"]
+  expect tab.texts(css(".outcomes p"))[0].starts_with("You win with 23 points, in your absence.")
   expect tab.count(css(".beacon")) == 1
 }
 
