@@ -31,3 +31,13 @@ test "the confidant keeps a secret" {
   expect Plan(1).room_of(:lou, 2) != Plan(1).room_of(:lou, 1)
   expect rumors(Plan(1), 2, knowing(:lou, [:cave])) == []
 }
+
+test "two guests who walk in together each tell one thing, and don't relay each other's" {
+  var grapevine = knowing(:imani, [:cave, :film])
+  grapevine.spread(Event { facts: [:stars], source: :heard, witnesses: [:wendell] })
+  trade_gossip(edit grapevine, Plan(1), 1)
+  expect grapevine.mind(:gary).notes == [
+    Note { fact: :cave, source: :gossip(:imani) },
+    Note { fact: :stars, source: :gossip(:wendell) },
+  ]
+}

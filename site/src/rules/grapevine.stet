@@ -1,7 +1,7 @@
 // Everything that has happened in front of the guests, and what each of them knows as a result.
 // This is the only code that can change a guest's mind during a party.
 import ./guests { Guest }
-import ./mind { Mind, Source }
+import ./mind { Mind, Note, Source }
 import ./story { Fact }
 
 pub data Event { facts: List<Fact>, source: Source, witnesses: List<Guest> }
@@ -16,6 +16,14 @@ pub type Grapevine { pub readonly events: List<Event>, minds: List<Mind> }
         == @events.any(event => event.facts.has(fact) and event.witnesses.has(guest))
     }
   }
+  // A note tells the truth about where it came from, so hearsay can't pass for first hand.
+  claim every guest: Guest {
+    every note in @minds[Int(guest)].notes { @events.any(event => is_behind(event, note, guest)) }
+  }
+
+spec fn is_behind(event: Event, note: Note, guest: Guest) -> Bool {
+  event.source == note.source and event.facts.has(note.fact) and event.witnesses.has(guest)
+}
 
 pub fn Grapevine.new() -> Grapevine {
   Grapevine { events: [], minds: Guest.all.map(guest => Mind(guest)) }
@@ -49,6 +57,8 @@ fn after_event(mind: Mind, event: Event) -> Mind {
       result.knows(fact) == (mind.knows(fact) or event.facts.has(fact))
     }
   }
+
+  claim every note in result.notes { mind.notes.has(note) or is_behind(event, note, mind.guest) }
 
   if not event.witnesses.has(mind.guest) { return mind }
   var after = mind

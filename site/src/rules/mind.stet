@@ -26,6 +26,7 @@ pub fn Mind.learn(edit self, fact: Fact, source: Source) {
 
   // Old news changes nothing, and fresh news counts exactly once.
   claim if (old self).knows(fact) { identical(self, old self) }
+  claim if not (old self).knows(fact) { @notes == old @notes + [Note { fact, source }] }
   claim if not (old self).knows(fact) {
     every theory: Theory {
       @points(theory) == (old self).points(theory) + evidence(@guest, fact, theory)

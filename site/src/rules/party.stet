@@ -1,7 +1,7 @@
 // One evening, from the first question to midnight.
 import ../script/lines { Answer, Question }
 import ../script/script { part_of }
-import ./gossip { learned_only_from_company, trade_gossip }
+import ./gossip { is_all_news_told, is_fair_gossip, learned_only_from_company, trade_gossip }
 import ./grapevine { Event, Grapevine }
 import ./guests { Guest }
 import ./house { Antic, Room }
@@ -150,7 +150,9 @@ pub fn Party.play(edit self, move: Move) -> Bool {
     }
   }
 
-  // While guests mingle, they learn only what someone in the same room already knew.
+  // While guests mingle, they learn only from fair rumors, and nobody who has one holds it back.
+  claim if move == :mingle { is_fair_gossip(before.grapevine, @grapevine, @plan, @turn) }
+  claim if @turn != before.turn { is_all_news_told(before.grapevine, @grapevine, @plan, @turn) }
   claim if move == :mingle {
     learned_only_from_company(before.grapevine, @grapevine, @plan, @turn)
   }

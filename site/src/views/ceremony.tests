@@ -70,6 +70,10 @@ test "the prize follows the scores even if the bear is thrown out" {
   expect tab.texts(css(".achieved h3")) == ["The prize"]
   expect tab.texts(css(".outcomes p"))[0].starts_with("You win with 23 points, in your absence.")
   expect tab.count(css(".beacon")) == 1
+  expect tab.texts(css(".rumor")) == [
+    "Gary tells everyone in the ballroom that you grow your own fur.",
+    "Wendell tells everyone in the library that you grow your own fur.",
+  ]
 }
 
 test "gossip that ends the evening is shown, and another party starts afresh" {
