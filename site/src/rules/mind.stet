@@ -12,7 +12,11 @@ pub type Mind { pub readonly guest: Guest, pub readonly notes: List<Note> }
     every earlier in 0..later { @notes[earlier].fact != @notes[later].fact }
   }
 
-pub fn Mind.new(guest: Guest) -> Mind { Mind { guest, notes: [] } }
+pub fn Mind.new(guest: Guest) -> Mind {
+  claim every theory: Theory { result.points(theory) == first_impression(theory) }
+
+  Mind { guest, notes: [] }
+}
 
 pub fn Mind.knows(self, fact: Fact) -> Bool { @notes.any(note => note.fact == fact) }
 
@@ -42,10 +46,18 @@ fn Mind.best_excuse(self) -> Int {
 }
 
 // People prefer a comfortable explanation, so Bear loses every tie.
-pub fn Mind.believes_bear(self) -> Bool { @points(:bear) > @best_excuse() }
+pub fn Mind.believes_bear(self) -> Bool {
+  claim result == every other: Theory { other == :bear or @points(:bear) > @points(other) }
+
+  @points(:bear) > @best_excuse()
+}
 
 // Whether Bear has at least three quarters of the leading theory's points.
-pub fn Mind.suspects_bear(self) -> Bool { 4 * @points(:bear) >= 3 * @best_excuse() }
+pub fn Mind.suspects_bear(self) -> Bool {
+  claim result == every other: Theory { 4 * @points(:bear) >= 3 * @points(other) }
+
+  4 * @points(:bear) >= 3 * @best_excuse()
+}
 
 pub fn Mind.leading_theory(self) -> Theory {
   claim every theory: Theory { @points(result) >= @points(theory) }

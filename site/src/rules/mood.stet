@@ -20,6 +20,11 @@ pub fn mood_of(party: Party, guest: Guest) -> Mood {
   claim if result is :uneasy | :frightened { guest != party.plan.confidant }
   claim (result == :frightened) == party.is_frightened(guest)
 
+  // Nor is it ever missing.
+  claim if guest == party.plan.confidant and party.mind(guest).suspects_bear() {
+    result is :curious | :unafraid | :friend
+  }
+
   mind = party.mind(guest)
   can_bear_it = guest == party.plan.confidant
   if party.friend() == guest { return :friend }

@@ -27,7 +27,12 @@ pub type Party {
   pub readonly bear_room: Room = :dining_room,
 }
 
-pub fn Party.new(seed: Int) -> Party { Party { plan: Plan(seed), grapevine: Grapevine() } }
+pub fn Party.new(seed: Int) -> Party {
+  // Nobody knows anything before the bear walks in.
+  claim every guest: Guest { result.mind(guest).notes.is_empty() }
+
+  Party { plan: Plan(seed), grapevine: Grapevine() }
+}
 
 // Moves that aren't allowed are skipped.
 pub fn replay(seed: Int, moves: [Move]) -> Party {
@@ -107,6 +112,10 @@ pub fn Party.audience(self, move: Move) -> List<Guest> {
 
 // The facts that a move would give away. A guest who already suspects listens for a heartbeat.
 pub fn Party.reveals(self, move: Move) -> List<Fact> {
+  claim if move is :answer(guest, choice) and @offered(guest, choice) is some(answer) {
+    result == answer.facts
+  }
+
   match move {
     :answer(guest, choice) => if @offered(guest, choice) is some(answer) {
       answer.facts
@@ -125,6 +134,15 @@ pub fn Party.play(edit self, move: Move) -> Bool {
   spec before = old self
   claim result == before.allows(move)
   claim if not result { identical(self, before) }
+  claim if result { @moves == before.moves + [move] }
+  claim identical(@plan, before.plan)
+
+  // Only mingling moves the clock, and it does unless it's midnight or the bear is thrown out.
+  spec goes_on = result and move == :mingle and before.turn < turn_count - 1 and before.is_welcome()
+  claim @turn == before.turn + if goes_on { 1 } else { 0 }
+
+  // Once the prize has been given, nothing can change it.
+  claim if before.phase == :over { identical(self, before) }
 
   // Whoever is in the audience learns what the move reveals, and nobody learns anything else.
   claim if result and move != :mingle {
@@ -134,6 +152,24 @@ pub fn Party.play(edit self, move: Move) -> Bool {
           == (before.mind(guest).knows(fact)
             or (before.audience(move).has(guest) and before.reveals(move).has(fact)))
       }
+    }
+  }
+
+  // The move goes on the record once, as seen or as heard, so it can't be taken for gossip.
+  claim if result and move != :mingle {
+    @grapevine.events.last() is some(event)
+      and @grapevine.events == before.grapevine.events + [event]
+      and event.source == if move is :antic(_) { Source.saw } else { Source.heard }
+      and event.facts == before.reveals(move)
+      and event.witnesses == before.audience(move)
+  }
+
+  // The bear is where its move was made, and unless it whispers, the whole room is its audience.
+  claim if result and move is :answer(guest, _) | :confess(guest) { @bear_room == @room_of(guest) }
+  claim if result and move is :antic(antic) { @bear_room == antic.room }
+  claim if result and move is :answer(_, _) | :antic(_) {
+    every guest: Guest {
+      before.audience(move).has(guest) == (@room_of(guest) == @bear_room)
     }
   }
 
