@@ -16,6 +16,17 @@ test "a reload comes back to the same moment, and counts nothing again" {
   expect tab.texts(css("#clock")) == ["9:15 pm 11 moves left"]
 }
 
+test "an evening that the first version saved comes back with the same scores" {
+  moves = `{"antic":"trifle"},"mingle",{"answer":["lou",0]},"mingle",{"confess":"lou"},"mingle",`
+    + `{"answer":["gary",0]},"mingle",{"antic":"salmon"},"mingle"`
+  tab = open_blank_tab()
+  tab.store(:local, "party", `{"number":1,"moves":[` + moves + `]}`)
+  tab.visit("/")
+  expect tab.texts(css(".paddle")) == ["7", "7", "7"]
+  expect tab.texts(css("[data-aim] small")) == ["Nobody’s scared", "2 of 3 dishes", "Lou"]
+  expect tab.texts(css("#clock")) == ["10:15 pm 7 moves left"]
+}
+
 test "a double click makes one move" {
   tab = open_tab("/")
   tab.click("Talk to Odile")

@@ -1,7 +1,8 @@
+import random
 import ./guests { Theory, judges }
 import ./house { Antic }
 import ./mind { mind_with }
-import ./party { Move }
+import ./party { Move, replay }
 
 test "a judge scores the share of Actor and Bear, to the nearest whole number" {
   expect score(Mind(:odile)) == 3                                // That's 5 of 16 points.
@@ -28,7 +29,6 @@ test "a bear who has said nothing loses" {
   expect bear_card(Party(1)).total() == 9 and prize(Party(1)) == :lost
 }
 
-// The rest of this file is a player that looks ahead, to show that the game is fair.
 fn legal_moves(party: Party) -> List<Move> {
   var moves = Antic.all.map(antic => Move.antic(antic))
   for guest in Guest.all {
@@ -52,6 +52,7 @@ fn promise(party: Party) -> Int {
   acclaim + friendship + 200 * party.dishes_eaten() - 100 * party.frightened().size
 }
 
+// This is a player that looks ahead, to show that the game is fair.
 pub fn best_evening(seed: Int) -> Party {
   var hopefuls: List<Party> = [Party(seed)]
   for _ in 0..12 {
@@ -80,4 +81,39 @@ test "each of the first thirty parties can end with the prize, a friend and the 
     expect (seed, party.friend()) == (seed, some(party.plan.confidant))
     expect party.phase == :over and party.is_welcome()
   }
+}
+
+// Plays a whole evening by moves that are picked at random from those allowed.
+pub fn random_evening(seed: Int) -> Party {
+  var party = Party(seed), rng = random.new(seed)
+  while party.phase != :over {
+    moves = legal_moves(party)
+    expect party.play(moves[rng.below(moves.size)]) and party.play(:mingle)
+  }
+
+  party
+}
+
+// The bear's three scores, and the sum of each guest's points, once those moves are replayed.
+fn replayed_result(seed: Int) -> (List<Int>, List<Int>) {
+  party = replay(seed, random_evening(seed).moves)
+  card = bear_card(party)
+  points = Guest.all.map(guest => Theory.all.sum(theory => party.mind(guest).points(theory)))
+  ([card.odile, card.pruitt, card.bea], points)
+}
+
+// This is a record of the game as it was first built. If a row changes, so do saved evenings.
+test replayed_result {
+  1  => ([5, 0, 0], [24, 29, 147, 35, 42, 24, 23])
+  2  => ([7, 7, 8], [60, 75, 86, 41, 69, 84, 51])
+  3  => ([7, 0, 0], [54, 53, 79, 58, 53, 55, 67])
+  4  => ([0, 5, 0], [43, 22, 35, 24, 27, 42, 37])
+  5  => ([6, 6, 6], [47, 34, 34, 36, 35, 56, 26])
+  6  => ([0, 0, 0], [29, 38, 32, 37, 25, 139, 33])
+  7  => ([6, 0, 0], [26, 39, 38, 32, 35, 140, 22])
+  8  => ([0, 0, 5], [54, 40, 39, 50, 43, 33, 43])
+  9  => ([6, 5, 0], [37, 29, 51, 51, 133, 37, 34])
+  10 => ([0, 7, 7], [172, 44, 59, 40, 59, 61, 58])
+  11 => ([8, 8, 0], [70, 63, 153, 51, 56, 50, 143])
+  12 => ([6, 7, 7], [60, 53, 72, 36, 56, 60, 78])
 }

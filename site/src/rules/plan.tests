@@ -17,3 +17,36 @@ test "two guests change rooms each turn" (seed: Int) {
 test "the confidant is never a judge, so a friend needn't cost the prize" (seed: Int) {
   expect not Plan(seed).confidant.is_judge()
 }
+
+table initial(room: Room) -> Str {
+  :library     => "L"
+  :balcony     => "M"  // It has the moon.
+  :dining_room => "D"
+  :ballroom    => "B"
+}
+
+// Each guest's room at each turn.
+fn routes(seed: Int) -> List<Text> {
+  plan = Plan(seed)
+  Guest.all.map(
+    guest => List.filled_by(turn_count, turn => Text(initial(plan.room_of(guest, turn)))).join("")
+  )
+}
+
+// A save has only its party's number, so a change here would move the guests in a saved evening.
+test "a party's number always gives the same routes and the same confidant" {
+  expect routes(1) == [
+    "MMMLMBBBBDDD", "DDDDDDDDMBBB", "LLLLLMMLLLDD", "BBBLDDDLLLMB", "LBBBBBBBBBBB", "MMBBBBLLLLLL",
+    "DBMMMMBBMMML",
+  ]
+  expect routes(2) == [
+    "DDDDLMMMBBLL", "LLLLLLLLLLLM", "BBBBBBLMMMMM", "LLLLDDDDDDDD", "MBMBBLLLMBBB", "MDDMMMBBBLMM",
+    "LLMMMMMDDDDB",
+  ]
+  expect routes(1000) == [
+    "LLMMBBBLBBBM", "DDDDDDLLLLLD", "MMMMMBBBBBDD", "MBBLLLDDDLLL", "DDDDBBBDBBBB", "LBLLLMMMMDMM",
+    "BBBLLLLLLLLL",
+  ]
+  expect List.filled_by(8, i => Plan(i + 1).confidant)
+    == [:lou, :gary, :lou, :imani, :imani, :wendell, :lou, :wendell]
+}
