@@ -53,13 +53,81 @@ fn mentions(words: Str, fact: Fact) -> Bool {
   cues(fact).split('|').any(cue => words.lower_ascii().contains(cue))
 }
 
-const number_words: List<Text> = ["two", "three", "four", "five", "six", "eight", "nine", "eleven"]
-
-fn numbers_in(text: Str) -> List<Text> {
-  bare = text.lower_ascii().replace(",", "").replace(".", "")
-  words = bare.words().list().map(word => Text(word))
-  words.filter(word => word.to_int() is not none or number_words.has(word))
+fn bare_words(text: Str) -> List<Text> {
+  bare = text.lower_ascii().replace(",", "").replace(".", "").replace("!", "").replace("?", "")
+  bare.replace("-", " ").words().list().map(word => Text(word))
 }
+
+const number_words: List<Text> = bare_words("""
+  zero one two three four five six seven eight nine ten eleven twelve thirteen fourteen fifteen
+  sixteen seventeen eighteen nineteen twenty thirty forty fifty sixty seventy eighty ninety
+  hundred thousand million half dozen once twice
+  """)
+
+const calendar_words: List<Text> = bare_words("""
+  january february march april may june july august september october november december
+  monday tuesday wednesday thursday friday saturday sunday spring summer fall autumn winter
+  """)
+
+const unit_words: List<Text> = bare_words("""
+  second minute hour day week month year decade inch inches foot feet yard mile meter kilometer
+  ounce pound kilo ton room
+  """)
+
+fn is_among(word: Str, singulars: [Text]) -> Bool {
+  singulars.any(singular => word == singular or word == "{singular}s")
+}
+
+// The numbers in a text, each with any unit that follows it, and its months, days and seasons.
+fn figures_in(text: Str) -> List<Text> {
+  words = bare_words(text)
+  var figures = List<Text>()
+  for at, word in words {
+    is_number = word.to_int() is not none or is_among(word, number_words)
+    if is_number and words.get(at + 1) is some(unit) and is_among(unit, unit_words) {
+      figures.push("{word} {unit}")
+    } else if is_number or is_among(word, calendar_words) {
+      figures.push(word)
+    }
+  }
+
+  figures
+}
+
+expect figures_in("Nine years, 30,000 berries.") == ["nine years", "30000"]
+expect figures_in("Twice on Tuesdays, until May!") == ["twice", "tuesdays", "may"]
+
+// Whether each figure is in one of these lines of the story, and any dates are in the same order.
+fn has_true_figures(words: Str, facts: [Fact]) -> Bool {
+  said = figures_in(words)
+  dates = said.filter(figure => is_among(figure, calendar_words))
+  lines = facts.map(fact => figures_in(in_full(fact)))
+  said.all(figure => lines.any(line => line.has(figure)))
+    and lines.all(line => line.filter(it => dates.has(it)) == dates.filter(it => line.has(it)))
+}
+
+test has_true_figures {
+  "I do fast for five months a year.", [:fasting]                              => true
+  "I do fast for seven months a year.", [:fasting]                             => false
+  "I do fast for five weeks a year.", [:fasting]                               => false
+  "I fast for three months, and smelled it five miles off.", [:fasting, :nose] => false
+  "I lose August to March every year.", [:hibernation]                         => false
+  "I lose March to November every year.", [:hibernation]                       => false
+}
+
+const denying_words: List<Text> = bare_words("no not never none nothing nobody neither nor cannot")
+
+// The sentences that say that something isn't so.
+fn denials_in(text: Str) -> List<Text> {
+  sentences = text.split('.').list().map(sentence => Text(sentence.trim()))
+  sentences.filter(
+    sentence => bare_words(sentence.replace("’", "'"))
+      .any(word => denying_words.has(word) or word.ends_with("n't"))
+  )
+}
+
+expect denials_in("There was a film. I was not in it. I don’t act.")
+  == ["I was not in it", "I don’t act"]
 
 test "an answer gives away exactly the facts that its words mention" {
   for answer in all_answers() {
@@ -70,12 +138,35 @@ test "an answer gives away exactly the facts that its words mention" {
   }
 }
 
-test "every number in an answer is the one in the life story" {
-  expect numbers_in("Nine years, 30,000 berries.") == ["nine", "30000"]
-  for answer in all_answers() {
-    in_story = answer.facts.flat_map(fact => numbers_in(in_full(fact)))
-    expect numbers_in(answer.words).filter(number => not in_story.has(number)) == []
-  }
+test "every figure in an answer is the one in the life story" {
+  unmatched = all_answers().filter(answer => not has_true_figures(answer.words, answer.facts))
+
+  // The story gives the poster's one word, CAUTION, without counting it.
+  expect unmatched.map(answer => answer.words)
+    == ["There’s a poster of me. It has one word on it, in capitals."]
+}
+
+// A denial keeps a fact's key phrase and its figures, so each one has to be read against the story.
+test "an answer denies nothing but these, which are true" {
+  expect all_answers().flat_map(answer => denials_in(answer.words)) == [
+    "I spent years in the woods, and I never take this off",
+    "I don’t, really",
+    "I never pretend",
+    "I never take it off",
+    "It’s taken nine years, and I never take it off",
+    "I’ve never been paid for it",
+    "There’s no such time",
+    "I don’t think it’s the ears",
+    "Don’t pretend",
+    "I never do",
+    "None",
+    "None",
+    "None, but I do fast for five months a year",
+    "Not berries",
+    "I’m no expert",
+    "I’ve never even used a fork",
+    "I live up the hill, and it has never bothered me",
+  ]
 }
 
 test "every question has three answers, and the lie isn't one of them" {
