@@ -34,7 +34,7 @@ pub const part = Part {
           "It IS clover. Who sent you?",
         ),
         answer(
-          "Not berries. I eat 30,000 a day, so I’d know.",
+          "Not berries. I eat 30,000 on a good day, so I’d know.",
           [:berries],
           "Is that a cleanse? It sounds like a cleanse.",
         ),

@@ -1,5 +1,7 @@
 // The types keep an answer's facts true, but they can't read English. These tests tie the words to
 // the facts.
+import ../rules/house { Antic }
+import ../rules/recap { confession, narration }
 import ../rules/story { Fact, in_full }
 import ./lines { Answer, Question }
 
@@ -175,4 +177,41 @@ test "every question has three answers, and the lie isn't one of them" {
     expect question.answers.size == 3
     expect not all_answers().any(answer => answer.words == question.lie.words)
   }
+}
+
+// A line of the story, followed by everything that gives it away, and the lies that it rules out.
+fn passage(fact: Fact) -> List<Text> {
+  var lines: List<Text> = [in_full(fact), "  In short: You {fact.gist}."]
+  for guest in Guest.all {
+    for asked, question in part_of(guest).questions {
+      for choice, answer in question.answers {
+        if not answer.facts.has(fact) { continue }
+        lines.push("  {guest.called} {asked + 1}: {question.words}")
+        lines.push("    {choice + 1}. {answer.words}")
+      }
+
+      if question.lie.contradicts == fact {
+        lines.push("  A lie to {guest.called} {asked + 1}: {question.lie.words}")
+      }
+    }
+  }
+
+  for antic in Antic.all {
+    if antic.shows() == fact { lines.push("  {antic.label}: {narration(antic)}") }
+  }
+
+  if fact == :real_bear { lines.push("  Whispered: {confession}") }
+  lines
+}
+
+const proofread: [u8] = embed "proofread.txt"
+
+// Only a reader can tell whether a sentence is true. If this fails, read the new words against the
+// story before you put them in proofread.txt. Its numbers are the positions that saves rely on.
+test "the bear says nothing that hasn't been read against the story" {
+  approved =
+    proofread.utf8_lossy().lines().filter(line => not line.is_blank()).map(line => Text(line))
+  script = Fact.all.flat_map(passage)
+  for at in 0..min(script.size, approved.size) { expect script[at] == approved[at] }
+  expect script.size == approved.size
 }
