@@ -15,3 +15,12 @@ test "the confidant is unafraid, and then a friend" {
   expect mood_of(party_after([:answer(:lou, 0)]), :lou) == :unafraid
   expect mood_of(party_after([:answer(:lou, 0), :mingle, :confess(:lou)]), :lou) == :friend
 }
+
+test "a guest whose hunch leads is onto something" {
+  // Imani has Actor 14, Neighbor 12, Two kids 15 and Bear 4.
+  party = party_after([
+    :answer(:bea, 2), :mingle, :answer(:imani, 0), :mingle, :antic(:salmon), :mingle,
+    :antic(:dance),
+  ])
+  expect mood_of(party, :imani) == :sly
+}

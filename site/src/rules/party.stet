@@ -26,6 +26,8 @@ pub type Party {
   pub readonly phase: Phase = :choosing,
   pub readonly bear_room: Room = :dining_room,
 }
+  // The bear never gets a second move in one turn.
+  claim @moves.count(move => move != :mingle) <= @turn + if @phase == :choosing { 0 } else { 1 }
 
 pub fn Party.new(seed: Int) -> Party {
   // Nobody knows anything before the bear walks in.

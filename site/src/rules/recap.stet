@@ -32,6 +32,11 @@ pub data Exchange { guest: Guest, said: Text, reply: Text }
 
 // This is none if the move wasn't a conversation.
 pub fn exchange(before: Party, after: Party, move: Move) -> Exchange? {
+  // The bear is quoted as giving the answer that was chosen.
+  claim if move is :answer(guest, choice) and before.offered(guest, choice) is some(answer) {
+    result?.said == answer.words
+  }
+
   match move {
     :answer(guest, choice) => {
       answer = try before.offered(guest, choice)
