@@ -26,20 +26,32 @@ table room_button(room: Room) -> Str {
   :ballroom    => "Dance"
 }
 
+// Opens the panel that offers this move.
+pub fn walk_up(tab: BrowserTab, move: Move) {
+  match move {
+    :answer(guest, _) | :confess(guest) => tab.click("Talk to {guest.called}")
+    :antic(antic) => tab.click(room_button(antic.room))
+    :mingle => {}
+  }
+}
+
+// Presses this move's button in the open panel.
+pub fn make_move(tab: BrowserTab, move: Move) {
+  match move {
+    :answer(_, choice) => tab.click(css(".choice:nth-child({choice + 1})"))
+    :confess(_) => tab.click(css(".confession"))
+    :antic(antic) => tab.click(css(".choice .words", text: antic.label))
+    :mingle => tab.click(css(".panel .primary"))
+  }
+}
+
 // Makes each move by the page's own buttons, and mingles after it.
 pub fn play_through(tab: BrowserTab, moves: [Move]) {
   for move in moves {
-    match move {
-      :answer(guest, choice) => {
-        tab.click("Talk to {guest.called}")
-        tab.click(css(".choice:nth-child({choice + 1})"))
-      }
-      :confess(guest) => confess(tab, guest.called)
-      :antic(antic) => act(tab, room_button(antic.room), antic.label)
-      :mingle => continue
-    }
-
-    tab.click(css(".panel .primary"))
+    if move == :mingle { continue }
+    walk_up(tab, move)
+    make_move(tab, move)
+    make_move(tab, :mingle)
   }
 }
 

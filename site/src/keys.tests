@@ -13,6 +13,15 @@ test "a turn can be played from the keyboard" {
   expect tab.is_visible("9:15 pm. The party shuffles.")
 }
 
+test "each number gives the answer in that position" {
+  position = each(0..3)
+  tab = open_tab("/")
+  tab.click("Talk to Gary")
+  words = tab.texts(css(".choice .words"))[position]
+  tab.press("{position + 1}")
+  expect tab.texts(css(".speech.yours")) == [words]
+}
+
 test "the numbers follow the dishes that are left" {
   tab = open_tab("/")
   for _ in 0..2 {

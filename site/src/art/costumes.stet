@@ -5,7 +5,7 @@ import ./face { Face }
 
 pub view Figure(guest: Guest, mood: Mood) {
   <ellipse cx="50" cy="146" rx="32" ry="4" fill="#000" opacity="0.22"/>
-  <g stroke-linecap="round" stroke-linejoin="round">
+  <g data-guest={guest.name} stroke-linecap="round" stroke-linejoin="round">
     match guest {
       :odile => <Queen/>
       :pruitt => <Vampire/>

@@ -44,8 +44,14 @@ test "each judge has the same score on their paddle, their placard and the score
   expect tab.texts(css(".paddle")) == ["7", "2", "5"]
   tab.click("Hear the results")
   expect tab.texts(css(".placard")) == ["7", "2", "5"]
+  expect judges.flat_map(judge => tab.texts(css("[data-guest={judge.name}] ~ .placard")))
+    == ["7", "2", "5"]
   expect tab.texts(css("th")) == ["Entrant", "Odile", "Pruitt", "Bea", "Total"]
   expect scorecard(tab).has("Bear, as is 7 2 5 14")
+
+  // That loses, so the one rosette is Lou's.
+  expect tab.count(css(".rosette")) == 1
+  expect tab.count(css(".rival:has([data-guest=lou]) .rosette")) == 1
 }
 
 test "a tie on the displayed scores is shared" {

@@ -1,0 +1,127 @@
+// The claims are about a Party, and stop short of the page. These tests play the same moves on
+// both, and compare them after every move and every round of gossip.
+import test_tabs { BrowserTab, css, open_blank_tab }
+import ./helpers { make_move, perfect_evening, tied_evening, walk_up }
+import ./rules/grapevine { Event }
+import ./rules/guests { Guest, Theory, judges }
+import ./rules/house { Room }
+import ./rules/judging { random_evening, score }
+import ./rules/mind { Mind }
+import ./rules/mood { mood_of }
+import ./rules/party { Move, Party, replay }
+import ./rules/story { Fact, in_full }
+import ./rules/wording { names }
+
+with test_tabs
+
+fn bubble_words(mind: Mind) -> Text {
+  match mind.leading_theory() {
+    :actor => "Actor?"
+    :neighbor => "Neighbor?"
+    :hunch => "{mind.guest.hunch}?"
+    :bear => "A real bear!"
+  }
+}
+
+fn expect_house(tab: BrowserTab, party: Party) {
+  for room in Room.all {
+    expect tab.texts(css(".guest.{room.name} .name"))
+      == party.guests_in(room).map(guest => Text(guest.called))
+  }
+
+  for guest in Guest.all {
+    bubble = css("#guest-{guest.name}.{mood_of(party, guest).name} .bubble")
+    expect tab.texts(bubble) == [bubble_words(party.mind(guest))]
+  }
+}
+
+fn expect_scores(tab: BrowserTab, party: Party) {
+  scores = judges.map(judge => Int(score(party.mind(judge))))
+  expect tab.texts(css(".paddle")) == scores.map(points => "{points}")
+  expect tab.texts(css("#total strong")) == ["{scores.sum()}"]
+  expect (tab.count(css("#total.ahead")) == 1) == (scores.sum() >= 23)
+}
+
+// Before an answer is given, the page says what it gives away, and to whom.
+fn expect_question(tab: BrowserTab, party: Party, guest: Guest) {
+  question = party.next_question(guest) else panic("the guest has run out of questions")
+  expect tab.texts(css(".bars dd"))
+    == Theory.all.map(theory => "{party.mind(guest).points(theory)}")
+  expect tab.texts(css(".speech")) == [question.words]
+  expect tab.texts(css(".choice .words")) == question.answers.map(answer => answer.words)
+  for choice, answer in question.answers {
+    shown = tab.texts(css(".choice:nth-child({choice + 1}) .fact"))
+    expect shown.size == answer.facts.size
+    for at, fact in answer.facts { expect shown[at].contains("You {fact.gist}") }
+  }
+
+  others = party.audience(:answer(guest, 0)).filter(other => other != guest)
+  earshot = if others.is_empty() {
+    "Nobody else will hear."
+  } else {
+    "{names(others)} will hear too."
+  }
+
+  expect tab.texts(css(".earshot")) == [earshot]
+}
+
+fn expect_rumors(tab: BrowserTab, party: Party, rumors: [Event]) {
+  expect tab.texts(css(".rumor")) == rumors.map(rumor => {
+    :gossip(teller) = rumor.source else panic("only rumors spread while guests mingle")
+    "{teller.called} tells everyone {party.room_of(teller).where_in} that you {rumor.facts[0].gist}."
+  })
+
+  expect tab.texts(css(".sign b"))
+    == rumors.flat_map(rumor => rumor.witnesses).map(guest => Text(guest.called))
+}
+
+fn expect_life_story(tab: BrowserTab, party: Party) {
+  tab.click("Life story")
+  expect tab.texts(css(".story li")) == Fact.all.map(fact => {
+    aware = Guest.all.filter(guest => party.mind(guest).knows(fact))
+    if aware.is_empty() { Text(in_full(fact)) } else { "{in_full(fact)} Known to {names(aware)}" }
+  })
+}
+
+// This stops short of the ending, which needs Chromium, and has its own tests.
+fn expect_page_follows(number: Int, moves: [Move]) {
+  tab = open_blank_tab()
+  tab.store(:local, "party", "\{\"number\": {number}}")
+  tab.visit("/")
+  var party = Party(number)
+  for move in moves.filter(move => move != :mingle) {
+    walk_up(tab, move)
+    if move is :answer(guest, _) { expect_question(tab, party, guest) }
+    make_move(tab, move)
+    expect tab.texts(css(".sign b")) == party.audience(move).map(guest => Text(guest.called))
+    expect party.play(move)
+    expect_house(tab, party)
+    expect_scores(tab, party)
+
+    if replay(number, party.moves + [:mingle]).phase == :over { break }
+    event_count = party.grapevine.events.size
+    expect party.play(:mingle)
+    make_move(tab, :mingle)
+    expect_rumors(tab, party, party.grapevine.events[event_count..])
+    expect_house(tab, party)
+    expect_scores(tab, party)
+  }
+
+  expect_life_story(tab, party)
+}
+
+test "the page follows the party through random evenings" {
+  number = each(1..=12)
+  set_time_limit(120s)
+  expect_page_follows(number, random_evening(number).moves)
+}
+
+test "the page follows the party to a win, and to a tie" {
+  moves = each(perfect_evening, tied_evening)
+  set_time_limit(120s)
+  expect_page_follows(1, moves)
+}
+
+test "the page follows Imani to her own hunch" {
+  expect_page_follows(1, [:answer(:bea, 2), :answer(:imani, 0), :antic(:salmon), :antic(:dance)])
+}
