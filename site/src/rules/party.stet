@@ -139,6 +139,10 @@ pub fn Party.play(edit self, move: Move) -> Bool {
   claim if result { @moves == before.moves + [move] }
   claim identical(@plan, before.plan)
 
+  // Moving and mingling alternate, so the bear never misses a turn.
+  claim if result { (move == :mingle) == (before.phase == :reacting) }
+  claim if result { (move == :mingle) == (@phase != :reacting) }
+
   // Only mingling moves the clock, and it does unless it's midnight or the bear is thrown out.
   spec goes_on = result and move == :mingle and before.turn < turn_count - 1 and before.is_welcome()
   claim @turn == before.turn + if goes_on { 1 } else { 0 }
