@@ -29,37 +29,61 @@ Each party has its own comings and goings, and its own choice of who can bear th
 ## The rules that it keeps
 
 **Every offered answer agrees with the bear's fixed life story.**
-- By construction, an answer is made of lines of the story, and there is no type for a false one.
+- By construction, an answer's facts are lines of the story, and there is no type for a false one.
   The crossed-out lie above the answers has a different type, which no move can carry.
-- The English wording can't be proved. Tests check that each answer has a key phrase for just the
-  facts that it gives away, and that its figures are the story's. The rest was checked by reading.
+- The English wording can't be proved, and was checked by reading. site/src/script/proofread.txt
+  sets all that the bear says under its line of the story, and a test fails if either changes. Read
+  any new wording against the story before you put it there.
+- Tests also check that each answer has a key phrase for just the facts that it gives away, that its
+  numbers, units, months, days and seasons are the story's, and that each denial is on a list of
+  true ones. They go by lists of words, so they don't replace the reading.
 
 **Guests update their theories only from things they saw or heard.** A guest's points are added up
 from the facts that they know, and it's proved that:
-- a guest knows just the facts from events that they witnessed;
-- a move teaches its facts to its audience, and nothing else to anyone;
-- it changes nobody outside the bear's room, and a whisper changes nobody but its listener;
-- while guests mingle, they learn only what someone in the same room already knew.
+- a guest starts out knowing nothing, and knows just the facts from events that they witnessed;
+- a guest's note of where a fact came from is true;
+- an answer or an antic teaches its facts to everyone in the bear's room, and a whisper to its
+  listener, and nobody learns anything else from it;
+- while guests mingle, they learn only from rumors, each of which is one fact, heard by just the
+  others in the teller's room;
+- each guest who walks in with news for that room tells exactly one rumor, their juiciest, unless
+  they're the one who can bear the truth, and nobody else tells any;
+- neither hearsay nor the heartbeat counts as news, or is ever passed on.
 
-Which rumor gets told, and where guests wander, are only tested.
+How juicy each fact is, where guests wander, and when a whisper gives away the heartbeat are only
+tested.
 
 **The same fact never counts twice.** It's proved that no guest has two notes of one fact, that old
-news changes nothing however it arrives, and that fresh news adds its points exactly once. How many
-points each fact is worth is a table, of which only samples are tested.
+news changes nothing however it arrives, and that fresh news adds its points exactly once. The
+points themselves are only tested, for every fact, guest and theory.
 
 **The prize follows the judges' displayed whole-number scores.** It's proved that:
 - a score is the share of Actor and Bear in the judge's points, rounded to the nearest tenth and
-  given out of 10, or 0 from a judge who believes in the bear;
+  given out of 10, or 0 from a judge who has more points for Bear than for any other theory;
+- the bear has one card, which gives each judge their own score;
 - the winners are exactly those with the highest total, and there's always at least one;
 - the bear wins outright just when its three scores add up to more than the best rival's, and shares
-  the prize just when they equal it.
+  the prize just when they equal it;
+- the bear gets one move in each turn, and no move changes an evening that's over.
 
-It's also proved that only the guest who can bear the truth ever looks curious, and that they never
-look uneasy or frightened.
+It's also proved that the guest who can bear the truth isn't a judge, is the only one who ever looks
+curious, always shows it when they suspect, and never looks uneasy or frightened.
 
-No claim says what the page draws, so that's only tested. Page tests play whole evenings, and read
-back the bubbles, bars, paddles, scorecard and endings. Another test finds a way to achieve all four
-aims at each of the first thirty parties. Later parties haven't been checked.
+### Where the proofs stop
+
+- **The page.** No claim says what it draws, so that's only tested. Tests compare the rooms,
+  bubbles, paddles and rumors with the party after each move of fifteen games. Others read back the
+  bars, placards, scorecard and endings.
+- **Panics.** The proofs are about calls that return, and rely on the claims of Stet's own
+  libraries. Looking up a guest's room or a move's audience is proved not to panic. Elsewhere, as in
+  drawing up a party's plan or working out a score, some indexes and sums are checked at run time.
+- **Saves.** A save is a party's number and a list of moves, with no version. So a change to the
+  points, the order of the answers or the guests' routes would replay it to other scores. To catch
+  an accidental one, tests hold a record of all the points and answers, three parties' routes and
+  twelve evenings' results.
+- **The other aims.** When the ranger is called, and what counts as supper or a friend, are only
+  tested. A test finds a way to achieve all four aims at each of the first thirty parties. Later
+  parties haven't been checked.
 
 ## Where the brief was silent
 
