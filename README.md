@@ -44,14 +44,15 @@ from the facts that they know, and it's proved that:
 - a guest's note of where a fact came from is true;
 - an answer or an antic teaches its facts to everyone in the bear's room, and a whisper to its
   listener, and nobody learns anything else from it;
+- a whisper gives away that you're a real bear, and your heartbeat too just when the listener
+  already suspects;
 - while guests mingle, they learn only from rumors, each of which is one fact, heard by just the
   others in the teller's room;
 - each guest who walks in with news for that room tells exactly one rumor, their juiciest, unless
   they're the one who can bear the truth, and nobody else tells any;
 - neither hearsay nor the heartbeat counts as news, or is ever passed on.
 
-How juicy each fact is, where guests wander, and when a whisper gives away the heartbeat are only
-tested.
+How juicy each fact is, where guests wander, and which question a guest asks next are only tested.
 
 **The same fact never counts twice.** It's proved that no guest has two notes of one fact, that old
 news changes nothing however it arrives, and that fresh news adds its points exactly once. The

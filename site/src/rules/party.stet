@@ -67,6 +67,12 @@ pub fn Party.next_question(self, guest: Guest) -> read Question? {
 }
 
 pub fn Party.offered(self, guest: Guest, choice: Int) -> read Answer? {
+  claim if @next_question(guest) is some(question) and 0 <= choice < question.answers.size {
+    result == question.answers[choice]
+  } else {
+    result is none
+  }
+
   question = try @next_question(guest)
   question.answers.get(choice)
 }
@@ -103,6 +109,7 @@ pub fn Party.allows(self, move: Move) -> Bool {
 // Who would see or hear a move. A confession is whispered, and the rest reach the whole room.
 pub fn Party.audience(self, move: Move) -> List<Guest> {
   claim never panics
+  claim if move is :confess(listener) { result == [listener] }
 
   match move {
     :answer(guest, _) => @guests_in(@room_of(guest))
@@ -116,6 +123,14 @@ pub fn Party.audience(self, move: Move) -> List<Guest> {
 pub fn Party.reveals(self, move: Move) -> List<Fact> {
   claim if move is :answer(guest, choice) and @offered(guest, choice) is some(answer) {
     result == answer.facts
+  }
+
+  claim if move is :antic(antic) { result == [antic.shows()] }
+  claim if move is :confess(guest) {
+    every fact: Fact {
+      result.has(fact)
+        == (fact == :real_bear or (fact == :heartbeat and @mind(guest).suspects_bear()))
+    }
   }
 
   match move {
