@@ -65,7 +65,10 @@ points themselves are only tested, for every fact, guest and theory.
 - the winners are exactly those with the highest total, and there's always at least one;
 - the bear wins outright just when its three scores add up to more than the best rival's, and shares
   the prize just when they equal it;
-- the bear gets one move in each turn, and no move changes an evening that's over.
+- the bear gets one move in each turn, always has one that it can make, and is never refused an
+  answer that's on offer;
+- the evening ends just after the last turn, or once three guests are frightened at the same time,
+  and no move changes it after that.
 
 It's also proved that the guest who can bear the truth isn't a judge, is the only one who ever looks
 curious, always shows it when they suspect, and never looks uneasy or frightened.
@@ -82,9 +85,8 @@ curious, always shows it when they suspect, and never looks uneasy or frightened
   points, the order of the answers or the guests' routes would replay it to other scores. To catch
   an accidental one, tests hold a record of all the points and answers, three parties' routes and
   twelve evenings' results.
-- **The other aims.** When the ranger is called, and what counts as supper or a friend, are only
-  tested. A test finds a way to achieve all four aims at each of the first thirty parties. Later
-  parties haven't been checked.
+- **The other aims.** What counts as supper or a friend is only tested. A test finds a way to
+  achieve all four aims at each of the first thirty parties. Later parties haven't been checked.
 
 ## Where the brief was silent
 

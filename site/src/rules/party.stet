@@ -91,13 +91,26 @@ pub fn Party.is_frightened(self, guest: Guest) -> Bool {
 
 pub fn Party.frightened(self) -> List<Guest> { Guest.all.filter(guest => @is_frightened(guest)) }
 
-pub fn Party.is_welcome(self) -> Bool { @frightened().size < fright_limit }
+pub fn Party.is_welcome(self) -> Bool {
+  // The help promises that it takes three believers, and that the confidant is never one of them.
+  spec scared = Guest.all.count(guest => guest != @plan.confidant and @mind(guest).believes_bear())
+  claim result == (scared < 3)
+
+  @frightened().size < fright_limit
+}
 
 pub fn Party.friend(self) -> Guest? {
   if @mind(@plan.confidant).knows(:heartbeat) { @plan.confidant } else { none }
 }
 
 pub fn Party.allows(self, move: Move) -> Bool {
+  // The player is never stuck, and an answer that's on offer is never refused.
+  claim if @phase == :reacting and move == :mingle { result }
+  claim if @phase == :choosing and move is :antic(antic) and not antic.is_dish { result }
+  claim if @phase == :choosing and move is :answer(guest, choice) {
+    result == (@offered(guest, choice) is not none)
+  }
+
   match move {
     :answer(guest, choice) => @phase == :choosing and @offered(guest, choice) is not none
     :confess(guest) => @phase == :choosing and not @mind(guest).knows(:heartbeat)
@@ -161,6 +174,9 @@ pub fn Party.play(edit self, move: Move) -> Bool {
   // Only mingling moves the clock, and it does unless it's midnight or the bear is thrown out.
   spec goes_on = result and move == :mingle and before.turn < turn_count - 1 and before.is_welcome()
   claim @turn == before.turn + if goes_on { 1 } else { 0 }
+
+  // The evening ends just when the clock stops, or when gossip gets the bear thrown out.
+  claim if result and move == :mingle { (@phase == :over) == (not goes_on or not @is_welcome()) }
 
   // Once the prize has been given, nothing can change it.
   claim if before.phase == :over { identical(self, before) }
