@@ -13,6 +13,7 @@ pub type Mind { pub readonly guest: Guest, pub readonly notes: List<Note> }
   }
 
 pub fn Mind.new(guest: Guest) -> Mind {
+  claim result.guest == guest and result.notes.is_empty()
   claim every theory: Theory { result.points(theory) == first_impression(theory) }
 
   Mind { guest, notes: [] }
