@@ -1,5 +1,5 @@
 import test_tabs { css, open_blank_tab, open_tab, wait }
-import ./helpers { say }
+import ./helpers { play_through, say, undone_by_gossip }
 
 with test_tabs
 
@@ -55,6 +55,28 @@ test "a move in another tab closes a question that's out of date" {
   wait(1s)
   expect second.count(css(".choice")) == 0
   expect second.texts(css(".paddle")) == ["5", "3", "3"]
+}
+
+test "a tab that missed an answer doesn't give the next question's" {
+  tab = open_tab("/")
+  tab.click("Talk to Odile")
+  elsewhere = `{"number":1,"moves":[{"answer":["odile",0]},"mingle"]}`
+  tab.store(:local, "party", elsewhere, is_heard: false)
+  tab.click(css(".choice .words", text: film))
+  expect tab.texts(css(".speech.yours")) == []
+  expect tab.texts(css("#clock")) == ["9:15 pm 11 moves left"]
+  say(tab, "Odile", "I don’t, really. I sit and look at the stars.")
+  expect tab.texts(css(".paddle")) == ["6", "3", "3"]
+}
+
+test "a tab that's left at an ending doesn't erase a later evening" {
+  tab = open_tab("/")
+  play_through(tab, undone_by_gossip)
+  elsewhere = `{"number":5,"moves":[{"antic":"dance"},"mingle"]}`
+  tab.store(:local, "party", elsewhere, is_heard: false)
+  tab.click("Go to another party")
+  expect tab.stored(:local, "party") == elsewhere
+  expect tab.texts(css("#clock")) == ["9:15 pm 11 moves left"]
 }
 
 test "a damaged save starts the first party" {
