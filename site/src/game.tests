@@ -1,4 +1,4 @@
-import test_tabs { css, open_blank_tab, open_tab, wait }
+import test_tabs { BrowserTab, css, open_blank_tab, open_tab, wait }
 import ./helpers { play_through, say, undone_by_gossip }
 
 with test_tabs
@@ -77,6 +77,51 @@ test "a tab that's left at an ending doesn't erase a later evening" {
   tab.click("Go to another party")
   expect tab.stored(:local, "party") == elsewhere
   expect tab.texts(css("#clock")) == ["9:15 pm 11 moves left"]
+}
+
+// Each kind of panel that has a control which saves.
+type Screen = question | antics | reaction | ending
+
+fn open_at(screen: Screen) -> BrowserTab {
+  tab = open_tab("/")
+  play_through(tab, if screen == :ending { undone_by_gossip } else { undone_by_gossip[..1] })
+  match screen {
+    :question => tab.click("Talk to Odile")
+    :antics => tab.click("Eat")
+    :reaction => say(tab, "Odile", film)
+    :ending => {}
+  }
+
+  tab
+}
+
+test "no control changes a save that its tab hasn't shown" {
+  (screen, control) = each(
+    (Screen.question, css(".choice:nth-child(2)")),
+    (Screen.question, css(".confession")),
+    (Screen.question, Text("Start over")),
+    (Screen.antics, css(".choice:nth-child(1)")),
+    (Screen.reaction, Text("Mingle on")),
+    (Screen.reaction, Text("Talk to Gary")),
+    (Screen.reaction, Text("Dance")),
+    (Screen.ending, Text("Go to another party")),
+    (Screen.ending, Text("Try this one again")),
+    (Screen.ending, Text("Start over")),
+  )
+
+  // The other tab has made other moves, or the same moves at another party, or fewer.
+  (elsewhere, clock) = each(
+    (`{"number":1,"moves":[{"antic":"roar"},"mingle"]}`, "9:15 pm 11 moves left"),
+    (`{"number":2,"moves":[{"antic":"cake"},"mingle"]}`, "9:15 pm 11 moves left"),
+    (`{"number":1,"moves":[{"antic":"roar"}]}`, "9:00 pm 11 moves left"),
+  )
+  set_time_limit(120s)
+  tab = open_at(screen)
+  tab.store(:local, "party", elsewhere, is_heard: false)
+  tab.click(control)
+  if tab.is_visible("Start again") { tab.click("Start again") }
+  expect tab.stored(:local, "party") == elsewhere
+  expect tab.texts(css("#clock")) == [clock]
 }
 
 test "a damaged save starts the first party" {
