@@ -39,7 +39,14 @@ pub fn play(move: Move) {
 
 fn record(move: Move) {
   if not @party.allows(move) { return }
-  @store.change(saved => saved.moves.push(move))
+  save(Saved { number: @number, moves: @store.value.moves + [move] })
+}
+
+// A tab that was frozen may have missed another tab's saves. What the player chose was then meant
+// for an evening that has gone, so the tab only catches up.
+fn save(next: Saved) {
+  shown = copy @store.value
+  @store.change(saved => if saved == shown { saved = next })
   @attention = none
 }
 
@@ -60,7 +67,4 @@ pub fn step_away() {
   }
 }
 
-pub fn start(party_number: Int) {
-  @store.set(Saved { number: party_number })
-  @attention = none
-}
+pub fn start(party_number: Int) { save(Saved { number: party_number }) }

@@ -129,6 +129,9 @@ test "a damaged save starts the first party" {
   tab.store(:local, "party", `{"moves": [7`)
   tab.visit("/")
   expect tab.is_visible("You are a bear.")
+  say(tab, "Odile", film)
+  tab.reload()
+  expect tab.is_visible(film)
 }
 
 test "the game goes on when it can't be saved" {
@@ -137,6 +140,21 @@ test "the game goes on when it can't be saved" {
   say(tab, "Odile", film)
   tab.click("Mingle on")
   expect tab.texts(css("#clock")) == ["9:15 pm 11 moves left"]
+}
+
+test "an evening that filled the storage can be started over, and is saved once there's room" {
+  tab = open_tab("/")
+  play_through(tab, [:antic(:dance)])
+  tab.set_storage_full(true)
+  play_through(tab, [:antic(:roar), :antic(:cake)])
+  expect tab.texts(css("#clock")) == ["9:45 pm 9 moves left"]
+  tab.click("Start over")
+  tab.click("Start again")
+  expect tab.is_visible("You are a bear.")
+  tab.set_storage_full(false)
+  say(tab, "Odile", film)
+  tab.reload()
+  expect tab.is_visible(film) and tab.texts(css("#clock")) == ["9:00 pm 11 moves left"]
 }
 
 test "random clicking breaks nothing" {
