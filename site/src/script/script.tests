@@ -171,6 +171,13 @@ test "an answer denies nothing but these, which are true" {
   ]
 }
 
+test "the bear invents no alibi, no second home and no film of its own" {
+  // It's at the trash cans on Tuesdays, it lives in a cave, and it was in a film for eleven
+  // seconds.
+  false_words = each("It takes most of the day", "It depends where", "made a film about it")
+  expect all_answers().map(answer => answer.words).filter(it => it.contains(false_words)) == []
+}
+
 test "every question has three answers, and the lie isn't one of them" {
   expect all_questions().size == 24
   for question in all_questions() {
