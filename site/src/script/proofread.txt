@@ -5,9 +5,13 @@ Your fur grows out of you. There is no zipper, and nobody else is inside.
   Bea 1: I can’t find a single seam. Who made this?
     2. I grew the fur myself.
   A lie to Bea 1: It’s a rental.
+    Instead: My mother, originally. She looked just the same.
+    Instead: It’s been coming along for nine years now.
   Gary 1: Oh no. Another bear. Where’d you get yours?
     2. The fur just grew.
   A lie to Gary 1: Same place as you, I think.
+    Instead: It’s taken nine years, and I never take it off.
+    Instead: From my mother.
 
 You are nine years old, and your coat has been coming along for all nine.
   In short: You have had that coat for nine years.
@@ -23,9 +27,15 @@ You have never taken your coat off, not even to sleep.
   Odile 2: And how does one prepare for a role like this?
     1. I spent years in the woods, and I never take this off.
   A lie to Pruitt 4: It’s in my other pants.
+    Instead: I have a tag in my ear. It says 47.
+    Instead: People say I look just like my mother.
+    Instead: I’m on a poster, and I was in a film.
   Bea 2: How on earth do you clean it?
     1. I never take it off. It picks up a lot, in the woods.
   A lie to Bea 4: In a box, in the attic.
+    Instead: In a cave, from November to March. I stay in it.
+    Instead: Up the hill, at my place.
+    Instead: It goes where I go. It’s been on a helicopter twice, claws and all.
   Gary 1: Oh no. Another bear. Where’d you get yours?
     1. It’s taken nine years, and I never take it off.
 
@@ -45,6 +55,8 @@ You wash in the river, coat and all, and shake yourself dry.
   Bea 2: How on earth do you clean it?
     2. I walk into the river and shake.
   A lie to Bea 2: Dry clean only.
+    Instead: I never take it off. It picks up a lot, in the woods.
+    Instead: I scratch it against a tree until the loose bits come off.
   Imani 3: Sorry, habit. When was your last checkup?
     3. I’m only nine, and I bathe in the river. I feel fine.
 
@@ -55,6 +67,8 @@ Your claws are four inches long. They open logs, coolers and most cars.
   Imani 1: I’m off duty, but those claws are anatomically perfect. Resin?
     2. They’re my claws. Four inches. They open most cars.
   A lie to Imani 1: Yes, resin.
+    Instead: I got them from my mother.
+    Instead: The photographers seem to like them.
 
 Every fall you put on 200 pounds, on purpose.
   In short: You gain 200 pounds every fall.
@@ -63,6 +77,8 @@ Every fall you put on 200 pounds, on purpose.
   Bea 3: The padding moves so naturally. What’s it stuffed with?
     3. Me. I gain 200 pounds, and then I fast for five months.
   A lie to Bea 3: Foam, mostly.
+    Instead: Salmon. I put them in whole.
+    Instead: Anything from a buffet. That’s why I came.
 
 You once woke from a sudden nap with a yellow tag in your ear. It says 47.
   In short: You wear ear tag 47.
@@ -71,6 +87,8 @@ You once woke from a sudden nap with a yellow tag in your ear. It says 47.
   Imani 3: Sorry, habit. When was your last checkup?
     2. I slept through it, and woke up with this tag.
   A lie to Imani 3: In June. My cholesterol’s a bit high.
+    Instead: My agent arranges all that. There’s usually a helicopter.
+    Instead: I’m only nine, and I bathe in the river. I feel fine.
   Wendell 2: Have you ever lost time? Woken up somewhere you can’t explain?
     2. Twice it was a helicopter, and once I woke with a tag in my ear.
 
@@ -122,13 +140,19 @@ On Tuesdays you go through every trash can on this street.
   Pruitt 3: Someone has been at the trash cans. Where were you on Tuesday?
     3. At the trash cans. Afterward I sat in a hot tub.
   A lie to Pruitt 3: At home, doing a jigsaw.
+    Instead: That sort of question usually goes to my agent, Denise.
 
 You have never had an employer, and you have never been paid.
   In short: You have never been paid.
   A lie to Odile 1: Oh, nothing. I’m in insurance.
+    Instead: There’s a poster of me. It has one word on it, in capitals.
+    Instead: A film, for eleven seconds. I did my own stunt.
+    Instead: Your trash, possibly. I do this street on Tuesdays.
   Gary 2: So what do you do, when you’re not a bear?
     2. I’m always like this. I’ve never been paid for it.
   A lie to Gary 2: Accounts receivable.
+    Instead: I’m always a real bear. In summer I fish.
+    Instead: There’s no such time. I do get into beehives.
 
 You break into beehives. The bees have made their position clear.
   In short: You break into beehives.
@@ -144,11 +168,14 @@ You live in a cave. It has one room, stone throughout, and some bats.
   Pruitt 1: I don’t have you on my list. Where do you reside?
     3. A cave. One room, stone throughout.
   A lie to Pruitt 1: Number 14. The one with the gazebo.
+    Instead: Just up the hill.
   Bea 4: Where do you store it in the off season?
     1. In a cave, from November to March. I stay in it.
   Imani 2: As Goldilocks, I have to ask. How’s your bed?
     1. Too hard, in places. It’s the floor of a cave.
   A lie to Imani 2: Memory foam. Just right.
+    Instead: Too cold some nights, so I borrow people’s hot tubs.
+    Instead: Just right for staying in from November to March.
   Wendell 1: I’m recording, is that okay? Ever see anything strange in the woods?
     3. There’s something in my cave, but I think it’s bats.
 
@@ -185,15 +212,22 @@ The state has twice flown you somewhere remote by helicopter. You slept, and wal
   Wendell 2: Have you ever lost time? Woken up somewhere you can’t explain?
     2. Twice it was a helicopter, and once I woke with a tag in my ear.
   A lie to Wendell 2: No, never.
+    Instead: I lose November to March every year.
+    Instead: I’ve dozed off in other people’s hot tubs.
 
 You have spent years in the woods, among bears, doing as they do.
   In short: You have spent years in the woods.
   Odile 2: And how does one prepare for a role like this?
     1. I spent years in the woods, and I never take this off.
   A lie to Odile 2: I watched a few videos this afternoon.
+    Instead: I gain 200 pounds every fall. Honey helps.
+    Instead: I don’t, really. I sit and look at the stars.
   Bea 2: How on earth do you clean it?
     1. I never take it off. It picks up a lot, in the woods.
   A lie to Wendell 1: I’m not really an outdoors person.
+    Instead: Photographers. They hide in the bushes.
+    Instead: The stars are a bit strange. I like to look at them.
+    Instead: There’s something in my cave, but I think it’s bats.
 
 When people go on vacation, you sit in their hot tubs.
   In short: You borrow people’s hot tubs.
@@ -215,11 +249,15 @@ Nobody invited you tonight. The door was open, and you came for the buffet.
   Pruitt 2: And the purpose of your visit this evening?
     2. I came for the buffet.
   A lie to Pruitt 2: I’m a friend of the host.
+    Instead: I’m about to fast for five months, and I smelled the salmon from three miles off.
+    Instead: It makes a change from outside, where photographers hide in the bushes.
   Bea 3: The padding moves so naturally. What’s it stuffed with?
     2. Anything from a buffet. That’s why I came.
   Lou 1: You’ve been staring at my buffet since you came in. Any allergies?
     2. None. Your buffet is the reason I came.
   A lie to Lou 1: I ate before I came, thanks.
+    Instead: None. I take my salmon whole, head first.
+    Instead: None, but I do fast for five months a year.
 
 You eat salmon whole, head first, and raw if possible.
   In short: You eat salmon whole.
@@ -252,6 +290,8 @@ You can smell dinner from three miles away.
   Lou 2: Go on, then. What’s the secret ingredient in my cake?
     1. Clover honey. I smelled it three miles away.
   A lie to Lou 2: I couldn’t possibly tell.
+    Instead: Not berries. I eat 30,000 on a good day, so I’d know.
+    Instead: I’m no expert. I’ve never even used a fork.
 
 For five months of the year you eat nothing at all.
   In short: You fast for five months.
@@ -267,6 +307,9 @@ You have never used a fork. You lead with the face.
   Lou 2: Go on, then. What’s the secret ingredient in my cake?
     3. I’m no expert. I’ve never even used a fork.
   A lie to Lou 3: I took a course in Lyon.
+    Instead: My mother, until she left me up a tree.
+    Instead: It’s the family trade. We fish at the falls.
+    Instead: The bees. You learn to be quick inside a hive.
 
 When people meet you outdoors, they back away slowly. You wish that one would stay.
   In short: You make people back away.
@@ -275,12 +318,16 @@ When people meet you outdoors, they back away slowly. You wish that one would st
   Gary 3: Nobody’s talked to me all night. Any tips, bear to bear?
     1. People back away from me too. I don’t think it’s the ears.
   A lie to Gary 3: Just be confident. People love me.
+    Instead: Don’t pretend. I never do.
+    Instead: Stand up tall and sway. If that fails, roar.
 
 When you were two, your mother sent you up a tree and left. It’s the custom.
   In short: You were left up a tree.
   Odile 3: There’s a wound in this performance. Who hurt you?
     3. My mother sent me up a tree and left. I went to bed until March.
   A lie to Odile 3: Nobody. I had a very ordinary childhood.
+    Instead: Outdoors, everyone I meet backs away slowly.
+    Instead: The bees. In fairness, I had broken into their hive.
   Lou 3: Who taught you to eat like you mean it?
     1. My mother, until she left me up a tree.
 
@@ -313,11 +360,15 @@ Your roar rattles windows. You mostly mean it as hello.
   Wendell 3: Something howls on that hill at night. What’s your theory?
     1. That’s me. It’s more of a roar. I mean it as hello.
   A lie to Wendell 3: Probably the wind.
+    Instead: I live up the hill, and it has never bothered me.
   Say hello to the moon: You say hello to the moon. Down the street, three car alarms say hello back.
 
 You are a real bear.
   In short: You say that you’re a real bear.
   A lie to Odile 4: You got me. I’m Kevin, from Dayton.
+    Instead: There’s only me. The fur grows out of me. I never pretend.
+    Instead: Just someone from up the hill.
+    Instead: Someone with a loud roar and a very patient agent.
   Gary 2: So what do you do, when you’re not a bear?
     1. I’m always a real bear. In summer I fish.
   Whispered: I’m a real bear.

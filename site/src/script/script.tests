@@ -187,6 +187,7 @@ test "every question has three answers, and the lie isn't one of them" {
 }
 
 // A line of the story, followed by everything that gives it away, and the lies that it rules out.
+// The answers that dodge such a lie's question are there too, since they have to agree with it.
 fn passage(fact: Fact) -> List<Text> {
   var lines: List<Text> = [in_full(fact), "  In short: You {fact.gist}."]
   for guest in Guest.all {
@@ -199,6 +200,9 @@ fn passage(fact: Fact) -> List<Text> {
 
       if question.lie.contradicts == fact {
         lines.push("  A lie to {guest.called} {asked + 1}: {question.lie.words}")
+        for answer in question.answers {
+          if not answer.facts.has(fact) { lines.push("    Instead: {answer.words}") }
+        }
       }
     }
   }
