@@ -99,7 +99,7 @@ You were in a nature film for eleven seconds, falling off a log. An Englishman w
   Pruitt 4: Finally, do you have any form of identification?
     3. I’m on a poster, and I was in a film.
   Wendell 3: Something howls on that hill at night. What’s your theory?
-    3. An Englishman came and made a film about it. I was in it.
+    3. An Englishman whispered about it in a film. I was in that film.
 
 Photographers hide in bushes and wait all day for you.
   In short: You are followed by photographers.
@@ -140,6 +140,7 @@ On Tuesdays you go through every trash can on this street.
   Pruitt 3: Someone has been at the trash cans. Where were you on Tuesday?
     3. At the trash cans. Afterward I sat in a hot tub.
   A lie to Pruitt 3: At home, doing a jigsaw.
+    Instead: Could we talk about berries? On a good day I eat 30,000.
     Instead: That sort of question usually goes to my agent, Denise.
 
 You have never had an employer, and you have never been paid.
@@ -169,6 +170,7 @@ You live in a cave. It has one room, stone throughout, and some bats.
     3. A cave. One room, stone throughout.
   A lie to Pruitt 1: Number 14. The one with the gazebo.
     Instead: Just up the hill.
+    Instead: Wherever the helicopter leaves me, I walk home.
   Bea 4: Where do you store it in the off season?
     1. In a cave, from November to March. I stay in it.
   Imani 2: As Goldilocks, I have to ask. How’s your bed?
@@ -204,7 +206,7 @@ You go to bed in November and get up in March.
 The state has twice flown you somewhere remote by helicopter. You slept, and walked home.
   In short: You travel by helicopter.
   Pruitt 1: I don’t have you on my list. Where do you reside?
-    2. It depends where the helicopter leaves me. I do walk home.
+    2. Wherever the helicopter leaves me, I walk home.
   Bea 4: Where do you store it in the off season?
     3. It goes where I go. It’s been on a helicopter twice, claws and all.
   Imani 3: Sorry, habit. When was your last checkup?
@@ -278,7 +280,7 @@ There is nothing that you won’t do for honey.
 On a good day you eat 30,000 berries.
   In short: You eat berries by the thousand.
   Pruitt 3: Someone has been at the trash cans. Where were you on Tuesday?
-    1. Eating 30,000 berries. It takes most of the day.
+    1. Could we talk about berries? On a good day I eat 30,000.
   Lou 2: Go on, then. What’s the secret ingredient in my cake?
     2. Not berries. I eat 30,000 on a good day, so I’d know.
   Eat the berry trifle: You go through the trifle berry by berry, at a speed that’s hard to follow.
@@ -361,6 +363,7 @@ Your roar rattles windows. You mostly mean it as hello.
     1. That’s me. It’s more of a roar. I mean it as hello.
   A lie to Wendell 3: Probably the wind.
     Instead: I live up the hill, and it has never bothered me.
+    Instead: An Englishman whispered about it in a film. I was in that film.
   Say hello to the moon: You say hello to the moon. Down the street, three car alarms say hello back.
 
 You are a real bear.

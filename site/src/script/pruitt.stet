@@ -13,7 +13,7 @@ pub const part = Part {
           "Up the hill. Then you owe us four years of dues.",
         ),
         answer(
-          "It depends where the helicopter leaves me. I do walk home.",
+          "Wherever the helicopter leaves me, I walk home.",
           [:helicopter],
           "A helicopter. So you’re one of those Hollywood people.",
         ),
@@ -46,7 +46,7 @@ pub const part = Part {
       lie: Lie { words: "At home, doing a jigsaw.", contradicts: :trash },
       answers: [
         answer(
-          "Eating 30,000 berries. It takes most of the day.",
+          "Could we talk about berries? On a good day I eat 30,000.",
           [:berries],
           "An actor’s diet, I suppose. My niece does one with celery.",
         ),

@@ -60,7 +60,7 @@ pub const part = Part {
           "That’s exactly what the last guy said.",
         ),
         answer(
-          "An Englishman came and made a film about it. I was in it.",
+          "An Englishman whispered about it in a film. I was in that film.",
           [:film],
           "There’s FOOTAGE? Is it blurry? Please say it’s blurry.",
         ),
