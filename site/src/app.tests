@@ -150,6 +150,26 @@ test "a guest's notes give each fact's source, and add up to their bars" {
   expect tab.texts(css(".bars dd")) == ["13", "8", "3", "4"]
 }
 
+test "Lou notes that the bear will do anything for honey only on being told so" {
+  tab = open_tab("/")
+  play_through(tab, [:answer(:lou, 1)])
+  tab.click("Talk to Lou")
+  tab.press("1")
+  said = tab.texts(css(".speech.yours"))[0]
+  tab.click("Talk to Lou")
+  tab.click(css("summary"))
+  expect tab.is_visible("You will do anything for honey (heard from you)")
+  expect said.contains("anything")
+}
+
+test "Lou doesn't bring up three miles that nobody has mentioned" {
+  tab = open_tab("/")
+  say(tab, "Lou", "None. I take my salmon whole, head first.")
+  confess(tab, "Lou")
+  expect tab.has_text(css(".reply"), "Come by the kitchen door")
+  expect not tab.has_text(css(".reply"), "three miles")
+}
+
 test "the life story marks who knows what" {
   tab = open_tab("/")
   act(tab, "Eat", "Eat the salmon")
