@@ -148,6 +148,54 @@ test "every figure in an answer is the one in the life story" {
     == ["There’s a poster of me. It has one word on it, in capitals."]
 }
 
+// A gist may put these in its own way. Its other words are details, which a guest has to be told.
+const loose_words: List<Text> = bare_words("""
+  a an the your you’re it that own coat people people’s dinner
+  at by for from in into just off on to up
+  are been had have were will can do
+  back bathe borrow break came eat followed gain got grow live look make say sleep smell spent
+  travel used wear
+  """)
+
+// The details that a guest would note, and pass on, without their having come up.
+fn unheard_details(question: Question, answer: Answer) -> List<Text> {
+  said = "{question.words} {answer.words}".replace(",000", " thousand").replace(" hive", " beehive")
+  heard = bare_words(said)
+  details =
+    answer.facts.flat_map(fact => bare_words(fact.gist)).filter(it => not loose_words.has(it))
+  details.filter(
+    detail => not heard.any(word => word.starts_with(detail.strip_suffix("s") else detail))
+  )
+}
+
+test "a guest notes no detail that wasn't in the question or the answer" {
+  for question in all_questions() {
+    for answer in question.answers {
+      expect (answer.words, unheard_details(question, answer)) == (answer.words, [])
+    }
+  }
+}
+
+// The story's measurements, such as "three miles", that a guest's line has.
+fn measurements_in(line: Str) -> List<Text> {
+  true_figures = Fact.all.flat_map(fact => figures_in(in_full(fact)))
+  figures_in(line).filter(figure => figure.has(' ') and true_figures.has(figure))
+}
+
+test "a guest quotes a measurement of the bear's only in reply to it" {
+  part = part_of(each(Guest.all))
+  for line in [part.small_talk, part.laugh, part.scream, part.acceptance] {
+    expect measurements_in(line) == []
+  }
+
+  for question in part.questions {
+    expect measurements_in(question.words) == []
+    for answer in question.answers {
+      expect measurements_in(answer.reply).all(figure => figures_in(answer.words).has(figure))
+    }
+  }
+}
+
 // A denial keeps a fact's key phrase and its figures, so each one has to be read against the story.
 test "an answer denies nothing but these, which are true" {
   expect all_answers().flat_map(answer => denials_in(answer.words)) == [
