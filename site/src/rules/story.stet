@@ -18,7 +18,7 @@ pub table Fact  | topic: Topic | gist: Str {
   river_bath    | :suit        | "bathe in the river"
   claws         | :suit        | "have four-inch claws"
   bulking_up    | :suit        | "gain 200 pounds every fall"
-  ear_tag       | :suit        | "wear ear tag 47"
+  ear_tag       | :suit        | "wear a tag in your ear"
   film          | :work        | "were in a film"
   photographers | :work        | "are followed by photographers"
   agent         | :work        | "have an agent"
@@ -33,7 +33,7 @@ pub table Fact  | topic: Topic | gist: Str {
   helicopter    | :home        | "travel by helicopter"
   woods         | :home        | "have spent years in the woods"
   hot_tubs      | :home        | "borrow people’s hot tubs"
-  scratching    | :home        | "scratch your back on anything upright"
+  scratching    | :home        | "scratch your back on things"
   buffet        | :food        | "came for the buffet"
   raw_salmon    | :food        | "eat salmon whole"
   honey         | :food        | "will do anything for honey"
@@ -46,7 +46,7 @@ pub table Fact  | topic: Topic | gist: Str {
   no_pretending | :heart       | "never pretend"
   stars         | :heart       | "like to look at the stars"
   swaying       | :heart       | "sway, eight feet tall"
-  roar          | :heart       | "have a roar that rattles windows"
+  roar          | :heart       | "can roar"
   real_bear     | :heart       | "say that you’re a real bear"
   heartbeat     | :heart       | "have a bear’s heartbeat"
 }

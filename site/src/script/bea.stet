@@ -25,7 +25,7 @@ pub const part = Part {
       lie: Lie { words: "Dry clean only.", contradicts: :river_bath },
       answers: [
         answer(
-          "I never take it off. It picks up a lot, in the woods.",
+          "I never take it off. It picks up a lot, over years in the woods.",
           [:never_off, :woods],
           "So that’s real moss! I was going to ask who did your moss.",
         ),
@@ -52,7 +52,7 @@ pub const part = Part {
           "Ha! Mine too, after the cheese.",
         ),
         answer(
-          "Me. I gain 200 pounds, and then I fast for five months.",
+          "Me. I gain 200 pounds every fall, and then I fast for five months.",
           [:bulking_up, :fasting],
           "You altered yourself to fit the costume. That’s the dream client.",
         ),
@@ -63,7 +63,7 @@ pub const part = Part {
       lie: Lie { words: "In a box, in the attic.", contradicts: :never_off },
       answers: [
         answer(
-          "In a cave, from November to March. I stay in it.",
+          "In a cave, from November to March. I sleep in it.",
           [:cave, :hibernation],
           "Cool and dark. Museums do the same.",
         ),
@@ -73,7 +73,7 @@ pub const part = Part {
           "Oh, you’re local! Do you need any hemming?",
         ),
         answer(
-          "It goes where I go. It’s been on a helicopter twice, claws and all.",
+          "It goes where I go. It’s been on a helicopter twice, even with four inches of claws.",
           [:helicopter, :claws],
           "It tours! Of course it tours.",
         ),

@@ -21,7 +21,7 @@ pub const part = Part {
       lie: Lie { words: "Accounts receivable.", contradicts: :unpaid },
       answers: [
         answer(
-          "I’m always a real bear. In summer I fish.",
+          "I’m always a real bear. In summer I fish at the falls.",
           [:real_bear, :fishing],
           "Ha! Dave fishes. You sound a lot like Dave.",
         ),
@@ -52,7 +52,7 @@ pub const part = Part {
           "Wow. Did you get that from a class?",
         ),
         answer(
-          "Stand up tall and sway. If that fails, roar.",
+          "I stand up, eight feet tall, and sway. If that fails, I roar.",
           [:swaying, :roar],
           "Rawr. No. I heard it. I’ll work on it.",
         ),

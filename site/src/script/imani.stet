@@ -51,12 +51,12 @@ pub const part = Part {
           "And I can’t get my patients into a cat carrier.",
         ),
         answer(
-          "I slept through it, and woke up with this tag.",
+          "I slept through it, and woke up with this tag in my ear.",
           [:ear_tag],
           "That’s the real state typeface. Where did you get that?",
         ),
         answer(
-          "I’m only nine, and I bathe in the river. I feel fine.",
+          "I’m only nine years old, like my coat, and I bathe in the river. I feel fine.",
           [:nine_years, :river_bath],
           "Nine. Is that each, or added together?",
         ),

@@ -29,7 +29,7 @@ pub const part = Part {
       lie: Lie { words: "I couldn’t possibly tell.", contradicts: :nose },
       answers: [
         answer(
-          "Clover honey. I smelled it three miles away.",
+          "Clover honey. I smelled it three miles away, and I’ll do anything for it.",
           [:nose, :honey],
           "It IS clover. Who sent you?",
         ),
@@ -70,5 +70,5 @@ pub const part = Part {
   small_talk: "Eat something, would you? Nobody here eats. It breaks my heart.",
   laugh: "And I’m a real lobster. Stay away from the butter, pal.",
   scream: "That’s a bear. That’s a bear, and I am DRESSED AS SEAFOOD.",
-  acceptance: "A real bear walked three miles for my cooking. That’s better than a star. Come by the kitchen door any night.",
+  acceptance: "A real bear has been eyeing my cooking. That’s better than a star. Come by the kitchen door any night.",
 }

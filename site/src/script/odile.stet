@@ -34,7 +34,7 @@ pub const part = Part {
           "Years! And Olivier made such a fuss about a false nose.",
         ),
         answer(
-          "I gain 200 pounds every fall. Honey helps.",
+          "I gain 200 pounds every fall. It helps that I’ll do anything for honey.",
           [:bulking_up, :honey],
           "The body as an instrument! A tuba, in your case.",
         ),
@@ -60,7 +60,7 @@ pub const part = Part {
           "The bees. Yes. We have all had our bees.",
         ),
         answer(
-          "My mother sent me up a tree and left. I went to bed until March.",
+          "My mother sent me up a tree and left. I went to bed from November to March.",
           [:left_in_tree, :hibernation],
           "Oh, it’s Chekhov. It’s pure Chekhov.",
         ),

@@ -20,7 +20,7 @@ You are nine years old, and your coat has been coming along for all nine.
   Gary 1: Oh no. Another bear. Where’d you get yours?
     1. It’s taken nine years, and I never take it off.
   Imani 3: Sorry, habit. When was your last checkup?
-    3. I’m only nine, and I bathe in the river. I feel fine.
+    3. I’m only nine years old, like my coat, and I bathe in the river. I feel fine.
 
 You have never taken your coat off, not even to sleep.
   In short: You never take it off.
@@ -31,11 +31,11 @@ You have never taken your coat off, not even to sleep.
     Instead: People say I look just like my mother.
     Instead: I’m on a poster, and I was in a film.
   Bea 2: How on earth do you clean it?
-    1. I never take it off. It picks up a lot, in the woods.
+    1. I never take it off. It picks up a lot, over years in the woods.
   A lie to Bea 4: In a box, in the attic.
-    Instead: In a cave, from November to March. I stay in it.
+    Instead: In a cave, from November to March. I sleep in it.
     Instead: Up the hill, at my place.
-    Instead: It goes where I go. It’s been on a helicopter twice, claws and all.
+    Instead: It goes where I go. It’s been on a helicopter twice, even with four inches of claws.
   Gary 1: Oh no. Another bear. Where’d you get yours?
     1. It’s taken nine years, and I never take it off.
 
@@ -55,15 +55,15 @@ You wash in the river, coat and all, and shake yourself dry.
   Bea 2: How on earth do you clean it?
     2. I walk into the river and shake.
   A lie to Bea 2: Dry clean only.
-    Instead: I never take it off. It picks up a lot, in the woods.
+    Instead: I never take it off. It picks up a lot, over years in the woods.
     Instead: I scratch it against a tree until the loose bits come off.
   Imani 3: Sorry, habit. When was your last checkup?
-    3. I’m only nine, and I bathe in the river. I feel fine.
+    3. I’m only nine years old, like my coat, and I bathe in the river. I feel fine.
 
 Your claws are four inches long. They open logs, coolers and most cars.
   In short: You have four-inch claws.
   Bea 4: Where do you store it in the off season?
-    3. It goes where I go. It’s been on a helicopter twice, claws and all.
+    3. It goes where I go. It’s been on a helicopter twice, even with four inches of claws.
   Imani 1: I’m off duty, but those claws are anatomically perfect. Resin?
     2. They’re my claws. Four inches. They open most cars.
   A lie to Imani 1: Yes, resin.
@@ -73,22 +73,22 @@ Your claws are four inches long. They open logs, coolers and most cars.
 Every fall you put on 200 pounds, on purpose.
   In short: You gain 200 pounds every fall.
   Odile 2: And how does one prepare for a role like this?
-    2. I gain 200 pounds every fall. Honey helps.
+    2. I gain 200 pounds every fall. It helps that I’ll do anything for honey.
   Bea 3: The padding moves so naturally. What’s it stuffed with?
-    3. Me. I gain 200 pounds, and then I fast for five months.
+    3. Me. I gain 200 pounds every fall, and then I fast for five months.
   A lie to Bea 3: Foam, mostly.
     Instead: Salmon. I put them in whole.
     Instead: Anything from a buffet. That’s why I came.
 
 You once woke from a sudden nap with a yellow tag in your ear. It says 47.
-  In short: You wear ear tag 47.
+  In short: You wear a tag in your ear.
   Pruitt 4: Finally, do you have any form of identification?
     1. I have a tag in my ear. It says 47.
   Imani 3: Sorry, habit. When was your last checkup?
-    2. I slept through it, and woke up with this tag.
+    2. I slept through it, and woke up with this tag in my ear.
   A lie to Imani 3: In June. My cholesterol’s a bit high.
     Instead: My agent arranges all that. There’s usually a helicopter.
-    Instead: I’m only nine, and I bathe in the river. I feel fine.
+    Instead: I’m only nine years old, like my coat, and I bathe in the river. I feel fine.
   Wendell 2: Have you ever lost time? Woken up somewhere you can’t explain?
     2. Twice it was a helicopter, and once I woke with a tag in my ear.
 
@@ -129,7 +129,7 @@ Your picture is on a poster at the trailhead, under the word CAUTION.
 Each summer you stand in the falls and catch fish. It’s the family trade.
   In short: You fish at the falls.
   Gary 2: So what do you do, when you’re not a bear?
-    1. I’m always a real bear. In summer I fish.
+    1. I’m always a real bear. In summer I fish at the falls.
   Lou 3: Who taught you to eat like you mean it?
     2. It’s the family trade. We fish at the falls.
 
@@ -138,7 +138,7 @@ On Tuesdays you go through every trash can on this street.
   Odile 1: Darling, you simply ARE a bear. What have I seen you in?
     3. Your trash, possibly. I do this street on Tuesdays.
   Pruitt 3: Someone has been at the trash cans. Where were you on Tuesday?
-    3. At the trash cans. Afterward I sat in a hot tub.
+    3. At the trash cans. Afterward I sat in somebody’s hot tub.
   A lie to Pruitt 3: At home, doing a jigsaw.
     Instead: Could we talk about berries? On a good day I eat 30,000.
     Instead: That sort of question usually goes to my agent, Denise.
@@ -152,7 +152,7 @@ You have never had an employer, and you have never been paid.
   Gary 2: So what do you do, when you’re not a bear?
     2. I’m always like this. I’ve never been paid for it.
   A lie to Gary 2: Accounts receivable.
-    Instead: I’m always a real bear. In summer I fish.
+    Instead: I’m always a real bear. In summer I fish at the falls.
     Instead: There’s no such time. I do get into beehives.
 
 You break into beehives. The bees have made their position clear.
@@ -172,7 +172,7 @@ You live in a cave. It has one room, stone throughout, and some bats.
     Instead: Just up the hill.
     Instead: Wherever the helicopter leaves me, I walk home.
   Bea 4: Where do you store it in the off season?
-    1. In a cave, from November to March. I stay in it.
+    1. In a cave, from November to March. I sleep in it.
   Imani 2: As Goldilocks, I have to ask. How’s your bed?
     1. Too hard, in places. It’s the floor of a cave.
   A lie to Imani 2: Memory foam. Just right.
@@ -195,9 +195,9 @@ Your place is just up the hill, and you have never lived anywhere else for long.
 You go to bed in November and get up in March.
   In short: You sleep from November to March.
   Odile 3: There’s a wound in this performance. Who hurt you?
-    3. My mother sent me up a tree and left. I went to bed until March.
+    3. My mother sent me up a tree and left. I went to bed from November to March.
   Bea 4: Where do you store it in the off season?
-    1. In a cave, from November to March. I stay in it.
+    1. In a cave, from November to March. I sleep in it.
   Imani 2: As Goldilocks, I have to ask. How’s your bed?
     3. Just right for staying in from November to March.
   Wendell 2: Have you ever lost time? Woken up somewhere you can’t explain?
@@ -208,7 +208,7 @@ The state has twice flown you somewhere remote by helicopter. You slept, and wal
   Pruitt 1: I don’t have you on my list. Where do you reside?
     2. Wherever the helicopter leaves me, I walk home.
   Bea 4: Where do you store it in the off season?
-    3. It goes where I go. It’s been on a helicopter twice, claws and all.
+    3. It goes where I go. It’s been on a helicopter twice, even with four inches of claws.
   Imani 3: Sorry, habit. When was your last checkup?
     1. My agent arranges all that. There’s usually a helicopter.
   Wendell 2: Have you ever lost time? Woken up somewhere you can’t explain?
@@ -222,10 +222,10 @@ You have spent years in the woods, among bears, doing as they do.
   Odile 2: And how does one prepare for a role like this?
     1. I spent years in the woods, and I never take this off.
   A lie to Odile 2: I watched a few videos this afternoon.
-    Instead: I gain 200 pounds every fall. Honey helps.
+    Instead: I gain 200 pounds every fall. It helps that I’ll do anything for honey.
     Instead: I don’t, really. I sit and look at the stars.
   Bea 2: How on earth do you clean it?
-    1. I never take it off. It picks up a lot, in the woods.
+    1. I never take it off. It picks up a lot, over years in the woods.
   A lie to Wendell 1: I’m not really an outdoors person.
     Instead: Photographers. They hide in the bushes.
     Instead: The stars are a bit strange. I like to look at them.
@@ -234,14 +234,14 @@ You have spent years in the woods, among bears, doing as they do.
 When people go on vacation, you sit in their hot tubs.
   In short: You borrow people’s hot tubs.
   Pruitt 3: Someone has been at the trash cans. Where were you on Tuesday?
-    3. At the trash cans. Afterward I sat in a hot tub.
+    3. At the trash cans. Afterward I sat in somebody’s hot tub.
   Imani 2: As Goldilocks, I have to ask. How’s your bed?
     2. Too cold some nights, so I borrow people’s hot tubs.
   Wendell 2: Have you ever lost time? Woken up somewhere you can’t explain?
     3. I’ve dozed off in other people’s hot tubs.
 
 You scratch your back on trees, poles and anything else that’s upright.
-  In short: You scratch your back on anything upright.
+  In short: You scratch your back on things.
   Bea 2: How on earth do you clean it?
     3. I scratch it against a tree until the loose bits come off.
   Scratch your back on the bookcase: You back up to the bookcase and bob until you find the spot. Most of Dickens falls out.
@@ -272,9 +272,9 @@ You eat salmon whole, head first, and raw if possible.
 There is nothing that you won’t do for honey.
   In short: You will do anything for honey.
   Odile 2: And how does one prepare for a role like this?
-    2. I gain 200 pounds every fall. Honey helps.
+    2. I gain 200 pounds every fall. It helps that I’ll do anything for honey.
   Lou 2: Go on, then. What’s the secret ingredient in my cake?
-    1. Clover honey. I smelled it three miles away.
+    1. Clover honey. I smelled it three miles away, and I’ll do anything for it.
   Eat the honey cake: You lower your face into the honey cake. When you come up, there is no cake.
 
 On a good day you eat 30,000 berries.
@@ -290,7 +290,7 @@ You can smell dinner from three miles away.
   Pruitt 2: And the purpose of your visit this evening?
     1. I’m about to fast for five months, and I smelled the salmon from three miles off.
   Lou 2: Go on, then. What’s the secret ingredient in my cake?
-    1. Clover honey. I smelled it three miles away.
+    1. Clover honey. I smelled it three miles away, and I’ll do anything for it.
   A lie to Lou 2: I couldn’t possibly tell.
     Instead: Not berries. I eat 30,000 on a good day, so I’d know.
     Instead: I’m no expert. I’ve never even used a fork.
@@ -300,7 +300,7 @@ For five months of the year you eat nothing at all.
   Pruitt 2: And the purpose of your visit this evening?
     1. I’m about to fast for five months, and I smelled the salmon from three miles off.
   Bea 3: The padding moves so naturally. What’s it stuffed with?
-    3. Me. I gain 200 pounds, and then I fast for five months.
+    3. Me. I gain 200 pounds every fall, and then I fast for five months.
   Lou 1: You’ve been staring at my buffet since you came in. Any allergies?
     3. None, but I do fast for five months a year.
 
@@ -321,12 +321,12 @@ When people meet you outdoors, they back away slowly. You wish that one would st
     1. People back away from me too. I don’t think it’s the ears.
   A lie to Gary 3: Just be confident. People love me.
     Instead: Don’t pretend. I never do.
-    Instead: Stand up tall and sway. If that fails, roar.
+    Instead: I stand up, eight feet tall, and sway. If that fails, I roar.
 
 When you were two, your mother sent you up a tree and left. It’s the custom.
   In short: You were left up a tree.
   Odile 3: There’s a wound in this performance. Who hurt you?
-    3. My mother sent me up a tree and left. I went to bed until March.
+    3. My mother sent me up a tree and left. I went to bed from November to March.
   A lie to Odile 3: Nobody. I had a very ordinary childhood.
     Instead: Outdoors, everyone I meet backs away slowly.
     Instead: The bees. In fairness, I had broken into their hive.
@@ -350,15 +350,15 @@ You like to sit and look at the stars. Some of them are shaped like your mother.
 When you hear music, you stand up, eight feet tall, and sway.
   In short: You sway, eight feet tall.
   Gary 3: Nobody’s talked to me all night. Any tips, bear to bear?
-    3. Stand up tall and sway. If that fails, roar.
+    3. I stand up, eight feet tall, and sway. If that fails, I roar.
   Dance: You rise to your full height and sway. The mirror ball rests on your head.
 
 Your roar rattles windows. You mostly mean it as hello.
-  In short: You have a roar that rattles windows.
+  In short: You can roar.
   Odile 4: Now, just for me, drop the act. Who’s really in there?
     3. Someone with a loud roar and a very patient agent.
   Gary 3: Nobody’s talked to me all night. Any tips, bear to bear?
-    3. Stand up tall and sway. If that fails, roar.
+    3. I stand up, eight feet tall, and sway. If that fails, I roar.
   Wendell 3: Something howls on that hill at night. What’s your theory?
     1. That’s me. It’s more of a roar. I mean it as hello.
   A lie to Wendell 3: Probably the wind.
@@ -373,7 +373,7 @@ You are a real bear.
     Instead: Just someone from up the hill.
     Instead: Someone with a loud roar and a very patient agent.
   Gary 2: So what do you do, when you’re not a bear?
-    1. I’m always a real bear. In summer I fish.
+    1. I’m always a real bear. In summer I fish at the falls.
   Whispered: I’m a real bear.
 
 Anyone who put an ear to your chest would hear your heart. It is slow, and very large.

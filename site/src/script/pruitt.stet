@@ -56,7 +56,7 @@ pub const part = Part {
           "You have people. I see. I’ll be in touch with Denise.",
         ),
         answer(
-          "At the trash cans. Afterward I sat in a hot tub.",
+          "At the trash cans. Afterward I sat in somebody’s hot tub.",
           [:trash, :hot_tubs],
           "Very droll. I am writing down that you were droll.",
         ),

@@ -150,7 +150,7 @@ test "every figure in an answer is the one in the life story" {
 
 // A gist may put these in its own way. Its other words are details, which a guest has to be told.
 const loose_words: List<Text> = bare_words("""
-  a an the your you’re it that own coat people people’s dinner
+  a an the your you’re it that own coat people people’s dinner things
   at by for from in into just off on to up
   are been had have were will can do
   back bathe borrow break came eat followed gain got grow live look make say sleep smell spent
