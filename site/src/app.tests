@@ -1,4 +1,4 @@
-import test_tabs { css, open_tab, wait }
+import test_tabs { css, open_blank_tab, open_tab, wait }
 import ./helpers { act, confess, perfect_evening, play_through, say, undone_by_gossip }
 
 with test_tabs
@@ -133,6 +133,19 @@ test "gossip is reported, with what it changed" {
   expect tab.texts(css(".sign b")) == ["Gary", "Wendell"]
   expect tab.texts(css(".gain")) == ["Actor +8", "Bear +1", "Actor +4", "Bear +1"]
   expect tab.count(css(".psst")) == 1 and tab.count(css("#guest-imani .psst")) == 1
+}
+
+test "when two rumors reach a room, the old one isn't shown changing a guest's mood" {
+  tab = open_blank_tab()
+  tab.store(:local, "party", `{"number": 251}`)
+  tab.visit("/")
+  play_through(tab, [:answer(:odile, 0), :answer(:wendell, 1), :answer(:pruitt, 1)])
+  expect tab.count(css(".rumor")) == 2
+
+  // Bea knew about the poster, and it's the stars that put her at ease.
+  expect tab.texts(css(".witnesses li")).filter(row => row.starts_with("Bea")) == [
+    "Bea nods, the way one does to a neighbor. Actor +1 Neighbor +4 Already knew that you are on a poster.",
+  ]
 }
 
 test "a guest's notes give each fact's source, and add up to their bars" {
