@@ -10,7 +10,8 @@ import ./rules/mind { Mind }
 import ./rules/mood { mood_of }
 import ./rules/party { Move, Party, replay }
 import ./rules/story { Fact, in_full }
-import ./rules/wording { names }
+import ./rules/wording { gists, names }
+import ./views/theories { theory_name }
 
 with test_tabs
 
@@ -70,9 +71,38 @@ fn expect_rumors(tab: BrowserTab, party: Party, rumors: [Event]) {
     :gossip(teller) = rumor.source else panic("only rumors spread while guests mingle")
     "{teller.called} tells everyone {party.room_of(teller).where_in} that you {rumor.facts[0].gist}."
   })
+}
 
-  expect tab.texts(css(".sign b"))
-    == rumors.flat_map(rumor => rumor.witnesses).map(guest => Text(guest.called))
+// Each witness has one row, so a change of mood is shown beside all the points that caused it.
+fn expect_reactions(tab: BrowserTab, before: Party, after: Party) {
+  events = after.grapevine.events[before.grapevine.events.size..]
+  rows = tab.texts(css(".witnesses li > div"))
+  for guest in Guest.all {
+    heard = events.filter(event => event.witnesses.has(guest)).flat_map(event => event.facts)
+    own_rows = rows.filter(row => row.starts_with(guest.called))
+    expect own_rows == if heard.is_empty() { [] } else { [reaction(before, after, guest, heard)] }
+  }
+}
+
+fn reaction(before: Party, after: Party, guest: Guest, heard: [Fact]) -> Text {
+  mood = mood_of(after, guest)
+  var row = if mood == mood_of(before, guest) {
+    "{guest.called} is still {mood.label.lower_ascii()}."
+  } else {
+    "{guest.called} {mood.sign}"
+  }
+
+  for theory in Theory.all {
+    gain = after.mind(guest).points(theory) - before.mind(guest).points(theory)
+    if gain != 0 { row.add(" {theory_name(guest, theory)} +{gain}") }
+  }
+
+  old_news = heard.filter(fact => before.mind(guest).knows(fact))
+  if not old_news.is_empty() {
+    row.add(" Already knew that you {gists(Set.of(old_news).keys())}.")
+  }
+
+  row
 }
 
 fn expect_life_story(tab: BrowserTab, party: Party) {
@@ -94,15 +124,18 @@ fn expect_page_follows(number: Int, moves: [Move]) {
     if move is :answer(guest, _) { expect_question(tab, party, guest) }
     make_move(tab, move)
     expect tab.texts(css(".sign b")) == party.audience(move).map(guest => Text(guest.called))
+    before = copy party
     expect party.play(move)
+    expect_reactions(tab, before, party)
     expect_house(tab, party)
     expect_scores(tab, party)
 
     if replay(number, party.moves + [:mingle]).phase == :over { break }
-    event_count = party.grapevine.events.size
+    reacting = copy party
     expect party.play(:mingle)
     make_move(tab, :mingle)
-    expect_rumors(tab, party, party.grapevine.events[event_count..])
+    expect_rumors(tab, party, party.grapevine.events[reacting.grapevine.events.size..])
+    expect_reactions(tab, reacting, party)
     expect_house(tab, party)
     expect_scores(tab, party)
   }
