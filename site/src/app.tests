@@ -1,5 +1,7 @@
 import test_tabs { css, open_blank_tab, open_tab, wait }
-import ./helpers { act, confess, perfect_evening, play_through, say, undone_by_gossip }
+import ./helpers {
+  act, confess, perfect_evening, play_through, say, undone_by_gossip, won_in_absence,
+}
 
 with test_tabs
 
@@ -146,6 +148,14 @@ test "when two rumors reach a room, the old one isn't shown changing a guest's m
   expect tab.texts(css(".witnesses li")).filter(row => row.starts_with("Bea")) == [
     "Bea nods, the way one does to a neighbor. Actor +1 Neighbor +4 Already knew that you are on a poster.",
   ]
+}
+
+test "rumors in two rooms each have their own listeners under them" {
+  tab = open_tab("/")
+  play_through(tab, won_in_absence)
+
+  // Gary joins Pruitt and Imani in the ballroom, and Wendell joins Lou in the library.
+  expect tab.texts(css(".rumor b, .sign b")) == ["Gary", "Pruitt", "Imani", "Wendell", "Lou"]
 }
 
 test "a guest's notes give each fact's source, and add up to their bars" {

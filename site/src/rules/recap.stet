@@ -6,7 +6,7 @@ import ./house { Antic }
 import ./party { Move, Party }
 import ./story { Fact }
 
-// What one witness got out of an event. The old news is what they already knew.
+// What one witness got out of a move or a round of gossip. The old news is what they already knew.
 pub data Takeaway { key guest: Guest, news: List<Fact>, old_news: List<Fact> }
 
 pub fn Takeaway.gain(self, theory: Theory) -> Int {
@@ -17,12 +17,18 @@ pub fn new_events(before: Party, after: Party) -> List<Event> {
   after.grapevine.events[before.grapevine.events.size..]
 }
 
-pub fn takeaways(before: Party, after: Party, event: Event) -> List<Takeaway> {
-  event.witnesses.map(guest => {
-    // Two gossips can bring the same fact at once, and the note says whose telling counted.
-    new_notes = after.mind(guest).notes[before.mind(guest).notes.size..]
-    news = new_notes.filter(note => note.source == event.source).map(note => note.fact)
-    Takeaway { guest, news, old_news: event.facts.filter(fact => not news.has(fact)) }
+// A round of gossip happens all at once, so a guest who heard two rumors has one takeaway.
+pub fn takeaways(before: Party, events: [Event]) -> List<Takeaway> {
+  Guest.all.filter_map(guest => {
+    witnessed = events.filter(event => event.witnesses.has(guest))
+    if witnessed.is_empty() { return none }
+    facts = Set.of(witnessed.flat_map(event => event.facts)).keys()
+    mind = before.mind(guest)
+    Takeaway {
+      guest,
+      news: facts.filter(fact => not mind.knows(fact)),
+      old_news: facts.filter(fact => mind.knows(fact)),
+    }
   })
 }
 

@@ -31,7 +31,7 @@ test "the gains that are reported add up to the change in every mind" (seed: u8,
     for move in [Move.answer(Guest.all[pick % 7], pick % 3), :mingle] {
       before = copy party
       _ = party.play(move)
-      reported = new_events(before, party).flat_map(event => takeaways(before, party, event))
+      reported = takeaways(before, new_events(before, party))
       for guest in Guest.all {
         for theory in Theory.all {
           gain = reported.filter(it => it.guest == guest).sum(it => it.gain(theory))

@@ -2,6 +2,9 @@
 import icons { Icon }
 import ../art/bear { Bear }
 import ../game
+import ../rules/grapevine { Event }
+import ../rules/guests { Guest }
+import ../rules/house { Room }
 import ../rules/judging { score_to_beat }
 import ../rules/recap { new_events }
 import ./clock { time_at }
@@ -60,12 +63,21 @@ pub view Gossip() {
   if @rumors.is_empty() {
     <p class="narration">"Drinks are refilled. Nobody passes on anything about you."</p>
   }
-  for i, rumor in @rumors key i {
-    :gossip(teller) = rumor.source else continue
-    <p class="rumor">
-      <b>{teller.called}</b>
-      " tells everyone {game.party.room_of(teller).where_in} that you {gists(rumor.facts)}."
-    </p>
-    <Witnesses event={rumor}/>
+  for room in Set.of(@rumors.map(room_of_rumor)).keys() {
+    told = @rumors.filter(rumor => room_of_rumor(rumor) == room)
+    for i, rumor in told key i {
+      <p class="rumor">
+        <b>{teller_of(rumor).called}</b>
+        " tells everyone {room.where_in} that you {gists(rumor.facts)}."
+      </p>
+    }
+    <Witnesses events={told}/>
   }
 }
+
+fn teller_of(rumor: Event) -> Guest {
+  :gossip(teller) = rumor.source else panic("only rumors spread while guests mingle")
+  teller
+}
+
+fn room_of_rumor(rumor: Event) -> Room { game.party.room_of(teller_of(rumor)) }

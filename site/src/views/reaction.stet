@@ -31,19 +31,21 @@ pub view Reaction(move: Move) {
       </div>
     }
     if move is :antic(antic) { <p class="narration">{narration(antic)}</p> }
-    for i, event in new_events(game.before, game.party) key i { <Witnesses event={event}/> }
+    <Witnesses events={new_events(game.before, game.party)}/>
   </div>
   <MoveButton move={:mingle} class="primary" aria-describedby="reaction" autofocus>
     {onward(game.party)}
   </MoveButton>
 }
 
-pub view Witnesses(event: Event) {
-  if event.witnesses.is_empty() {
+pub view Witnesses(events: [Event]) {
+  live reports = takeaways(game.before, events)
+
+  if @reports.is_empty() {
     <p class="aside">"Nobody was there, so nobody thinks any differently."</p>
   }
   <ul class="witnesses">
-    for takeaway in takeaways(game.before, game.party, event) { <Witness takeaway={takeaway}/> }
+    for takeaway in @reports { <Witness takeaway={takeaway}/> }
   </ul>
 }
 
