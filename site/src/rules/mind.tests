@@ -48,3 +48,11 @@ test "nothing explains away a heartbeat" {
     }
   }
 }
+
+// The whisper's button promises that a guest who suspects "will believe you for good".
+test "nothing talks a guest round once they've heard the heartbeat" {
+  (guest, theory) = (each(Guest.all), each(Theory.actor, Theory.neighbor, Theory.hunch))
+  most_soothing = Fact.all.filter(it => evidence(guest, it, theory) > evidence(guest, it, :bear))
+  mind = mind_with(guest, most_soothing + [:heartbeat])
+  expect mind.points(:bear) > mind.points(theory)
+}

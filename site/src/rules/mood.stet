@@ -19,10 +19,16 @@ pub fn mood_of(party: Party, guest: Guest) -> Mood {
   claim if result is :curious | :unafraid | :friend { guest == party.plan.confidant }
   claim if result is :uneasy | :frightened { guest != party.plan.confidant }
   claim (result == :frightened) == party.is_frightened(guest)
+  claim (result == :friend) == (party.friend() == guest)
+  claim if result is :curious | :unafraid | :uneasy { party.mind(guest).suspects_bear() }
 
   // Nor is it ever missing.
   claim if guest == party.plan.confidant and party.mind(guest).suspects_bear() {
     result is :curious | :unafraid | :friend
+  }
+
+  claim if guest != party.plan.confidant and party.mind(guest).suspects_bear() {
+    result is :uneasy | :frightened
   }
 
   mind = party.mind(guest)

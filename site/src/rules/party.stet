@@ -33,6 +33,9 @@ pub fn Party.new(seed: Int) -> Party {
   // Nobody knows anything before the bear walks in.
   claim every guest: Guest { result.mind(guest).notes.is_empty() }
 
+  // The bear has the whole evening ahead of it.
+  claim result.turn == 0 and result.phase == :choosing and result.moves.is_empty()
+
   Party { plan: Plan(seed), grapevine: Grapevine() }
 }
 
@@ -83,7 +86,11 @@ pub fn Party.antics_in(self, room: Room) -> List<Antic> {
   Antic.all.filter(antic => antic.room == room and not @has_eaten(antic))
 }
 
-pub fn Party.dishes_eaten(self) -> Int { Antic.all.count(antic => @has_eaten(antic)) }
+pub fn Party.dishes_eaten(self) -> Int {
+  claim result == Antic.all.count(antic => antic.is_dish and @moves.has(:antic(antic)))
+
+  Antic.all.count(antic => @has_eaten(antic))
+}
 
 pub fn Party.is_frightened(self, guest: Guest) -> Bool {
   @mind(guest).believes_bear() and guest != @plan.confidant
@@ -100,6 +107,11 @@ pub fn Party.is_welcome(self) -> Bool {
 }
 
 pub fn Party.friend(self) -> Guest? {
+  // It takes the heartbeat, so a whisper that was laughed off makes no friend.
+  claim every guest: Guest {
+    (result == guest) == (guest == @plan.confidant and @mind(guest).knows(:heartbeat))
+  }
+
   if @mind(@plan.confidant).knows(:heartbeat) { @plan.confidant } else { none }
 }
 
@@ -109,6 +121,15 @@ pub fn Party.allows(self, move: Move) -> Bool {
   claim if @phase == :choosing and move is :antic(antic) and not antic.is_dish { result }
   claim if @phase == :choosing and move is :answer(guest, choice) {
     result == (@offered(guest, choice) is not none)
+  }
+
+  // Each dish can be eaten just once, and a guest can be told the truth until they're sure of it.
+  claim if @phase == :choosing and move is :antic(antic) and antic.is_dish {
+    result == not @moves.has(move)
+  }
+
+  claim if @phase == :choosing and move is :confess(guest) {
+    result == not @mind(guest).knows(:heartbeat)
   }
 
   match move {
