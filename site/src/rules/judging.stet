@@ -15,6 +15,7 @@ pub fn Card.total(self) -> Int { @odile + @pruitt + @bea }
 pub fn score(mind: Mind) -> Score {
   spec convincing = mind.points(:actor) + mind.points(:bear)
   spec all = convincing + mind.points(:neighbor) + mind.points(:hunch)
+  claim never panics
   claim if mind.believes_bear() { result == 0 }
 
   // It's the nearest whole number, and a half rounds up.

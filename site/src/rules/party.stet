@@ -183,6 +183,7 @@ pub fn Party.reveals(self, move: Move) -> List<Fact> {
 // Returns false, and changes nothing, if the move isn't allowed now.
 pub fn Party.play(edit self, move: Move) -> Bool {
   spec before = old self
+  claim never panics
   claim result == before.allows(move)
   claim if not result { identical(self, before) }
   claim if result { @moves == before.moves + [move] }
