@@ -10,6 +10,19 @@ been tried only in Chromium.
     stet test           # some of the tests need Chromium
     stet prove
 
+## Open questions
+
+The brief doesn't settle these. A yes to any of the last three would change the scores of saved
+evenings, so the first should be decided before them.
+
+- **Should a save have a version?** It has none, so a deliberate change to the rules would replay an
+  evening to other scores without a word. With one, an old evening could start afresh instead.
+- **Should a guest repeat a rumor once the bear has confirmed it?** Today they keep it as hearsay,
+  and never pass it on, though the help says that they may pass on what they "had from you".
+- **Should a whisper stay secret?** Today its listener, unless they can bear the truth, may tell the
+  next room that you say you're a real bear.
+- **Should a roar carry?** Today only the balcony hears it, though it sets off car alarms.
+
 ## Playing
 
 You have twelve moves before midnight. Click a guest to hear their question, or a room's button to
@@ -24,7 +37,8 @@ own, and a real bear.
 - **Find the one guest who can bear the truth,** and whisper it to them.
 
 The question mark at the top has the full rules and the keys. The evening is saved in the browser.
-Each party has its own comings and goings, and its own choice of who can bear the truth.
+Each party has its own comings and goings, and its own choice of who can bear the truth. Tabs share
+the evening. In one that has fallen behind, a move or a fresh start only brings it up to date.
 
 ## The rules that it keeps
 
@@ -32,8 +46,9 @@ Each party has its own comings and goings, and its own choice of who can bear th
 - By construction, an answer's facts are lines of the story, and there is no type for a false one.
   The crossed-out lie above the answers has a different type, which no move can carry.
 - The English wording can't be proved, and was checked by reading. site/src/script/proofread.txt
-  sets all that the bear says under its line of the story, and a test fails if either changes. Read
-  any new wording against the story before you put it there.
+  sets all that the bear says under its line of the story, and under the line that its question is
+  about. A test fails if any of that changes. Read any new wording against the story before you put
+  it there.
 - Tests also check that each answer has a key phrase for just the facts that it gives away, that its
   numbers, units, months, days and seasons are the story's, and that each denial is on a list of
   true ones. They go by lists of words, so they don't replace the reading.
@@ -50,9 +65,14 @@ from the facts that they know, and it's proved that:
   others in the teller's room;
 - each guest who walks in with news for that room tells exactly one rumor, their juiciest, unless
   they're the one who can bear the truth, and nobody else tells any;
-- neither hearsay nor the heartbeat counts as news, or is ever passed on.
+- neither the heartbeat nor a fact that the guest first had as hearsay counts as news, or is ever
+  passed on.
 
 How juicy each fact is, where guests wander, and which question a guest asks next are only tested.
+
+The proofs know a fact only by its name. Tests check, by lists of words, that each detail that a
+guest notes from an answer was said, and that a guest quotes one of the story's measurements only in
+reply to it. What an antic shows was checked by reading.
 
 **The same fact never counts twice.** It's proved that no guest has two notes of one fact, that old
 news changes nothing however it arrives, and that fresh news adds its points exactly once. The
@@ -71,22 +91,27 @@ points themselves are only tested, for every fact, guest and theory.
   and no move changes it after that.
 
 It's also proved that the guest who can bear the truth isn't a judge, is the only one who ever looks
-curious, always shows it when they suspect, and never looks uneasy or frightened.
+curious, does so only when they suspect, always shows it when they suspect, and never looks uneasy
+or frightened. Anyone else looks uneasy or frightened just when they suspect. You have a friend just
+when that one guest has heard your heartbeat, and you can whisper to anyone who hasn't. Each dish
+can be eaten exactly once, and supper counts those that were.
 
 ### Where the proofs stop
 
 - **The page.** No claim says what it draws, so that's only tested. Tests compare the rooms,
-  bubbles, paddles and rumors with the party after each move of fifteen games. Others read back the
-  bars, placards, scorecard and endings.
+  bubbles, paddles, rumors and reactions with the party after each move of fifteen games. Others read
+  back the bars, placards, scorecard and endings.
 - **Panics.** The proofs are about calls that return, and rely on the claims of Stet's own
-  libraries. Looking up a guest's room or a move's audience is proved not to panic. Elsewhere, as in
-  drawing up a party's plan or working out a score, some indexes and sums are checked at run time.
+  libraries. Playing a move and working out a score are proved not to panic. Elsewhere, as in drawing
+  up a party's plan, some indexes and sums are checked at run time. One is known to fail, if a save
+  is edited by hand to the largest Int: there's then no next party to go to.
 - **Saves.** A save is a party's number and a list of moves, with no version. So a change to the
   points, the order of the answers or the guests' routes would replay it to other scores. To catch
   an accidental one, tests hold a record of all the points and answers, three parties' routes and
-  twelve evenings' results.
-- **The other aims.** What counts as supper or a friend is only tested. A test finds a way to
-  achieve all four aims at each of the first thirty parties. Later parties haven't been checked.
+  twelve evenings' results. Saving, and replaying a save's moves, are only tested.
+- **Whether a party can be won.** A test finds a way to achieve all four aims at each of the first
+  thirty parties. A wider search, which was run once by hand, found one at each of the first 10,000.
+  That the heartbeat convinces a guest for good is only tested.
 
 ## Where the brief was silent
 
