@@ -10,19 +10,6 @@ been tried only in Chromium.
     stet test           # some of the tests need Chromium
     stet prove
 
-## Open questions
-
-The brief doesn't settle these. A yes to any of the last three would change the scores of saved
-evenings, so the first should be decided before them.
-
-- **Should a save have a version?** It has none, so a deliberate change to the rules would replay an
-  evening to other scores without a word. With one, an old evening could start afresh instead.
-- **Should a guest repeat a rumor once the bear has confirmed it?** Today they keep it as hearsay,
-  and never pass it on, though the help says that they may pass on what they "had from you".
-- **Should a whisper stay secret?** Today its listener, unless they can bear the truth, may tell the
-  next room that you say you're a real bear.
-- **Should a roar carry?** Today only the balcony hears it, though it sets off car alarms.
-
 ## Playing
 
 You have twelve moves before midnight. Click a guest to hear their question, or a room's button to
@@ -39,6 +26,24 @@ own, and a real bear.
 The question mark at the top has the full rules and the keys. The evening is saved in the browser.
 Each party has its own comings and goings, and its own choice of who can bear the truth. Tabs share
 the evening. In one that has fallen behind, a move or a fresh start only brings it up to date.
+
+## Saved evenings
+
+A save is a party's number, a list of moves, and the version of the rules that they were played
+under. Today's rules are version 1, and so is a save that has none.
+
+A save of any other version, older or newer, is never replayed. Its party starts again at 9:00 pm,
+and if it had moves, the page says so until the first move. The save is left as it is until then.
+
+**A change needs a new version** if the same moves at the same party could go differently after it.
+That's any change to:
+- the points, or how suspicion, fright, scores, the prize or the ending follow from them;
+- the order of the questions or answers, or the facts that a move gives away;
+- which moves are allowed, what they're called in a save, or who witnesses them;
+- who passes on what, and to whom;
+- the guests' routes, or who can bear the truth. Both are drawn by Stet's `random`.
+
+New wording, drawings or layout need none.
 
 ## The rules that it keeps
 
@@ -117,7 +122,11 @@ can be eaten exactly once, and supper counts those that were.
 
 - A tie shares the prize.
 - A bear who's thrown out is still scored, and can win in its absence.
-- Gossip counts as hearing. Guests pass on only what they had from the bear itself.
+- Gossip counts as hearing. Guests pass on only what they first had from the bear itself, so a rumor
+  stays hearsay even once the bear confirms it. The help says so.
+- A whisper isn't a secret. Its button and the help warn that only its listener hears it, and that
+  they may pass it on. The warning is the same for every guest, so it doesn't point out the friend.
+- The roar stays on the balcony, and its narration says that the band drowns it out indoors.
 
 ## The code
 
