@@ -2,6 +2,7 @@ import test_tabs { css, open_blank_tab, open_tab, wait }
 import ./helpers {
   act, confess, perfect_evening, play_through, say, undone_by_gossip, won_in_absence,
 }
+import ./script/script { part_of }
 
 with test_tabs
 
@@ -135,6 +136,42 @@ test "gossip is reported, with what it changed" {
   expect tab.texts(css(".sign b")) == ["Gary", "Wendell"]
   expect tab.texts(css(".gain")) == ["Actor +8", "Bear +1", "Actor +4", "Bear +1"]
   expect tab.count(css(".psst")) == 1 and tab.count(css("#guest-imani .psst")) == 1
+}
+
+test "walking up straight from a reaction tells of the rumor, and of who it scared" {
+  (target, offer) = each(("Talk to Gary", "Gary"), ("Dance", "Ballroom"))
+  tab = open_tab("/")
+  act(tab, "Scratch", "Scratch your back on the bookcase")
+  tab.click(target)
+  expect tab.texts(css("#clock")) == ["9:15 pm 11 moves left"]
+  expect tab.texts(css(".panel h2"))[0].starts_with(offer) and tab.count(css(".choice")) > 0
+  expect tab.texts(css(".panel > :first-child p")) == [
+    "Imani tells everyone in the ballroom that you scratch your back on things.",
+    "Wendell is now scared.",
+  ]
+}
+
+test "nothing is above the question after mingling, or if there was no rumor" {
+  (antic, mingles) = each(("Scratch", true), ("Roar", false))
+  tab = open_tab("/")
+  tab.click(antic)
+  tab.click(css(".choice"))
+  if mingles { tab.click("Mingle on") }
+  tab.click("Talk to Gary")
+  expect tab.texts(css("#clock")) == ["9:15 pm 11 moves left"]
+  expect tab.texts(css(".speech")) == [part_of(:gary).questions[0].words]
+  expect tab.count(css(".panel > .introduction:first-child")) == 1 and tab.count(css(".rumor")) == 0
+}
+
+test "a double click doesn't skip the rumor, wherever its second half lands" {
+  (control, width) = each(("Talk to Gary", 1280), ("Talk to Imani", 360), ("Mingle on", 360))
+  tab = open_tab("/")
+  tab.resize(width, 740)
+  act(tab, "Scratch", "Scratch your back on the bookcase")
+  wait(2s)
+  tab.double_click(control)
+  expect tab.texts(css(".rumor"))
+    == ["Imani tells everyone in the ballroom that you scratch your back on things."]
 }
 
 test "when two rumors reach a room, the old one isn't shown changing a guest's mood" {
