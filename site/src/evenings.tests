@@ -1,7 +1,9 @@
 // The claims are about a Party, and stop short of the page. These tests play the same moves on
 // both, and compare them after every move and every round of gossip.
-import test_tabs { BrowserTab, css, open_blank_tab }
-import ./helpers { make_move, perfect_evening, tied_evening, walk_up }
+import test_tabs { BrowserTab, css }
+import ./helpers {
+  make_move, open_save, perfect_evening, tied_evening, undone_by_gossip, walk_up, won_in_absence,
+}
 import ./rules/grapevine { Event }
 import ./rules/guests { Guest, Theory, judges }
 import ./rules/house { Room }
@@ -115,9 +117,7 @@ fn expect_life_story(tab: BrowserTab, party: Party) {
 
 // This stops short of the ending, which needs Chromium, and has its own tests.
 fn expect_page_follows(number: Int, moves: [Move]) {
-  tab = open_blank_tab()
-  tab.store(:local, "party", "\{\"number\": {number}}")
-  tab.visit("/")
+  tab = open_save("\{\"number\": {number}}")
   var party = Party(number)
   for move in moves.filter(move => move != :mingle) {
     walk_up(tab, move)
@@ -157,4 +157,63 @@ test "the page follows the party to a win, and to a tie" {
 
 test "the page follows Imani to her own hunch" {
   expect_page_follows(1, [:answer(:bea, 2), :answer(:imani, 0), :antic(:salmon), :antic(:dance)])
+}
+
+// This goes by the guests' notes, and not by the events that the page draws its rumors from.
+fn expect_changes_explained(tab: BrowserTab, before: Party, after: Party) {
+  told = tab.texts(css(".panel .rumor"))
+  for guest in Guest.all {
+    for note in after.mind(guest).notes[before.mind(guest).notes.size..] {
+      :gossip(teller) = note.source else panic("only rumors spread while guests mingle")
+      place = after.room_of(guest).where_in
+      expect told.has("{teller.called} tells everyone {place} that you {note.fact.gist}.")
+    }
+  }
+}
+
+// The rumors come first in the panel, and then who they scared. With no rumor, there's nothing.
+fn expect_overheard(tab: BrowserTab, before: Party, after: Party) {
+  rumors = after.grapevine.events[before.grapevine.events.size..]
+  expect_rumors(tab, after, rumors)
+  scared = Guest.all.filter(
+    guest => mood_of(after, guest) == :frightened and mood_of(before, guest) != :frightened
+  )
+  fright = match scared.size {
+    0 => List<Text>()
+    1 => ["{names(scared)} is now scared."]
+    else => ["{names(scared)} are now scared."]
+  }
+
+  expect tab.texts(css(".panel > .overheard:first-child p")) == tab.texts(css(".rumor")) + fright
+  expect tab.count(css(".overheard")) == if rumors.is_empty() { 0 } else { 1 }
+}
+
+// Plays an evening without "Mingle on", by walking up to each move straight from the last.
+fn expect_gossip_follows_the_bear(number: Int, evening: [Move]) {
+  tab = open_save("\{\"number\": {number}}")
+  moves = evening.filter(move => move != :mingle)
+  var party = Party(number)
+  walk_up(tab, moves[0])
+  for at, move in moves {
+    make_move(tab, move)
+    expect party.play(move)
+    reacting = copy party
+    expect party.play(:mingle)
+    walk_up(tab, moves[(at + 1) % moves.size])
+    expect_changes_explained(tab, reacting, party)
+    if party.phase != :over { expect_overheard(tab, reacting, party) }
+  }
+}
+
+test "whenever gossip changes a guest's theories, the next panel tells of the rumor" {
+  // Party 20 has two rumors and a fright in one turn, and party 31 has two frights.
+  number = each(1, 2, 3, 4, 5, 6, 7, 8, 20, 31)
+  set_time_limit(120s)
+  expect_gossip_follows_the_bear(number, random_evening(number).moves)
+}
+
+test "gossip that ends the evening as the bear walks up is told at the ending" {
+  moves = each(undone_by_gossip, won_in_absence)
+  set_time_limit(120s)
+  expect_gossip_follows_the_bear(1, moves)
 }

@@ -1,6 +1,14 @@
-import test_tabs { BrowserTab, css }
+import test_tabs { BrowserTab, css, open_blank_tab }
 import ./rules/house { Room }
 import ./rules/party { Move }
+
+// Opens the page in a browser that has this save.
+pub fn open_save(saved: Str) -> BrowserTab {
+  tab = open_blank_tab()
+  tab.store(:local, "party", saved)
+  tab.visit("/")
+  tab
+}
 
 // Gives the answer that has these words.
 pub fn say(tab: BrowserTab, guest: Str, words: Str) {
