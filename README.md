@@ -23,6 +23,10 @@ own, and a real bear.
 - **Eat** all three dishes.
 - **Find the one guest who can bear the truth,** and whisper it to them.
 
+Whenever gossip changes a guest's theories, the next panel tells you of the rumor. If you walk up to
+a guest or a room straight from a reaction, that turn's rumors are at the top of its panel, with
+anyone whom they've just scared.
+
 The question mark at the top has the full rules and the keys. The evening is saved in the browser.
 Each party has its own comings and goings, and its own choice of who can bear the truth. Tabs share
 the evening. In one that has fallen behind, a move or a fresh start only brings it up to date.
@@ -104,8 +108,9 @@ can be eaten exactly once, and supper counts those that were.
 ### Where the proofs stop
 
 - **The page.** No claim says what it draws, so that's only tested. Tests compare the rooms,
-  bubbles, paddles, rumors and reactions with the party after each move of fifteen games. Others read
-  back the bars, placards, scorecard and endings.
+  bubbles, paddles, rumors and reactions with the party after each move of fifteen games. Twelve more
+  are played without "Mingle on", to check that the next panel tells of each rumor. Others read back
+  the bars, placards, scorecard and endings.
 - **Panics.** The proofs are about calls that return, and rely on the claims of Stet's own
   libraries. Playing a move and working out a score are proved not to panic. Elsewhere, as in drawing
   up a party's plan, some indexes and sums are checked at run time. One is known to fail, if a save

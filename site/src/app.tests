@@ -1,6 +1,6 @@
 import test_tabs { css, open_blank_tab, open_tab, wait }
 import ./helpers {
-  act, confess, perfect_evening, play_through, say, undone_by_gossip, won_in_absence,
+  act, confess, open_save, perfect_evening, play_through, say, undone_by_gossip, won_in_absence,
 }
 import ./script/script { part_of }
 
@@ -163,6 +163,19 @@ test "nothing is above the question after mingling, or if there was no rumor" {
   expect tab.count(css(".panel > .introduction:first-child")) == 1 and tab.count(css(".rumor")) == 0
 }
 
+test "a rumor is told above one panel, and again on stepping away" {
+  tab = open_tab("/")
+  act(tab, "Scratch", "Scratch your back on the bookcase")
+  tab.click("Talk to Gary")
+  expect tab.count(css(".rumor")) == 1
+  tab.click("Dance")
+  expect tab.count(css(".rumor")) == 0
+  tab.click("Step away")
+  expect tab.count(css(".rumor")) == 1
+  tab.click("Talk to Gary")
+  expect tab.count(css(".rumor")) == 0
+}
+
 test "a double click doesn't skip the rumor, wherever its second half lands" {
   (control, width) = each(("Talk to Gary", 1280), ("Talk to Imani", 360), ("Mingle on", 360))
   tab = open_tab("/")
@@ -253,6 +266,20 @@ test "a phone shows the bear's room above the question, and nothing overflows" {
   expect not tab.overflows_horizontally(css("html"))
   tab.click("Step away")
   play_through(tab, undone_by_gossip)
+  expect not tab.overflows_horizontally(css("html"))
+}
+
+test "on a phone, two rumors and a fright are in view, and take under a fifth of the screen" {
+  tab = open_save(`{"number":20}`)
+  tab.resize(360, 740)
+  play_through(tab, [:answer(:imani, 2)])
+  tab.click("Talk to Odile")
+  tab.press("1")
+  tab.click("Talk to Odile")
+  wait(2s)
+  expect tab.count(css(".rumor")) == 2 and tab.count(css(".fright")) == 1
+  news = tab.bounding_box(css(".overheard"))
+  expect news.y >= 0.0 and news.y + news.height <= 740.0 and news.height < 740.0 / 5.0
   expect not tab.overflows_horizontally(css("html"))
 }
 

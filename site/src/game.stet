@@ -14,6 +14,9 @@ Saved is Json
 
 pub var attention: Attention? = none
 
+// Whether the player came to it straight from a reaction, and so hasn't seen this turn's gossip.
+pub var has_skipped_gossip = false
+
 live store = storage.slot("party", Saved {}, on.outside_change: @attention = none)
 
 pub live number = @store.value.number
@@ -52,8 +55,12 @@ fn save(next: Saved) {
 
 // Walking off in the middle of a reaction lets the evening move on.
 pub fn approach(target: Attention) {
+  was_reacting = @party.phase == :reacting
   record(:mingle)
   if @party.phase != :choosing { return }
+
+  // A second click on the same target, as in a double click, leaves its panel as it is.
+  if @attention != target { @has_skipped_gossip = was_reacting }
   @attention = target
   Window.scroll_to("top")
 }

@@ -1,5 +1,5 @@
 import test_tabs { BrowserTab, css, open_blank_tab, open_tab, wait }
-import ./helpers { play_through, say, undone_by_gossip }
+import ./helpers { act, play_through, say, undone_by_gossip }
 
 with test_tabs
 
@@ -67,6 +67,15 @@ test "a tab that missed an answer doesn't give the next question's" {
   expect tab.texts(css("#clock")) == ["9:15 pm 11 moves left"]
   say(tab, "Odile", "I don’t, really. I sit and look at the stars.")
   expect tab.texts(css(".paddle")) == ["6", "3", "3"]
+}
+
+test "a tab that missed the mingling still tells of its rumor" {
+  tab = open_tab("/")
+  act(tab, "Scratch", "Scratch your back on the bookcase")
+  tab.store(:local, "party", `{"number":1,"moves":[{"antic":"scratch"},"mingle"]}`, is_heard: false)
+  tab.click("Talk to Gary")
+  expect tab.texts(css(".rumor"))
+    == ["Imani tells everyone in the ballroom that you scratch your back on things."]
 }
 
 test "a tab that's left at an ending doesn't erase a later evening" {

@@ -17,6 +17,14 @@ pub fn new_events(before: Party, after: Party) -> List<Event> {
   after.grapevine.events[before.grapevine.events.size..]
 }
 
+pub fn newly_frightened(before: Party, after: Party) -> List<Guest> {
+  claim every guest: Guest {
+    result.has(guest) == (after.is_frightened(guest) and not before.is_frightened(guest))
+  }
+
+  Guest.all.filter(guest => after.is_frightened(guest) and not before.is_frightened(guest))
+}
+
 // A round of gossip happens all at once, so a guest who heard two rumors has one takeaway.
 pub fn takeaways(before: Party, events: [Event]) -> List<Takeaway> {
   Guest.all.filter_map(guest => {

@@ -16,7 +16,7 @@ pub view Antics(room: Room) {
   live audience = game.party.guests_in(room)
   live options = game.party.antics_in(room)
 
-  <h2 tabindex="-1" autofocus>{room.title}</h2>
+  <h2 tabindex="-1" aria-describedby="overheard" autofocus>{room.title}</h2>
   if @options.is_empty() {
     <p class="narration">"There’s nothing left but the garnish. You have been thorough."</p>
     return

@@ -50,7 +50,7 @@ view Introduction(guest: Guest) {
   <header class="introduction">
     <Portrait class="portrait" guest={guest} mood={@mood}/>
     <div>
-      <h2 tabindex="-1" autofocus>
+      <h2 tabindex="-1" aria-describedby="overheard" autofocus>
         {guest.called}
         if guest.is_judge() { " " <span class="tag judge">"Judge"</span> }
         " " <span class="tag mood {@mood.name}">{@mood.label}</span>

@@ -6,10 +6,10 @@ import ../rules/grapevine { Event }
 import ../rules/guests { Guest }
 import ../rules/house { Room }
 import ../rules/judging { score_to_beat }
-import ../rules/recap { new_events }
+import ../rules/recap { new_events, newly_frightened }
 import ./clock { time_at }
 import ./reaction { Witnesses }
-import ../rules/wording { gists }
+import ../rules/wording { gists, names }
 
 const tips: List<Text> = [
   "Everyone in the room hears your answer, so talk where the judges are.",
@@ -65,14 +65,30 @@ pub view Gossip() {
   }
   for room in Set.of(@rumors.map(room_of_rumor)).keys() {
     told = @rumors.filter(rumor => room_of_rumor(rumor) == room)
-    for i, rumor in told key i {
-      <p class="rumor">
-        <b>{teller_of(rumor).called}</b>
-        " tells everyone {room.where_in} that you {gists(rumor.facts)}."
-      </p>
-    }
+    for i, rumor in told key i { <Rumor rumor={rumor}/> }
     <Witnesses events={told}/>
   }
+}
+
+// The same gossip in brief, for a player who has walked straight past this panel.
+pub view Overheard() {
+  live rumors = new_events(game.before, game.party)
+  live scared = newly_frightened(game.before, game.party)
+
+  if @rumors.is_empty() { return }
+  <div id="overheard" class="overheard">
+    for i, rumor in @rumors key i { <Rumor rumor={rumor}/> }
+    if not @scared.is_empty() {
+      <p class="fright">"{names(@scared)} {if @scared.size == 1 { "is" } else { "are" }} now scared."</p>
+    }
+  </div>
+}
+
+view Rumor(rumor: Event) {
+  <p class="rumor">
+    <b>{teller_of(rumor).called}</b>
+    " tells everyone {room_of_rumor(rumor).where_in} that you {gists(rumor.facts)}."
+  </p>
 }
 
 fn teller_of(rumor: Event) -> Guest {

@@ -4,7 +4,7 @@ import ../game
 import ./antics { Antics }
 import ./conversation { Conversation }
 import ./epilogue { Epilogue }
-import ./lull { Lull }
+import ./lull { Lull, Overheard }
 import ./reaction { Reaction }
 
 pub view Panel() {
@@ -18,6 +18,7 @@ pub view Panel() {
     } else if game.party.phase == :reacting and game.party.moves.last() is some(move) {
       <Reaction move={move}/>
     } else if game.attention is some(target) {
+      if game.has_skipped_gossip { <Overheard/> }
       match target {
         :guest(guest) => <Conversation guest={guest}/>
         :room(room) => <Antics room={room}/>
