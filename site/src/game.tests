@@ -1,5 +1,5 @@
 import test_tabs { BrowserTab, css, open_blank_tab, open_tab, wait }
-import ./helpers { act, play_through, say, undone_by_gossip }
+import ./helpers { act, open_save, play_through, say, undone_by_gossip }
 
 with test_tabs
 
@@ -141,6 +141,43 @@ test "a damaged save starts the first party" {
   say(tab, "Odile", film)
   tab.reload()
   expect tab.is_visible(film)
+}
+
+// The party's number, as the page has saved it.
+fn saved_number(tab: BrowserTab) -> Int {
+  json.parse(tab.stored(:local, "party") else panic("nothing is saved")).at("number").int()
+}
+
+fn dance_till_the_end(tab: BrowserTab) {
+  while tab.count(css(".house")) == 1 { play_through(tab, [:antic(:dance)]) }
+}
+
+fn expect_fresh_party(tab: BrowserTab, party_number: Int) {
+  expect tab.texts(css("#clock")) == ["9:00 pm 12 moves left"]
+  for room in Room.all {
+    expect tab.texts(css(".guest.{room.name} .name"))
+      == Party(party_number).guests_in(room).map(guest => Text(guest.called))
+  }
+}
+
+test "there's another party after the last one" {
+  last = each(Int.max_value(), 10_000)
+  tab = open_save(json.fill(`{"number":?}`, last))
+  dance_till_the_end(tab)
+  tab.click("Go to another party")
+
+  // The largest Int is no party's number, so that evening was at party 1.
+  next = if last == 10_000 { 1 } else { 2 }
+  expect_fresh_party(tab, next)
+  expect saved_number(tab) == next
+}
+
+test "a save at a party that doesn't exist starts the first party" {
+  missing = each(0, -1, 10_001, Int.max_value())
+  tab = open_save(json.fill(`{"number":?,"moves":[{"antic":"dance"},"mingle"]}`, missing))
+  expect_fresh_party(tab, 1)
+  play_through(tab, [:antic(:roar)])
+  expect saved_number(tab) == 1 and tab.texts(css("#clock")) == ["9:15 pm 11 moves left"]
 }
 
 test "the game goes on when it can't be saved" {
