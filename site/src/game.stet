@@ -4,6 +4,7 @@ import storage
 import ./rules/guests { Guest }
 import ./rules/house { Room }
 import ./rules/party { Move, Party, replay }
+import ./rules/plan { PartyNumber }
 
 // What the player has walked up to. Looking costs nothing, so it isn't a move.
 pub type Attention = guest(Guest) | room(Room)
@@ -74,4 +75,4 @@ pub fn step_away() {
   }
 }
 
-pub fn start(party_number: Int) { save(Saved { number: party_number }) }
+pub fn start(party_number: PartyNumber) { save(Saved { number: party_number }) }

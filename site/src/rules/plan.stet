@@ -4,8 +4,11 @@ import random
 import ./guests { Guest }
 import ./house { Room }
 
+pub const party_count = 10_000
 pub const turn_count = 12
 
+// A party's number is the seed for its plan.
+pub type PartyNumber = Int where 1 <= it <= party_count
 pub type Turn = Int where 0 <= it < turn_count
 pub data Spot { room: Room, place: Int }
 
