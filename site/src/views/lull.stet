@@ -79,7 +79,9 @@ pub view Overheard() {
   <div id="overheard" class="overheard">
     for i, rumor in @rumors key i { <Rumor rumor={rumor}/> }
     if not @scared.is_empty() {
-      <p class="fright">"{names(@scared)} {if @scared.size == 1 { "is" } else { "are" }} now scared."</p>
+      <p class="fright">
+        "{names(@scared)} {if @scared.size == 1 { "is" } else { "are" }} now scared."
+      </p>
     }
   </div>
 }
