@@ -28,13 +28,15 @@ a guest or a room straight from a reaction, that turn's rumors are at the top of
 anyone whom they've just scared.
 
 The question mark at the top has the full rules and the keys. The evening is saved in the browser.
-Each party has its own comings and goings, and its own choice of who can bear the truth. Tabs share
-the evening. In one that has fallen behind, a move or a fresh start only brings it up to date.
+Each party has its own comings and goings, and its own choice of who can bear the truth. They're
+numbered 1 to 10,000, and after 10,000 comes 1. Tabs share the evening. In one that has fallen
+behind, a move or a fresh start only brings it up to date.
 
 ## Saved evenings
 
 A save is a party's number, a list of moves, and the version of the rules that they were played
-under. Today's rules are version 1, and so is a save that has none.
+under. Today's rules are version 1, and so is a save that has none. One that can't be read, or
+whose number isn't from 1 to 10,000, is damaged, and starts party 1.
 
 A save of any other version, older or newer, is never replayed. Its party starts again at 9:00 pm,
 and if it had moves, the page says so until the first move. The save is left as it is until then.
@@ -113,14 +115,13 @@ can be eaten exactly once, and supper counts those that were.
   the bars, placards, scorecard and endings.
 - **Panics.** The proofs are about calls that return, and rely on the claims of Stet's own
   libraries. Playing a move and working out a score are proved not to panic. Elsewhere, as in drawing
-  up a party's plan, some indexes and sums are checked at run time. One is known to fail, if a save
-  is edited by hand to the largest Int: there's then no next party to go to.
+  up a party's plan, some indexes and sums are checked at run time.
 - **Saves.** A save is a party's number and a list of moves, with no version. So a change to the
   points, the order of the answers or the guests' routes would replay it to other scores. To catch
   an accidental one, tests hold a record of all the points and answers, three parties' routes and
   twelve evenings' results. Saving, and replaying a save's moves, are only tested.
 - **Whether a party can be won.** A test finds a way to achieve all four aims at each of the first
-  thirty parties. A wider search, which was run once by hand, found one at each of the first 10,000.
+  thirty parties. A wider search, which was run once by hand, found one at each of the 10,000.
   That the heartbeat convinces a guest for good is only tested.
 
 ## Where the brief was silent

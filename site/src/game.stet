@@ -1,17 +1,13 @@
 // The game's state. Only the moves are saved, and the party is whatever they lead to.
-import json { Json }
 import storage
 import ./rules/guests { Guest }
 import ./rules/house { Room }
 import ./rules/party { Move, Party, replay }
 import ./rules/plan { PartyNumber }
+import ./rules/saves { Saved }
 
 // What the player has walked up to. Looking costs nothing, so it isn't a move.
 pub type Attention = guest(Guest) | room(Room)
-
-// A party's number is the seed for its plan.
-data Saved { number: Int = 1, moves: List<Move> = [] }
-Saved is Json
 
 pub var attention: Attention? = none
 
@@ -20,9 +16,11 @@ pub var has_skipped_gossip = false
 
 live store = storage.slot("party", Saved {}, on.outside_change: @attention = none)
 
-pub live number = @store.value.number
+live evening = @store.value.evening()
 
-pub live party: Party = replay(@number, @store.value.moves)
+pub live number: PartyNumber = @evening.number
+
+pub live party: Party = replay(@number, @evening.moves)
 
 // The party as it was one move ago, for showing what has changed.
 pub live before: Party = replay(@number, @party.moves[..max(0, @party.moves.size - 1)])
@@ -43,7 +41,7 @@ pub fn play(move: Move) {
 
 fn record(move: Move) {
   if not @party.allows(move) { return }
-  save(Saved { number: @number, moves: @store.value.moves + [move] })
+  save(Saved { number: @number, moves: @evening.moves + [move] })
 }
 
 // A tab that was frozen may have missed another tab's saves. What the player chose was then meant

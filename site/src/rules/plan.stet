@@ -25,6 +25,15 @@ pub type Plan {
 const movers_each_turn = 2
 const all_spots: List<Spot> = list_spots()
 
+pub fn party_following(number: PartyNumber) -> PartyNumber {
+  claim never panics
+
+  // The parties come in order, and after the last comes the first.
+  claim result == number % 10_000 + 1
+
+  if number == party_count { 1 } else { number + 1 }
+}
+
 // The same seed always gives the same evening.
 pub fn Plan.new(seed: Int) -> Plan {
   var rng = random.new(seed)

@@ -4,6 +4,7 @@ import ../game
 import ../rules/ending {
   Outcome, announcement, friend_outcome, prize_outcome, supper_outcome, welcome_outcome,
 }
+import ../rules/plan { party_following }
 import ../rules/recap { new_events }
 import ./lull { Gossip }
 
@@ -20,7 +21,10 @@ pub view Epilogue() {
     <Gossip/>
   }
   <div class="row">
-    <button class="primary" on.click={if event.click_count < 2 { game.start(game.number + 1) }}>
+    <button
+      class="primary"
+      on.click={if event.click_count < 2 { game.start(party_following(game.number)) }}
+    >
       "Go to another party"
     </button>
     <button on.click={if event.click_count < 2 { game.start(game.number) }}>
