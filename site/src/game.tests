@@ -173,6 +173,27 @@ test "there's another party after the last one" {
   expect saved_number(tab) == next
 }
 
+test "an ending leads to the next party, or to the same one again" {
+  current = each(7, 9_999)
+  (control, step) = each(("Go to another party", 1), ("Try this one again", 0), ("Start over", 0))
+  set_time_limit(120s)
+  tab = open_save(json.fill(`{"number":?}`, current))
+  dance_till_the_end(tab)
+  tab.click(control)
+  expect_fresh_party(tab, current + step)
+  expect saved_number(tab) == current + step
+}
+
+test "starting over partway through stays at the same party" {
+  current = each(7, 10_000)
+  tab = open_save(json.fill(`{"number":?}`, current))
+  play_through(tab, [:antic(:dance)])
+  tab.click("Start over")
+  tab.click("Start again")
+  expect_fresh_party(tab, current)
+  expect saved_number(tab) == current
+}
+
 test "a save at a party that doesn't exist starts the first party" {
   missing = each(0, -1, 10_001, Int.max_value())
   tab = open_save(json.fill(`{"number":?,"moves":[{"antic":"dance"},"mingle"]}`, missing))
