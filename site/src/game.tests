@@ -28,6 +28,15 @@ test "an evening that the first version saved comes back with the same scores" {
   expect tab.texts(css("#clock")) == ["10:15 pm 7 moves left"]
 }
 
+test "a saved move that isn't allowed is skipped, and the later ones count" {
+  moves = `{"antic":"cake"},"mingle",{"antic":"cake"},"mingle",{"antic":"dance"},"mingle"`
+  tab = open_save(`{"number":1,"moves":[` + moves + `]}`)
+  expect tab.texts(css("#clock")) == ["9:30 pm 10 moves left"]
+  expect tab.is_visible("1 of 3 dishes") and tab.texts(css(".paddle")) == ["5", "6", "3"]
+  play_through(tab, [:antic(:roar)])
+  expect tab.texts(css("#clock")) == ["9:45 pm 9 moves left"]
+}
+
 test "a double click makes one move" {
   tab = open_tab("/")
   tab.click("Talk to Odile")

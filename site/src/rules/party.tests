@@ -55,6 +55,19 @@ test "a dish can be eaten once, and a move made once a turn" {
   expect not party.play(:answer(:bea, 3)) and not party.play(:answer(:bea, -1))
 }
 
+test "a replay takes each move that's allowed, whatever it has skipped" (
+  seed: u8,
+  picks: [Move; 8],
+) {
+  // Each pick is saved twice, and the second is never allowed.
+  saved = picks.flat_map(pick => [pick, pick, :mingle])
+  for at, move in saved {
+    before = replay(seed, saved[..at])
+    after = replay(seed, saved[..at + 1])
+    expect after.moves == if before.allows(move) { before.moves + [move] } else { before.moves }
+  }
+}
+
 test "midnight comes after twelve turns" {
   var party = Party(1)
   for _ in 0..12 { expect party.play(:antic(:dance)) and party.play(:mingle) }
