@@ -36,7 +36,8 @@ behind, a move or a fresh start only brings it up to date.
 
 A save is a party's number, a list of moves, and the version of the rules that they were played
 under. Today's rules are version 1, and so is a save that has none. One that can't be read, or
-whose number isn't from 1 to 10,000, is damaged, and starts party 1.
+whose number isn't from 1 to 10,000, is damaged, and starts party 1 with no notice, whatever its
+version.
 
 A save of any other version, older or newer, is never replayed. Its party starts again at 9:00 pm,
 and if it had moves, the page says so until the first move. The save is left as it is until then.
@@ -49,7 +50,14 @@ That's any change to:
 - who passes on what, and to whom;
 - the guests' routes, or who can bear the truth. Both are drawn by Stet's `random`.
 
-New wording, drawings or layout need none.
+New wording, drawings or layout need none. The version is `rules_version`, in rules/saves.stet.
+Every version has to save `version`, `number` and a list of `moves`, though the moves may take any
+form.
+
+It's proved that a save opens with all of its moves if it has this version and a party's number, and
+otherwise with none; that it opens at its own party, or at party 1 if there's no such party; and
+that each party is followed by the next. Reading the save's text, the notice, and which party each
+button starts are only tested.
 
 ## The rules that it keeps
 
@@ -116,10 +124,9 @@ can be eaten exactly once, and supper counts those that were.
 - **Panics.** The proofs are about calls that return, and rely on the claims of Stet's own
   libraries. Playing a move and working out a score are proved not to panic. Elsewhere, as in drawing
   up a party's plan, some indexes and sums are checked at run time.
-- **Saves.** A save is a party's number and a list of moves, with no version. So a change to the
-  points, the order of the answers or the guests' routes would replay it to other scores. To catch
-  an accidental one, tests hold a record of all the points and answers, three parties' routes and
-  twelve evenings' results. Saving, and replaying a save's moves, are only tested.
+- **Saves.** The version is raised by hand. To catch a change that needs a new one, tests hold a
+  record of all the points and answers, three parties' routes and twelve evenings' results. Saving,
+  and replaying a save's moves, are only tested. A saved move that isn't allowed is skipped.
 - **Whether a party can be won.** A test finds a way to achieve all four aims at each of the first
   thirty parties. A wider search, which was run once by hand, found one at each of the 10,000.
   That the heartbeat convinces a guest for good is only tested.
@@ -138,7 +145,7 @@ can be eaten exactly once, and supper counts those that were.
 
 | In site/src | What it has |
 |-|-|
-| rules/ | The life story, minds, gossip, moves and judging, with their claims |
+| rules/ | The life story, minds, gossip, moves, judging and saves, with their claims |
 | script/ | Each guest's questions, and the bear's answers |
 | game.stet, keys.stet | The saved moves, what the player is looking at, and the shortcuts |
 | views/ | The house, the panel beside it, and the ending |

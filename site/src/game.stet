@@ -4,7 +4,7 @@ import ./rules/guests { Guest }
 import ./rules/house { Room }
 import ./rules/party { Move, Party, replay }
 import ./rules/plan { PartyNumber }
-import ./rules/saves { Saved }
+import ./rules/saves { Saved, read_save }
 
 // What the player has walked up to. Looking costs nothing, so it isn't a move.
 pub type Attention = guest(Guest) | room(Room)
@@ -14,11 +14,15 @@ pub var attention: Attention? = none
 // Whether the player came to it straight from a reaction, and so hasn't seen this turn's gossip.
 pub var has_skipped_gossip = false
 
-live store = storage.slot("party", Saved {}, on.outside_change: @attention = none)
+live store =
+  storage.slot("party", Saved.of(1, []), from_text: read_save, on.outside_change: @attention = none)
 
 live evening = @store.value.evening()
 
 pub live number: PartyNumber = @evening.number
+
+// Whether the save has moves from other rules. The first move replaces it, and so ends this.
+pub live has_lost_moves = @evening.has_lost_moves
 
 pub live party: Party = replay(@number, @evening.moves)
 
@@ -41,7 +45,7 @@ pub fn play(move: Move) {
 
 fn record(move: Move) {
   if not @party.allows(move) { return }
-  save(Saved { number: @number, moves: @evening.moves + [move] })
+  save(Saved.of(@number, @evening.moves + [move]))
 }
 
 // A tab that was frozen may have missed another tab's saves. What the player chose was then meant
@@ -73,4 +77,4 @@ pub fn step_away() {
   }
 }
 
-pub fn start(party_number: PartyNumber) { save(Saved { number: party_number }) }
+pub fn start(party_number: PartyNumber) { save(Saved.of(party_number, [])) }

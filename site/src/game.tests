@@ -211,6 +211,63 @@ test "a save at a party that doesn't exist starts the first party" {
   expect saved_number(tab) == 1 and tab.texts(css("#clock")) == ["9:15 pm 11 moves left"]
 }
 
+const notice = "The party has changed since your last visit, so the evening starts again."
+
+const befriending_lou =
+  `[{"antic":"trifle"},"mingle",{"answer":["lou",0]},"mingle",{"confess":"lou"},"mingle"]`
+
+test "a save with no version is replayed, as is one of version 1" {
+  version = each("", `"version":1,`)
+  tab = open_save(`{` + version + `"number":1,"moves":` + befriending_lou + `}`)
+  expect tab.texts(css("#clock")) == ["9:45 pm 9 moves left"]
+  expect tab.texts(css(".paddle")) == ["6", "6", "5"]
+  expect tab.texts(css("[data-aim=Friend] small")) == ["Lou"] and not tab.is_visible(notice)
+}
+
+test "a save from other rules starts again with a notice, and is kept until the first move" {
+  version = each(0, 2)
+  moves = each(befriending_lou, `[{"antic":"juggle"}, {"wink":{"at":"denise"}}]`)
+  saved = `{"version": ` + "{version}" + `, "hat": true, "number": 7, "moves": ` + moves + `}`
+  tab = open_save(saved)
+  expect_fresh_party(tab, 7)
+  expect tab.texts(css(".paddle")) == ["3", "3", "3"] and tab.is_visible(notice)
+  tab.reload()
+  expect tab.is_visible(notice)
+  for target in ["Talk to Gary", "Step away", "Dance"] {
+    tab.click(target)
+    expect tab.is_visible(notice) and tab.stored(:local, "party") == saved
+  }
+
+  tab.click(css(".choice"))
+  expect not tab.is_visible(notice)
+  expect tab.stored(:local, "party") == `{"version":1,"number":7,"moves":[{"antic":"dance"}]}`
+  tab.reload()
+  expect tab.texts(css("#clock")) == ["9:00 pm 11 moves left"] and not tab.is_visible(notice)
+}
+
+test "a save from other rules has no notice if it had no moves, or is damaged" {
+  (saved, opened) = each(
+    (`{"version":2,"number":7,"moves":[]}`, 7),
+    (`{"version":2,"number":7}`, 7),
+    (`{"version":2,"number":10001,"moves":[{"antic":"dance"}]}`, 1),
+    (`{"version":"two","number":7,"moves":[{"antic":"dance"}]}`, 1),
+  )
+  tab = open_save(saved)
+  expect_fresh_party(tab, opened)
+  expect not tab.is_visible(notice)
+}
+
+test "a tab that missed a move under other rules leaves their save alone" {
+  shown = each(`{"number":7}`, `{"version":2,"number":7,"moves":["wink"]}`)
+  tab = open_save(shown)
+  tab.click("Dance")
+  elsewhere = `{"version": 2, "hat": true, "number": 7, "moves": ["wink", "bow"]}`
+  tab.store(:local, "party", elsewhere, is_heard: false)
+  tab.click(css(".choice"))
+  expect tab.stored(:local, "party") == elsewhere and tab.is_visible(notice)
+  expect_fresh_party(tab, 7)
+}
+
 test "the game goes on when it can't be saved" {
   tab = open_tab("/")
   tab.set_storage_full(true)

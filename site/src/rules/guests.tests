@@ -1,6 +1,6 @@
 // What each fact adds to each guest's Actor, Neighbor, hunch and Bear. It's a record of the game as
 // it was first built, so don't work it out from the code's tables. A save is a list of moves, and
-// changing a figure changes the scores of evenings that are already saved.
+// changing a figure changes the scores of saved evenings, so it needs a new `rules_version`.
 table recorded_points(fact: Fact) -> Str {
   //                 Odile     Pruitt    Bea       Gary      Imani     Lou       Wendell
   :own_fur       => "2,0,0,6   2,0,0,6   2,0,0,12  4,0,0,6   2,0,0,12  2,0,0,6   2,0,0,6"

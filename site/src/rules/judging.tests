@@ -102,7 +102,8 @@ fn replayed_result(seed: Int) -> (List<Int>, List<Int>) {
   ([card.odile, card.pruitt, card.bea], points)
 }
 
-// This is a record of the game as it was first built. If a row changes, so do saved evenings.
+// This is a record of the game as it was first built. If a row changes, so do saved evenings,
+// and that needs a new `rules_version`.
 test replayed_result {
   1  => ([5, 0, 0], [24, 29, 147, 35, 42, 24, 23])
   2  => ([7, 7, 8], [60, 75, 86, 41, 69, 84, 51])

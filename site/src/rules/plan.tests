@@ -33,7 +33,8 @@ fn routes(seed: Int) -> List<Text> {
   )
 }
 
-// A save has only its party's number, so a change here would move the guests in a saved evening.
+// A save has only its party's number, so a change here would move the guests in a saved evening,
+// and needs a new `rules_version`.
 test "a party's number always gives the same routes and the same confidant" {
   expect routes(1) == [
     "MMMLMBBBBDDD", "DDDDDDDDMBBB", "LLLLLMMLLLDD", "BBBLDDDLLLMB", "LBBBBBBBBBBB", "MMBBBBLLLLLL",

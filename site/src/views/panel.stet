@@ -13,6 +13,11 @@ pub view Panel() {
     aria-label="What’s happening"
     key={(game.party.moves.size, game.attention)}
   >
+    if game.has_lost_moves {
+      <p class="notice" role="status">
+        "The party has changed since your last visit, so the evening starts again."
+      </p>
+    }
     if game.party.phase == :over {
       <Epilogue/>
     } else if game.party.phase == :reacting and game.party.moves.last() is some(move) {
