@@ -163,6 +163,22 @@ test "nothing is above the question after mingling, or if there was no rumor" {
   expect tab.count(css(".panel > .introduction:first-child")) == 1 and tab.count(css(".rumor")) == 0
 }
 
+test "a rumor stays hearsay once the bear confirms it, as the help says" {
+  tab = open_tab("/")
+  say(tab, "Bea", "My mother, originally. She looked just the same.")
+  tab.click("Mingle on")
+  expect tab.texts(css(".rumor"))
+    == ["Imani tells everyone in the ballroom that you got the look from your mother."]
+  expect tab.texts(css(".sign b")) == ["Gary", "Wendell"]
+  say(tab, "Gary", "From my mother.")
+  expect tab.texts(css(".sign b")) == ["Gary", "Imani", "Wendell"]
+  tab.click("Mingle on")
+  expect tab.texts(css(".guest.balcony .name")) == ["Odile", "Wendell"]
+  expect tab.is_visible("Drinks are refilled. Nobody passes on anything about you.")
+  tab.click("How to play")
+  expect tab.has_text(css(".drawer"), "A rumor stays hearsay, even once you confirm it")
+}
+
 test "a rumor is told above one panel, and again on stepping away" {
   tab = open_tab("/")
   act(tab, "Scratch", "Scratch your back on the bookcase")

@@ -17,7 +17,7 @@ pub view Help() {
   </p>
   <h3>"Who finds out"</h3>
   <p>
-    "Everyone in the room hears an answer and sees an antic. After each move two guests change rooms, and they may pass on the juiciest thing that they had from you."
+    "Everyone in the room hears an answer and sees an antic. After each move two guests change rooms, and they may pass on the juiciest thing that they first had from you. A rumor stays hearsay, even once you confirm it, since old news changes nothing. So a guest who first had a fact as a rumor never passes it on."
   </p>
   <h3>"The prize"</h3>
   <p>
