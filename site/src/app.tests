@@ -93,6 +93,7 @@ test "a confession does what its button says it will" {
   say(tab, "Lou", "None. I take my salmon whole, head first.")
   tab.click("Talk to Lou")
   expect tab.is_visible("Lou suspects, and will believe you for good.")
+  expect tab.is_visible("Only Lou will hear it, but they may pass it on.")
   tab.click("Talk to Odile")
   expect tab.texts(css(".tag")) == ["Judge", "Uneasy"]
   expect tab.is_visible("Odile suspects, and will believe you for good.")
@@ -101,6 +102,26 @@ test "a confession does what its button says it will" {
   expect tab.texts(css(".sign")) == ["Lou knows, and is staying."]
   tab.click("Talk to Lou")
   expect tab.count(css(".confession")) == 0
+}
+
+test "every guest's whisper has the same warning, and Imani does pass it on" {
+  tab = open_tab("/")
+  for name in ["Odile", "Pruitt", "Bea", "Gary", "Imani", "Lou", "Wendell"] {
+    tab.click("Talk to {name}")
+    expect tab.texts(css(".confession .aside")) == [
+      "{name} doesn’t suspect, and will take it for part of the act.",
+      "Only {name} will hear it, but they may pass it on.",
+    ]
+  }
+
+  confess(tab, "Imani")
+  expect tab.texts(css(".sign b")) == ["Imani"]
+  tab.click("Mingle on")
+  expect tab.texts(css(".rumor"))
+    == ["Imani tells everyone in the ballroom that you say that you’re a real bear."]
+  expect tab.texts(css(".sign b")) == ["Gary", "Wendell"]
+  tab.click("How to play")
+  expect tab.has_text(css(".drawer"), "Only its listener hears it, but they may pass it on.")
 }
 
 test "the paddles follow the judges' theories" {

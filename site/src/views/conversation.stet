@@ -41,6 +41,8 @@ view Confession(guest: Guest) {
         "{guest.called} doesn’t suspect, and will take it for part of the act."
       }
     </span>
+    // Every guest has the same warning, or it would point out the one who never gossips.
+    <span class="aside">"Only {guest.called} will hear it, but they may pass it on."</span>
   </MoveButton>
 }
 

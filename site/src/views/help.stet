@@ -19,6 +19,7 @@ pub view Help() {
   <p>
     "Everyone in the room hears an answer and sees an antic. After each move two guests change rooms, and they may pass on the juiciest thing that they first had from you. A rumor stays hearsay, even once you confirm it, since old news changes nothing. So a guest who first had a fact as a rumor never passes it on."
   </p>
+  <p>"A whisper isn’t a secret. Only its listener hears it, but they may pass it on."</p>
   <h3>"The prize"</h3>
   <p>
     "A judge’s score is the share of their points that Actor and Bear have between them, rounded to a whole number out of 10. So a little Bear helps. But if Bear takes the lead, they see no costume, and give 0. The highest total wins, a tie is shared, and the lobster has {score_to_beat}."
