@@ -73,6 +73,14 @@ test "a dish is seen being eaten, and leaves the table" {
   expect tab.texts(css(".choice .words")) == ["Eat the honey cake", "Eat the berry trifle"]
 }
 
+test "the roar stays on the balcony, and the narration says why" {
+  tab = open_tab("/")
+  act(tab, "Roar", "Say hello to the moon")
+  expect tab.texts(css(".sign b")) == ["Odile", "Lou"]
+  expect tab.texts(css(".paddle")) == ["6", "3", "3"]
+  expect tab.has_text(css(".narration"), "Indoors, the band drowns it all out.")
+}
+
 test "an antic that nobody sees changes nothing" {
   tab = open_tab("/")
   for _ in 0..5 { act(tab, "Dance", "Dance") }

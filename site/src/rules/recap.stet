@@ -92,5 +92,5 @@ pub table narration(antic: Antic) -> Str {
   :trifle  => "You go through the trifle berry by berry, at a speed that’s hard to follow."
   :dance   => "You rise to your full height and sway. The mirror ball rests on your head."
   :scratch => "You back up to the bookcase and bob until you find the spot. Most of Dickens falls out."
-  :roar    => "You say hello to the moon. Down the street, three car alarms say hello back."
+  :roar    => "You say hello to the moon. Down the street, three car alarms say hello back. Indoors, the band drowns it all out."
 }

@@ -364,7 +364,7 @@ Your roar rattles windows. You mostly mean it as hello.
   A lie to Wendell 3: Probably the wind.
     Instead: I live up the hill, and it has never bothered me.
     Instead: An Englishman whispered about it in a film. I was in that film.
-  Say hello to the moon: You say hello to the moon. Down the street, three car alarms say hello back.
+  Say hello to the moon: You say hello to the moon. Down the street, three car alarms say hello back. Indoors, the band drowns it all out.
 
 You are a real bear.
   In short: You say that you’re a real bear.
