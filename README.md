@@ -152,5 +152,5 @@ can be eaten exactly once, and supper counts those that were.
 | art/ | The drawings |
 
 It uses Stet's look, icons, dialogs, tooltips, shortcuts and data table. It leaves out toasts, since
-a reaction should stay until it's been read, and tabs, since the life story and the help each read
-as one page.
+a reaction, a rumor or a notice should stay until the player moves on, and tabs, since the life
+story and the help each read as one page.

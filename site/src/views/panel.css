@@ -12,13 +12,5 @@
 }
 
 .panel > :global(*) { flex: none; animation: arrive 0.25s; }
-.notice {
-  padding: 0.5rem 0.75rem;
-  border-radius: var(--radius);
-  background: #ffe9a8;
-  font-size: 0.9rem;
-  line-height: 1.3;
-}
-
-.notice:has(~ .back) { margin-inline-end: 1.5rem; }
+.alert:has(~ .back) { margin-inline-end: 1.5rem; }
 .back { position: absolute; top: 0.4rem; right: 0.4rem; }

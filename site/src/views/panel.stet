@@ -14,7 +14,7 @@ pub view Panel() {
     key={(game.party.moves.size, game.attention)}
   >
     if game.has_lost_moves {
-      <p class="notice" role="status">
+      <p class="alert warning" role="status">
         "The party has changed since your last visit, so the evening starts again."
       </p>
     }
