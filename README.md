@@ -17,8 +17,8 @@ eat, dance, scratch or roar. Everyone in the room notices, and guests gossip as 
 weighs four theories, shown in a thought bubble: an actor, an eccentric neighbor, a hunch of their
 own, and a real bear.
 
-- **Win the prize** with 23 points from the three judges. Looking like an actor helps, and so does
-  looking like a bear, until a judge decides that you are one.
+- **Win the prize** by outscoring your four rivals with tonight's three judges. Looking like an actor
+  helps, and so does looking like a bear, until a judge decides that you are one.
 - **Stay welcome.** Three frightened guests will call the ranger.
 - **Eat** all three dishes.
 - **Find the one guest who can bear the truth,** and whisper it to them.
@@ -28,15 +28,43 @@ a guest or a room straight from a reaction, that turn's rumors are at the top of
 anyone whom they've just scared.
 
 The question mark at the top has the full rules and the keys. The evening is saved in the browser.
-Each party has its own comings and goings, and its own choice of who can bear the truth. They're
-numbered 1 to 10,000, and after 10,000 comes 1. Tabs share the evening. In one that has fallen
-behind, a move or a fresh start only brings it up to date.
+Each party has its own judges, its own comings and goings, and its own choice of who can bear the
+truth. They're numbered 1 to 10,000, and after 10,000 comes 1. The number is at the top of the page.
+Tabs share the evening. In one that has fallen behind, a move or a fresh start only brings it up to
+date.
+
+## The contest
+
+Any three of the seven guests can be the judges. Parties 1 to 35 have all 35 panels, which then
+repeat in that order, and a party shares at most one judge with the next. The other four guests are
+your rivals, and the one who can bear the truth is among them. Each of the seven is that guest
+somewhere in parties 1 to 35.
+
+A rival's costume always gets the same score from the same judge, by the table in
+rules/judging.stet. The highest total wins, and everyone on it shares the prize. The opening panel
+and the help name the judges, and whom you have to beat.
+
+## The scrapbook
+
+When an evening ends, at midnight or with the ranger, it's entered in the scrapbook. An unfinished
+one never is. Each party has one entry, for your best evening there: the most aims, then the highest
+total, then the earliest. A shared prize counts as that aim. The ending shows that party's best.
+
+The scrapbook also shows which of the seven guests you've befriended. A friend counts from any
+finished evening, and stays when a better evening replaces it. Guests still start every evening
+knowing nothing.
+
+You can start a party from its entry, or by typing its number, as 10000 or 10,000. If the evening
+has moves and isn't over, you're asked first.
+
+The scrapbook is saved apart from the evening, and tabs share it. It survives reloads, fresh starts,
+a damaged evening and new versions of the rules. If it can't be read, it starts empty.
 
 ## Saved evenings
 
 A save is a party's number, a list of moves, and the version of the rules that they were played
-under. Today's rules are version 1, and so is a save that has none. One that can't be read, or
-whose number isn't from 1 to 10,000, is damaged, and starts party 1 with no notice, whatever its
+under. Today's rules are version 2, and a save that has none is version 1. One that can't be read,
+or whose number isn't from 1 to 10,000, is damaged, and starts party 1 with no notice, whatever its
 version.
 
 A save of any other version, older or newer, is never replayed. Its party starts again at 9:00 pm,
@@ -48,6 +76,7 @@ That's any change to:
 - the order of the questions or answers, or the facts that a move gives away;
 - which moves are allowed, what they're called in a save, or who witnesses them;
 - who passes on what, and to whom;
+- who judges which party, or the scores that the rivals get;
 - the guests' routes, or who can bear the truth. Both are drawn by Stet's `random`.
 
 New wording, drawings or layout need none. The version is `rules_version`, in rules/saves.stet.
@@ -133,7 +162,6 @@ can be eaten exactly once, and supper counts those that were.
 
 ## Where the brief was silent
 
-- A tie shares the prize.
 - A bear who's thrown out is still scored, and can win in its absence.
 - Gossip counts as hearing. Guests pass on only what they first had from the bear itself, so a rumor
   stays hearsay even once the bear confirms it. The help says so.
