@@ -5,12 +5,13 @@ import ./helpers {
   make_move, open_save, perfect_evening, tied_evening, undone_by_gossip, walk_up, won_in_absence,
 }
 import ./rules/grapevine { Event }
-import ./rules/guests { Guest, Theory, judges }
+import ./rules/guests { Guest, Theory }
 import ./rules/house { Room }
 import ./rules/judging { random_evening, score }
 import ./rules/mind { Mind }
 import ./rules/mood { mood_of }
 import ./rules/party { Move, Party, replay }
+import ./rules/plan { PartyNumber }
 import ./rules/story { Fact, in_full }
 import ./rules/wording { gists, names }
 import ./views/theories { theory_name }
@@ -39,7 +40,7 @@ fn expect_house(tab: BrowserTab, party: Party) {
 }
 
 fn expect_scores(tab: BrowserTab, party: Party) {
-  scores = judges.map(judge => Int(score(party.mind(judge))))
+  scores = party.plan.judges.map(judge => Int(score(party.mind(judge))))
   expect tab.texts(css(".paddle")) == scores.map(points => "{points}")
   expect tab.texts(css("#total strong")) == ["{scores.sum()}"]
   expect (tab.count(css("#total.ahead")) == 1) == (scores.sum() >= 23)
@@ -116,7 +117,7 @@ fn expect_life_story(tab: BrowserTab, party: Party) {
 }
 
 // This stops short of the ending, which needs Chromium, and has its own tests.
-fn expect_page_follows(number: Int, moves: [Move]) {
+fn expect_page_follows(number: PartyNumber, moves: [Move]) {
   tab = open_save("\{\"number\": {number}}")
   var party = Party(number)
   for move in moves.filter(move => move != :mingle) {
@@ -189,7 +190,7 @@ fn expect_overheard(tab: BrowserTab, before: Party, after: Party) {
 }
 
 // Plays an evening without "Mingle on", by walking up to each move straight from the last.
-fn expect_gossip_follows_the_bear(number: Int, evening: [Move]) {
+fn expect_gossip_follows_the_bear(number: PartyNumber, evening: [Move]) {
   tab = open_save("\{\"number\": {number}}")
   moves = evening.filter(move => move != :mingle)
   var party = Party(number)

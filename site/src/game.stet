@@ -1,6 +1,6 @@
 // The game's state. Only the moves are saved, and the party is whatever they lead to.
 import storage
-import ./rules/guests { Guest }
+import ./rules/guests { Guest, Jury }
 import ./rules/house { Room }
 import ./rules/party { Move, Party, replay }
 import ./rules/plan { PartyNumber }
@@ -25,6 +25,8 @@ pub live number: PartyNumber = @evening.number
 pub live has_lost_moves = @evening.has_lost_moves
 
 pub live party: Party = replay(@number, @evening.moves)
+
+pub live judges: Jury = @party.plan.judges
 
 // The party as it was one move ago, for showing what has changed.
 pub live before: Party = replay(@number, @party.moves[..max(0, @party.moves.size - 1)])

@@ -162,7 +162,7 @@ fn dance_till_the_end(tab: BrowserTab) {
   while tab.count(css(".house")) == 1 { play_through(tab, [:antic(:dance)]) }
 }
 
-fn expect_fresh_party(tab: BrowserTab, party_number: Int) {
+fn expect_fresh_party(tab: BrowserTab, party_number: PartyNumber) {
   expect tab.texts(css("#clock")) == ["9:00 pm 12 moves left"]
   for room in Room.all {
     expect tab.texts(css(".guest.{room.name} .name"))

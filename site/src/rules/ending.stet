@@ -1,5 +1,4 @@
 // The words that close an evening.
-import ./guests { judges }
 import ./house { dish_count }
 import ./judging { Entrant, all_cards, bear_card, prize, score_to_beat, winners }
 import ./party { Party }
@@ -20,13 +19,14 @@ pub data Outcome { is_achieved: Bool, words: Text }
 
 pub fn prize_outcome(party: Party) -> Outcome {
   total = bear_card(party).total()
-  believers = judges.filter(judge => party.is_frightened(judge))
+  to_beat = score_to_beat(party.plan.judges)
+  believers = party.plan.judges.filter(judge => party.is_frightened(judge))
   words = match prize(party) {
     :won if party.is_welcome() => "You win with {total} points, and without one word of a lie. You are asked for a speech, and eat the flowers."
     :won => "You win with {total} points, in your absence. Denise pins the ribbon on you with a very long pole."
     :shared => "You tie on {total} points. There is one ribbon, and the lobster lets you have it."
-    :lost if not believers.is_empty() => "You score {total} to the lobster’s {score_to_beat}. {names(believers)} felt that a costume should involve a costume."
-    :lost => "You score {total} to the lobster’s {score_to_beat}. The judges thought that the ears looked a bit fake."
+    :lost if not believers.is_empty() => "You score {total} to the lobster’s {to_beat}. {names(believers)} felt that a costume should involve a costume."
+    :lost => "You score {total} to the lobster’s {to_beat}. The judges thought that the ears looked a bit fake."
   }
 
   Outcome { is_achieved: prize(party) != :lost, words }

@@ -14,9 +14,15 @@ pub table Guest | called: Str | costume: Str   | hunch: Str | job: Str {
   wendell       | "Wendell"   | "a lighthouse" | "Bigfoot"  | "Paranormal podcaster"
 }
 
-pub const judges: List<Guest> = [:odile, :pruitt, :bea]
+// A panel of three different judges, in the order of the guest list.
+pub type Jury = [Guest; 3] where Int(it[0]) < Int(it[1]) < Int(it[2])
 
-pub fn Guest.is_judge(self) -> Bool { judges.has(self) }
+// Everyone who isn't judging is in the contest.
+pub fn rivals_under(judges: Jury) -> List<Guest> {
+  claim every guest: Guest { result.has(guest) == not judges.has(guest) }
+
+  Guest.all.filter(guest => not judges.has(guest))
+}
 
 // Facts on this topic count double toward Actor.
 pub table soft_spot(guest: Guest) -> Topic {

@@ -1,14 +1,16 @@
 // The judges' scores, and the prize. The page shows these same cards, and nothing else goes into
 // the result.
-import ./guests { Guest }
+import ./guests { Guest, Jury, rivals_under }
 import ./mind { Mind }
 import ./party { Party }
 
 pub type Score = Int where 0 <= it <= 10
 pub type Entrant = bear | rival(Guest)
-pub data Card { entrant: Entrant, odile: Score, pruitt: Score, bea: Score }
 
-pub fn Card.total(self) -> Int { @odile + @pruitt + @bea }
+// The scores are in the order of tonight's judges.
+pub data Card { entrant: Entrant, scores: [Score; 3] }
+
+pub fn Card.total(self) -> Int { @scores[0] + @scores[1] + @scores[2] }
 
 // Actor and Bear both mean that the costume is convincing, so a score is their share of the judge's
 // points, in tenths. But a judge who believes in the bear sees no costume to score.
@@ -32,46 +34,60 @@ pub fn score(mind: Mind) -> Score {
 pub fn bear_card(party: Party) -> Card {
   // No judge is given another's score.
   claim result.entrant == :bear
-  claim result.odile == score(party.mind(:odile))
-  claim result.pruitt == score(party.mind(:pruitt))
-  claim result.bea == score(party.mind(:bea))
-
-  Card {
-    entrant: :bear,
-    odile: score(party.mind(:odile)),
-    pruitt: score(party.mind(:pruitt)),
-    bea: score(party.mind(:bea)),
+  claim every seat in 0..3 {
+    result.scores[seat] == score(party.mind(party.plan.judges[seat]))
   }
+
+  Card { entrant: :bear, scores: card_scores(party.plan.judges, judge => score(party.mind(judge))) }
 }
 
-// The judges saw the other costumes before the bear arrived.
-pub const rival_cards: List<Card> = [
-  Card { entrant: :rival(:lou), odile: 7, pruitt: 7, bea: 8 },
-  Card { entrant: :rival(:wendell), odile: 6, pruitt: 8, bea: 6 },
-  Card { entrant: :rival(:imani), odile: 6, pruitt: 5, bea: 7 },
-  Card { entrant: :rival(:gary), odile: 2, pruitt: 5, bea: 1 },
-]
+fn card_scores(judges: Jury, score_from: fn(Guest) -> Score) -> [Score; 3] {
+  [score_from(judges[0]), score_from(judges[1]), score_from(judges[2])]
+}
 
-pub const score_to_beat: Int = rival_cards.map(card => card.total()).max() else 0
+// The judges saw the other costumes before the bear arrived. There's a column for each judge, in
+// the order of the guest list, and nobody scores their own.
+table costume_scores(costume: Guest) -> [Score?; 7] {
+  :odile   => [none, 8, 7, 8, 7, 7, 7]
+  :pruitt  => [8, none, 7, 7, 8, 8, 6]
+  :bea     => [9, 8, none, 7, 4, 7, 6]
+  :gary    => [2, 5, 1, none, 7, 8, 8]
+  :imani   => [6, 5, 7, 8, none, 8, 7]
+  :lou     => [7, 7, 8, 8, 7, none, 7]
+  :wendell => [6, 8, 6, 4, 9, 6, none]
+}
+
+fn costume_score(rival: Guest, judge: Guest) -> Score {
+  costume_scores(rival)[Int(judge)] else panic("no judge is a contestant")
+}
+
+fn rival_cards(judges: Jury) -> List<Card> {
+  rivals_under(judges).map(rival => Card {
+    entrant: :rival(rival),
+    scores: card_scores(judges, judge => costume_score(rival, judge)),
+  })
+}
+
+pub fn score_to_beat(judges: Jury) -> Int {
+  rival_cards(judges).map(card => card.total()).max() else panic("there are four rivals")
+}
 
 pub fn all_cards(party: Party) -> List<Card> {
   // The bear is entered once, on its own card, and so is every guest who isn't judging.
   claim result.filter(card => card.entrant == :bear) == [bear_card(party)]
   claim every guest: Guest {
-    result.count(card => card.entrant == :rival(guest)) == if guest.is_judge() { 0 } else { 1 }
+    result.count(card => card.entrant == :rival(guest))
+      == if party.plan.judges.has(guest) { 0 } else { 1 }
   }
 
-  [bear_card(party)] + rival_cards
+  [bear_card(party)] + rival_cards(party.plan.judges)
 }
 
 // The highest total wins, and a tie is shared.
 pub fn winners(cards: [Card]) -> List<Card> {
   claim every card: Card {
     result.has(card)
-      == (cards.has(card)
-        and cards.all(
-          other => other.odile + other.pruitt + other.bea <= card.odile + card.pruitt + card.bea
-        ))
+      == (cards.has(card) and cards.all(other => other.scores.sum() <= card.scores.sum()))
   }
 
   // The prize is never withheld.
@@ -84,9 +100,9 @@ pub fn winners(cards: [Card]) -> List<Card> {
 pub type Prize = won | shared | lost
 
 pub fn prize(party: Party) -> Prize {
-  spec total = score(party.mind(:odile)) + score(party.mind(:pruitt)) + score(party.mind(:bea))
-  claim (result == :won) == (total > score_to_beat)
-  claim (result == :shared) == (total == score_to_beat)
+  spec total = party.plan.judges.sum(judge => Int(score(party.mind(judge))))
+  claim (result == :won) == (total > score_to_beat(party.plan.judges))
+  claim (result == :shared) == (total == score_to_beat(party.plan.judges))
 
   top = winners(all_cards(party))
   if not top.any(card => card.entrant == :bear) { return :lost }

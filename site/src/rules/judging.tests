@@ -1,8 +1,9 @@
 import random
-import ./guests { Theory, judges }
+import ./guests { Theory }
 import ./house { Antic }
 import ./mind { mind_with }
 import ./party { Move, replay }
+import ./plan { PartyNumber }
 
 test "a judge scores the share of Actor and Bear, to the nearest whole number" {
   expect score(Mind(:odile)) == 3                                // That's 5 of 16 points.
@@ -16,16 +17,16 @@ test "a judge who believes in the bear gives nothing" {
 }
 
 test "the highest total wins, and a tie is shared" {
-  steady = Card { entrant: :bear, odile: 7, pruitt: 7, bea: 7 }
-  uneven = Card { entrant: :rival(:lou), odile: 10, pruitt: 10, bea: 0 }
-  tied = Card { entrant: :rival(:gary), odile: 10, pruitt: 10, bea: 1 }
+  steady = Card { entrant: :bear, scores: [7, 7, 7] }
+  uneven = Card { entrant: :rival(:lou), scores: [10, 10, 0] }
+  tied = Card { entrant: :rival(:gary), scores: [10, 10, 1] }
   expect winners([uneven, steady]) == [steady]
   expect winners([uneven, steady, tied]) == [steady, tied]
   expect winners([]) == []
 }
 
 test "a bear who has said nothing loses" {
-  expect score_to_beat == 22
+  expect score_to_beat(Party(1).plan.judges) == 22
   expect bear_card(Party(1)).total() == 9 and prize(Party(1)) == :lost
 }
 
@@ -44,7 +45,7 @@ fn fine_score(mind: Mind) -> Int {
 }
 
 fn promise(party: Party) -> Int {
-  calm_judges = judges.filter(judge => not party.is_frightened(judge))
+  calm_judges = party.plan.judges.filter(judge => not party.is_frightened(judge))
   acclaim = calm_judges.sum(judge => fine_score(party.mind(judge)))
   confidant = party.mind(party.plan.confidant)
   suspicion = min(300, 400 * confidant.points(:bear) / confidant.points(confidant.leading_theory()))
@@ -53,8 +54,8 @@ fn promise(party: Party) -> Int {
 }
 
 // This is a player that looks ahead, to show that the game is fair.
-pub fn best_evening(seed: Int) -> Party {
-  var hopefuls: List<Party> = [Party(seed)]
+pub fn best_evening(number: PartyNumber) -> Party {
+  var hopefuls: List<Party> = [Party(number)]
   for _ in 0..12 {
     var next = List<Party>()
     for party in hopefuls {
@@ -75,17 +76,17 @@ pub fn best_evening(seed: Int) -> Party {
 
 test "each of the first thirty parties can end with the prize, a friend and the whole buffet" {
   set_time_limit(120s)
-  for seed in 1..=30 {
-    party = best_evening(seed)
-    expect (seed, prize(party), party.dishes_eaten()) == (seed, :won, 3)
-    expect (seed, party.friend()) == (seed, some(party.plan.confidant))
+  for number in 1..=30 {
+    party = best_evening(number)
+    expect (number, prize(party), party.dishes_eaten()) == (number, :won, 3)
+    expect (number, party.friend()) == (number, some(party.plan.confidant))
     expect party.phase == :over and party.is_welcome()
   }
 }
 
 // Plays a whole evening by moves that are picked at random from those allowed.
-pub fn random_evening(seed: Int) -> Party {
-  var party = Party(seed), rng = random.new(seed)
+pub fn random_evening(number: PartyNumber) -> Party {
+  var party = Party(number), rng = random.new(number)
   while party.phase != :over {
     moves = legal_moves(party)
     expect party.play(moves[rng.below(moves.size)]) and party.play(:mingle)
@@ -95,11 +96,11 @@ pub fn random_evening(seed: Int) -> Party {
 }
 
 // The bear's three scores, and the sum of each guest's points, once those moves are replayed.
-fn replayed_result(seed: Int) -> (List<Int>, List<Int>) {
-  party = replay(seed, random_evening(seed).moves)
+fn replayed_result(number: PartyNumber) -> (List<Int>, List<Int>) {
+  party = replay(number, random_evening(number).moves)
   card = bear_card(party)
   points = Guest.all.map(guest => Theory.all.sum(theory => party.mind(guest).points(theory)))
-  ([card.odile, card.pruitt, card.bea], points)
+  (card.scores.map(given => Int(given)), points)
 }
 
 // This is a record of the game as it was first built. If a row changes, so do saved evenings,

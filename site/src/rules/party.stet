@@ -6,7 +6,7 @@ import ./grapevine { Event, Grapevine }
 import ./guests { Guest }
 import ./house { Antic, Room }
 import ./mind { Mind, Source }
-import ./plan { Plan, Turn, turn_count }
+import ./plan { PartyNumber, Plan, Turn, turn_count }
 import ./story { Fact }
 
 // An answer is named by its position among the ones on offer, so a move has no words of its own.
@@ -29,19 +29,19 @@ pub type Party {
   // The bear never gets a second move in one turn.
   claim @moves.count(move => move != :mingle) <= @turn + if @phase == :choosing { 0 } else { 1 }
 
-pub fn Party.new(seed: Int) -> Party {
+pub fn Party.new(number: PartyNumber) -> Party {
   // Nobody knows anything before the bear walks in.
   claim every guest: Guest { result.mind(guest).notes.is_empty() }
 
   // The bear has the whole evening ahead of it.
   claim result.turn == 0 and result.phase == :choosing and result.moves.is_empty()
 
-  Party { plan: Plan(seed), grapevine: Grapevine() }
+  Party { plan: Plan(number), grapevine: Grapevine() }
 }
 
 // Moves that aren't allowed are skipped.
-pub fn replay(seed: Int, moves: [Move]) -> Party {
-  var party = Party(seed)
+pub fn replay(number: PartyNumber, moves: [Move]) -> Party {
+  var party = Party(number)
   for move in moves { _ = party.play(move) }
   party
 }

@@ -1,4 +1,4 @@
-// With seed 1, Lou is the confidant. The evening starts with Bea and Imani in the library, Odile
+// At party 1, Lou is the confidant. The evening starts with Bea and Imani in the library, Odile
 // and Lou on the balcony, Pruitt and Wendell in the dining room, and Gary in the ballroom.
 pub fn party_after(moves: [Move]) -> Party {
   var party = Party(1)
@@ -56,14 +56,14 @@ test "a dish can be eaten once, and a move made once a turn" {
 }
 
 test "a replay takes each move that's allowed, whatever it has skipped" (
-  seed: u8,
+  number: PartyNumber,
   picks: [Move; 8],
 ) {
   // Each pick is saved twice, and the second is never allowed.
   saved = picks.flat_map(pick => [pick, pick, :mingle])
   for at, move in saved {
-    before = replay(seed, saved[..at])
-    after = replay(seed, saved[..at + 1])
+    before = replay(number, saved[..at])
+    after = replay(number, saved[..at + 1])
     expect after.moves == if before.allows(move) { before.moves + [move] } else { before.moves }
   }
 }

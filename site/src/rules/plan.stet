@@ -1,7 +1,7 @@
-// All that's settled before the bear walks in: where each guest will be through the evening, and
-// which of them can bear the truth.
+// All that's settled before the bear walks in: who is judging, where each guest will be through the
+// evening, and which of them can bear the truth.
 import random
-import ./guests { Guest }
+import ./guests { Guest, Jury, rivals_under }
 import ./house { Room }
 
 pub const party_count = 10_000
@@ -13,6 +13,8 @@ pub type Turn = Int where 0 <= it < turn_count
 pub data Spot { room: Room, place: Int }
 
 pub type Plan {
+  pub readonly number: PartyNumber,
+  pub readonly judges: Jury,
   pub readonly confidant: Guest,
   // For each turn, each guest's spot, in the order of `Guest.all`.
   spots: List<List<Spot>>,
@@ -20,7 +22,7 @@ pub type Plan {
   // Every guest is somewhere in every turn.
   claim @spots.size == turn_count and @spots.all(row => row.size == Guest.all.size)
   // A friend needn't cost the prize.
-  claim not @confidant.is_judge()
+  claim not @judges.has(@confidant)
 
 const movers_each_turn = 2
 const all_spots: List<Spot> = list_spots()
@@ -34,14 +36,15 @@ pub fn party_following(number: PartyNumber) -> PartyNumber {
   if number == party_count { 1 } else { number + 1 }
 }
 
-// The same seed always gives the same evening.
-pub fn Plan.new(seed: Int) -> Plan {
-  var rng = random.new(seed)
-  contestants = Guest.all.filter(guest => not guest.is_judge())
-  confidant = contestants[rng.below(contestants.size)]
+// The same number always gives the same evening.
+pub fn Plan.new(number: PartyNumber) -> Plan {
+  var rng = random.new(number)
+  judges: Jury = [:odile, :pruitt, :bea]
+  rivals = rivals_under(judges)
+  confidant = rivals[rng.below(rivals.size)]
   var spots: List<List<Spot>> = [rng.sample(all_spots, Guest.all.size)]
   for turn in 1..turn_count { spots.push(after_wandering(spots[turn - 1], edit rng)) }
-  Plan { confidant, spots }
+  Plan { number, judges, confidant, spots }
 }
 
 fn list_spots() -> List<Spot> {
@@ -65,6 +68,8 @@ fn after_wandering(before: [Spot], edit rng: random.Rng) -> List<Spot> {
 
   after
 }
+
+pub fn Plan.is_judge(self, guest: Guest) -> Bool { @judges.has(guest) }
 
 pub fn Plan.spot_of(self, guest: Guest, turn: Turn) -> Spot { @spots[turn][Int(guest)] }
 

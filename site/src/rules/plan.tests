@@ -1,5 +1,5 @@
-test "two guests never stand in the same spot" (seed: Int) {
-  plan = Plan(seed)
+test "two guests never stand in the same spot" (number: PartyNumber) {
+  plan = Plan(number)
   for turn in 0..turn_count {
     spots = Guest.all.map(guest => plan.spot_of(guest, turn))
     expect spots.all(spot => 0 <= spot.place < spot.room.places)
@@ -7,15 +7,15 @@ test "two guests never stand in the same spot" (seed: Int) {
   }
 }
 
-test "two guests change rooms each turn" (seed: Int) {
-  plan = Plan(seed)
+test "two guests change rooms each turn" (number: PartyNumber) {
+  plan = Plan(number)
   for turn in 1..turn_count {
     expect Guest.all.count(guest => plan.room_of(guest, turn) != plan.room_of(guest, turn - 1)) == 2
   }
 }
 
-test "the confidant is never a judge, so a friend needn't cost the prize" (seed: Int) {
-  expect not Plan(seed).confidant.is_judge()
+test "the confidant is never a judge, so a friend needn't cost the prize" (number: PartyNumber) {
+  expect not Plan(number).is_judge(Plan(number).confidant)
 }
 
 table initial(room: Room) -> Str {
@@ -26,8 +26,8 @@ table initial(room: Room) -> Str {
 }
 
 // Each guest's room at each turn.
-fn routes(seed: Int) -> List<Text> {
-  plan = Plan(seed)
+fn routes(number: PartyNumber) -> List<Text> {
+  plan = Plan(number)
   Guest.all.map(
     guest => List.filled_by(turn_count, turn => Text(initial(plan.room_of(guest, turn)))).join("")
   )

@@ -1,4 +1,5 @@
 import ./party { party_after }
+import ./plan { PartyNumber }
 
 fn last_exchange(moves: [Move]) -> Exchange {
   before = party_after(moves[..moves.size - 1])
@@ -25,8 +26,11 @@ test "a confession is laughed off, screamed at or accepted" {
     == part_of(:lou).acceptance
 }
 
-test "the gains that are reported add up to the change in every mind" (seed: u8, picks: [u8; 12]) {
-  var party = Party(seed)
+test "the gains that are reported add up to the change in every mind" (
+  number: PartyNumber,
+  picks: [u8; 12],
+) {
+  var party = Party(number)
   for pick in picks {
     for move in [Move.answer(Guest.all[pick % 7], pick % 3), :mingle] {
       before = copy party

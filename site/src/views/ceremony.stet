@@ -6,7 +6,7 @@ import ../art/costumes { Figure }
 import ../art/stage { Confetti, Driveway, Stage }
 import ../game
 import ../rules/ending { entrant_name }
-import ../rules/guests { Guest, judges }
+import ../rules/guests { Guest }
 import ../rules/judging { Card, all_cards, prize, score, winners }
 import ../rules/mood { mood_of }
 
@@ -49,7 +49,7 @@ view WinningRivals() {
 }
 
 view Judges() {
-  for position, judge in judges key position {
+  for position, judge in game.judges key position {
     <g transform="translate({556 + 86 * position} 186)">
       <path d="M50 -14 l34 110" stroke="#d9b27c" stroke-width="5"/>
       <Figure guest={judge} mood={mood_of(game.party, judge)}/>
@@ -61,16 +61,16 @@ view Judges() {
   }
 }
 
-data Row { entrant: Text, odile: Int, pruitt: Int, bea: Int, total: Int }
+data Row { entrant: Text, first: Int, second: Int, third: Int, total: Int }
 Row is fields.Fields
 
 fn row_for(card: Card) -> Row {
   costume = if card.entrant is :rival(guest) { guest.costume } else { "is" }
   Row {
     entrant: "{entrant_name(card.entrant)}, as {costume}",
-    odile: card.odile,
-    pruitt: card.pruitt,
-    bea: card.bea,
+    first: card.scores[0],
+    second: card.scores[1],
+    third: card.scores[2],
     total: card.total(),
   }
 }
@@ -81,9 +81,13 @@ fn column(field: Str, label: Str) -> data_table.Column {
 
 pub view Scorecard() {
   live rows = all_cards(game.party).sorted_by(card => -card.total()).map(row_for)
-  live columns = [column("entrant", "Entrant")]
-    + judges.map(judge => column(judge.name, judge.called))
-    + [column("total", "Total")]
+  live columns = [
+    column("entrant", "Entrant"),
+    column("first", game.judges[0].called),
+    column("second", game.judges[1].called),
+    column("third", game.judges[2].called),
+    column("total", "Total"),
+  ]
   live table = data_table.table(@rows, row => row.entrant, @columns)
 
   <div class="scorecard">

@@ -44,8 +44,9 @@ test "each judge has the same score on their paddle, their placard and the score
   expect tab.texts(css(".paddle")) == ["7", "2", "5"]
   tab.click("Hear the results")
   expect tab.texts(css(".placard")) == ["7", "2", "5"]
-  expect judges.flat_map(judge => tab.texts(css("[data-guest={judge.name}] ~ .placard")))
-    == ["7", "2", "5"]
+  expect ["odile", "pruitt", "bea"].flat_map(
+    judge => tab.texts(css("[data-guest={judge}] ~ .placard"))
+  ) == ["7", "2", "5"]
   expect tab.texts(css("th")) == ["Entrant", "Odile", "Pruitt", "Bea", "Total"]
   expect scorecard(tab).has("Bear, as is 7 2 5 14")
 

@@ -54,7 +54,7 @@ view Introduction(guest: Guest) {
     <div>
       <h2 tabindex="-1" aria-describedby="overheard" autofocus>
         {guest.called}
-        if guest.is_judge() { " " <span class="tag judge">"Judge"</span> }
+        if game.party.plan.is_judge(guest) { " " <span class="tag judge">"Judge"</span> }
         " " <span class="tag mood {@mood.name}">{@mood.label}</span>
       </h2>
       <p class="aside">"{guest.job}, dressed as {guest.costume}"</p>

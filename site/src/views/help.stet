@@ -1,4 +1,5 @@
 import widgets/shortcuts
+import ../game
 import ../keys
 import ../rules/judging { score_to_beat }
 
@@ -22,7 +23,7 @@ pub view Help() {
   <p>"A whisper isn’t a secret. Only its listener hears it, but they may pass it on."</p>
   <h3>"The prize"</h3>
   <p>
-    "A judge’s score is the share of their points that Actor and Bear have between them, rounded to a whole number out of 10. So a little Bear helps. But if Bear takes the lead, they see no costume, and give 0. The highest total wins, a tie is shared, and the lobster has {score_to_beat}."
+    "A judge’s score is the share of their points that Actor and Bear have between them, rounded to a whole number out of 10. So a little Bear helps. But if Bear takes the lead, they see no costume, and give 0. The highest total wins, a tie is shared, and the lobster has {score_to_beat(game.judges)}."
   </p>
   <h3>"Your welcome"</h3>
   <p>

@@ -86,8 +86,8 @@ view Partygoer(guest: Guest) {
     <Bubble mind={game.party.mind(guest)}/>
     <svg viewBox="0 0 100 150" aria-hidden="true"><Figure guest={guest} mood={@mood}/></svg>
     if @is_gossiping { <span class="psst">"psst…"</span> }
-    <span class="name" class.judge={guest.is_judge()}>
-      if guest.is_judge() { <Icon name={icons.gavel}/> }
+    <span class="name" class.judge={game.party.plan.is_judge(guest)}>
+      if game.party.plan.is_judge(guest) { <Icon name={icons.gavel}/> }
       {guest.called}
     </span>
   </button>

@@ -41,7 +41,7 @@ view Premise() {
   </p>
   <ul class="aims">
     <Aim icon={icons.award} title="Win Best Costume.">
-      "Pick truths that sound like an actor’s. You need {score_to_beat + 1} from the three judges by midnight."
+      "Pick truths that sound like an actor’s. You need {score_to_beat(game.judges) + 1} from the three judges by midnight."
     </Aim>
     <Aim icon={icons.heart} title="Stay welcome.">
       "Watch the thought bubbles. If three guests are scared of a real bear at once, they’ll call the ranger."

@@ -2,7 +2,7 @@
 import icons { Icon }
 import ../art/costumes { Portrait }
 import ../game
-import ../rules/guests { Guest, judges }
+import ../rules/guests { Guest }
 import ../rules/house { dish_count }
 import ../rules/judging { bear_card, score, score_to_beat }
 import ../rules/mood { mood_of }
@@ -11,18 +11,19 @@ import ../rules/wording { names }
 
 pub view Scoreboard() {
   live total = bear_card(game.party).total()
+  live to_beat = score_to_beat(game.judges)
   live frightened = game.party.frightened()
   live hearts = max(0, fright_limit - @frightened.size)
 
   <section class="scoreboard" aria-label="How you’re doing">
     <div class="aim prize">
       <div class="paddles">
-        for judge in judges { <Paddle judge={judge}/> }
+        for judge in game.judges { <Paddle judge={judge}/> }
       </div>
-      <p id="total" class.ahead={@total > score_to_beat}>
+      <p id="total" class.ahead={@total > @to_beat}>
         <strong>"{@total}"</strong>
         " "
-        <small>"{score_to_beat + 1} to win"</small>
+        <small>"{@to_beat + 1} to win"</small>
       </p>
     </div>
     <Aim title="Welcome" icon={icons.heart} filled={@hearts} of={fright_limit}>
