@@ -234,7 +234,7 @@ test "a double click doesn't skip the rumor, wherever its second half lands" {
 
 test "when two rumors reach a room, the old one isn't shown changing a guest's mood" {
   tab = open_blank_tab()
-  tab.store(:local, "party", `{"number": 251}`)
+  tab.store(:local, "party", `{"number": 2030}`)
   tab.visit("/")
   play_through(tab, [:answer(:odile, 0), :answer(:wendell, 1), :answer(:pruitt, 1)])
   expect tab.count(css(".rumor")) == 2

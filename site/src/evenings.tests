@@ -7,7 +7,7 @@ import ./helpers {
 import ./rules/grapevine { Event }
 import ./rules/guests { Guest, Theory }
 import ./rules/house { Room }
-import ./rules/judging { random_evening, score }
+import ./rules/judging { all_cards, random_evening, score }
 import ./rules/mind { Mind }
 import ./rules/mood { mood_of }
 import ./rules/party { Move, Party, replay }
@@ -41,9 +41,12 @@ fn expect_house(tab: BrowserTab, party: Party) {
 
 fn expect_scores(tab: BrowserTab, party: Party) {
   scores = party.plan.judges.map(judge => Int(score(party.mind(judge))))
+  judges = party.plan.judges.map(judge => Text(judge.called))
+  expect tab.texts(css(".name.judge")) == judges and tab.texts(css(".paddles small")) == judges
   expect tab.texts(css(".paddle")) == scores.map(points => "{points}")
   expect tab.texts(css("#total strong")) == ["{scores.sum()}"]
-  expect (tab.count(css("#total.ahead")) == 1) == (scores.sum() >= 23)
+  expect (tab.count(css("#total.ahead")) == 1)
+    == all_cards(party)[1..].all(card => card.total() < scores.sum())
 }
 
 // Before an answer is given, the page says what it gives away, and to whom.

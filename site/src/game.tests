@@ -17,11 +17,11 @@ test "a reload comes back to the same moment, and counts nothing again" {
   expect tab.texts(css("#clock")) == ["9:15 pm 11 moves left"]
 }
 
-test "an evening that the first version saved comes back with the same scores" {
+test "the moves of a first-version evening at party 1 still give the same scores" {
   moves = `{"antic":"trifle"},"mingle",{"answer":["lou",0]},"mingle",{"confess":"lou"},"mingle",`
     + `{"answer":["gary",0]},"mingle",{"antic":"salmon"},"mingle"`
   tab = open_blank_tab()
-  tab.store(:local, "party", `{"number":1,"moves":[` + moves + `]}`)
+  tab.store(:local, "party", `{"version":2,"number":1,"moves":[` + moves + `]}`)
   tab.visit("/")
   expect tab.texts(css(".paddle")) == ["7", "7", "7"]
   expect tab.texts(css("[data-aim] small")) == ["Nobody’s scared", "2 of 3 dishes", "Lou"]
@@ -30,7 +30,7 @@ test "an evening that the first version saved comes back with the same scores" {
 
 test "a saved move that isn't allowed is skipped, and the later ones count" {
   moves = `{"antic":"cake"},"mingle",{"antic":"cake"},"mingle",{"antic":"dance"},"mingle"`
-  tab = open_save(`{"number":1,"moves":[` + moves + `]}`)
+  tab = open_save(`{"version":2,"number":1,"moves":[` + moves + `]}`)
   expect tab.texts(css("#clock")) == ["9:30 pm 10 moves left"]
   expect tab.is_visible("1 of 3 dishes") and tab.texts(css(".paddle")) == ["5", "6", "3"]
   play_through(tab, [:antic(:roar)])
@@ -70,7 +70,7 @@ test "a move in another tab closes a question that's out of date" {
 test "a tab that missed an answer doesn't give the next question's" {
   tab = open_tab("/")
   tab.click("Talk to Odile")
-  elsewhere = `{"number":1,"moves":[{"answer":["odile",0]},"mingle"]}`
+  elsewhere = `{"version":2,"number":1,"moves":[{"answer":["odile",0]},"mingle"]}`
   tab.store(:local, "party", elsewhere, is_heard: false)
   tab.click(css(".choice .words", text: film))
   expect tab.texts(css(".speech.yours")) == []
@@ -82,7 +82,12 @@ test "a tab that missed an answer doesn't give the next question's" {
 test "a tab that missed the mingling still tells of its rumor" {
   tab = open_tab("/")
   act(tab, "Scratch", "Scratch your back on the bookcase")
-  tab.store(:local, "party", `{"number":1,"moves":[{"antic":"scratch"},"mingle"]}`, is_heard: false)
+  tab.store(
+    :local,
+    "party",
+    `{"version":2,"number":1,"moves":[{"antic":"scratch"},"mingle"]}`,
+    is_heard: false,
+  )
   tab.click("Talk to Gary")
   expect tab.texts(css(".rumor"))
     == ["Imani tells everyone in the ballroom that you scratch your back on things."]
@@ -91,7 +96,7 @@ test "a tab that missed the mingling still tells of its rumor" {
 test "a tab that's left at an ending doesn't erase a later evening" {
   tab = open_tab("/")
   play_through(tab, undone_by_gossip)
-  elsewhere = `{"number":5,"moves":[{"antic":"dance"},"mingle"]}`
+  elsewhere = `{"version":2,"number":5,"moves":[{"antic":"dance"},"mingle"]}`
   tab.store(:local, "party", elsewhere, is_heard: false)
   tab.click("Go to another party")
   expect tab.stored(:local, "party") == elsewhere
@@ -130,9 +135,9 @@ test "no control changes a save that its tab hasn't shown" {
 
   // The other tab has made other moves, or the same moves at another party, or fewer.
   (elsewhere, clock) = each(
-    (`{"number":1,"moves":[{"antic":"roar"},"mingle"]}`, "9:15 pm 11 moves left"),
-    (`{"number":2,"moves":[{"antic":"cake"},"mingle"]}`, "9:15 pm 11 moves left"),
-    (`{"number":1,"moves":[{"antic":"roar"}]}`, "9:00 pm 11 moves left"),
+    (`{"version":2,"number":1,"moves":[{"antic":"roar"},"mingle"]}`, "9:15 pm 11 moves left"),
+    (`{"version":2,"number":2,"moves":[{"antic":"cake"},"mingle"]}`, "9:15 pm 11 moves left"),
+    (`{"version":2,"number":1,"moves":[{"antic":"roar"}]}`, "9:00 pm 11 moves left"),
   )
   set_time_limit(120s)
   tab = open_at(screen)
@@ -205,7 +210,9 @@ test "starting over partway through stays at the same party" {
 
 test "a save at a party that doesn't exist starts the first party" {
   missing = each(0, -1, 10_001, Int.max_value())
-  tab = open_save(json.fill(`{"number":?,"moves":[{"antic":"dance"},"mingle"]}`, missing))
+  tab = open_save(
+    json.fill(`{"version":2,"number":?,"moves":[{"antic":"dance"},"mingle"]}`, missing)
+  )
   expect_fresh_party(tab, 1)
   play_through(tab, [:antic(:roar)])
   expect saved_number(tab) == 1 and tab.texts(css("#clock")) == ["9:15 pm 11 moves left"]
@@ -216,16 +223,15 @@ const notice = "The party has changed since your last visit, so the evening star
 const befriending_lou =
   `[{"antic":"trifle"},"mingle",{"answer":["lou",0]},"mingle",{"confess":"lou"},"mingle"]`
 
-test "a save with no version is replayed, as is one of version 1" {
-  version = each("", `"version":1,`)
-  tab = open_save(`{` + version + `"number":1,"moves":` + befriending_lou + `}`)
+test "a save of version 2 is replayed" {
+  tab = open_save(`{"version":2,"number":1,"moves":` + befriending_lou + `}`)
   expect tab.texts(css("#clock")) == ["9:45 pm 9 moves left"]
   expect tab.texts(css(".paddle")) == ["6", "6", "5"]
   expect tab.texts(css("[data-aim=Friend] small")) == ["Lou"] and not tab.is_visible(notice)
 }
 
 test "a save from other rules starts again with a notice, and is kept until the first move" {
-  version = each(0, 2)
+  version = each(0, 1, 3)
   moves = each(befriending_lou, `[{"antic":"juggle"}, {"wink":{"at":"denise"}}]`)
   saved = `{"version": ` + "{version}" + `, "hat": true, "number": 7, "moves": ` + moves + `}`
   tab = open_save(saved)
@@ -240,16 +246,24 @@ test "a save from other rules starts again with a notice, and is kept until the 
 
   tab.click(css(".choice"))
   expect not tab.is_visible(notice)
-  expect tab.stored(:local, "party") == `{"version":1,"number":7,"moves":[{"antic":"dance"}]}`
+  expect tab.stored(:local, "party") == `{"version":2,"number":7,"moves":[{"antic":"dance"}]}`
   tab.reload()
   expect tab.texts(css("#clock")) == ["9:00 pm 11 moves left"] and not tab.is_visible(notice)
 }
 
+test "a finished evening of version 1, or with no version, starts again under the new judges" {
+  version = each("", `"version":1,`)
+  moves = List.filled(12, Text(`{"antic":"dance"},"mingle"`)).join(",")
+  tab = open_save(`{` + version + `"number":2,"moves":[` + moves + `]}`)
+  expect_fresh_party(tab, 2)
+  expect tab.is_visible(notice) and tab.texts(css(".paddles small")) == ["Gary", "Imani", "Wendell"]
+}
+
 test "a save from other rules has no notice if it had no moves, or is damaged" {
   (saved, opened) = each(
-    (`{"version":2,"number":7,"moves":[]}`, 7),
-    (`{"version":2,"number":7}`, 7),
-    (`{"version":2,"number":10001,"moves":[{"antic":"dance"}]}`, 1),
+    (`{"version":3,"number":7,"moves":[]}`, 7),
+    (`{"version":3,"number":7}`, 7),
+    (`{"version":3,"number":10001,"moves":[{"antic":"dance"}]}`, 1),
     (`{"version":"two","number":7,"moves":[{"antic":"dance"}]}`, 1),
   )
   tab = open_save(saved)
@@ -258,10 +272,10 @@ test "a save from other rules has no notice if it had no moves, or is damaged" {
 }
 
 test "a tab that missed a move under other rules leaves their save alone" {
-  shown = each(`{"number":7}`, `{"version":2,"number":7,"moves":["wink"]}`)
+  shown = each(`{"number":7}`, `{"version":3,"number":7,"moves":["wink"]}`)
   tab = open_save(shown)
   tab.click("Dance")
-  elsewhere = `{"version": 2, "hat": true, "number": 7, "moves": ["wink", "bow"]}`
+  elsewhere = `{"version": 3, "hat": true, "number": 7, "moves": ["wink", "bow"]}`
   tab.store(:local, "party", elsewhere, is_heard: false)
   tab.click(css(".choice"))
   expect tab.stored(:local, "party") == elsewhere and tab.is_visible(notice)

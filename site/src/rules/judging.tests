@@ -30,6 +30,31 @@ test "a bear who has said nothing loses" {
   expect bear_card(Party(1)).total() == 9 and prize(Party(1)) == :lost
 }
 
+// This is the ticket's table, a row for each costume and a column for each judge.
+const published_scores = """
+  -878777
+  8-77886
+  98-7476
+  251-788
+  6578-87
+  77887-7
+  686496-
+  """
+
+test "at every panel, each rival has the published score from each judge" {
+  rows = published_scores.lines()
+  for number in 1..=35 {
+    judges = Party(number).plan.judges
+    cards = all_cards(Party(number))
+    expect cards.size == 5
+    for card in cards[1..] {
+      :rival(rival) = card.entrant else panic("the bear has only the first card")
+      expect card.scores.map(given => "{given}")
+        == judges.map(judge => "{Char(rows[Int(rival)][Int(judge)])}")
+    }
+  }
+}
+
 fn legal_moves(party: Party) -> List<Move> {
   var moves = Antic.all.map(antic => Move.antic(antic))
   for guest in Guest.all {
@@ -74,9 +99,9 @@ pub fn best_evening(number: PartyNumber) -> Party {
   hopefuls[0]
 }
 
-test "each of the first thirty parties can end with the prize, a friend and the whole buffet" {
+test "each of the first 35 parties can end with the prize, a friend and the whole buffet" {
   set_time_limit(120s)
-  for number in 1..=30 {
+  for number in 1..=35 {
     party = best_evening(number)
     expect (number, prize(party), party.dishes_eaten()) == (number, :won, 3)
     expect (number, party.friend()) == (number, some(party.plan.confidant))
@@ -103,19 +128,19 @@ fn replayed_result(number: PartyNumber) -> (List<Int>, List<Int>) {
   (card.scores.map(given => Int(given)), points)
 }
 
-// This is a record of the game as it was first built. If a row changes, so do saved evenings,
-// and that needs a new `rules_version`.
+// This is a record of the game under version 2 of its rules. If a row changes, so do saved
+// evenings, and that needs a new `rules_version`.
 test replayed_result {
   1  => ([5, 0, 0], [24, 29, 147, 35, 42, 24, 23])
-  2  => ([7, 7, 8], [60, 75, 86, 41, 69, 84, 51])
-  3  => ([7, 0, 0], [54, 53, 79, 58, 53, 55, 67])
-  4  => ([0, 5, 0], [43, 22, 35, 24, 27, 42, 37])
-  5  => ([6, 6, 6], [47, 34, 34, 36, 35, 56, 26])
-  6  => ([0, 0, 0], [29, 38, 32, 37, 25, 139, 33])
-  7  => ([6, 0, 0], [26, 39, 38, 32, 35, 140, 22])
+  2  => ([6, 7, 6], [60, 64, 86, 41, 69, 77, 51])
+  3  => ([0, 0, 7], [66, 46, 69, 58, 53, 48, 74])
+  4  => ([4, 0, 5], [43, 22, 35, 24, 27, 42, 37])
+  5  => ([6, 6, 0], [47, 34, 34, 36, 35, 56, 26])
+  6  => ([0, 0, 5], [29, 43, 32, 37, 30, 139, 33])
+  7  => ([6, 7, 0], [26, 39, 38, 32, 35, 140, 22])
   8  => ([0, 0, 5], [54, 40, 39, 50, 43, 33, 43])
-  9  => ([6, 5, 0], [37, 29, 51, 51, 133, 37, 34])
+  9  => ([6, 3, 6], [37, 21, 51, 51, 133, 29, 34])
   10 => ([0, 7, 7], [172, 44, 59, 40, 59, 61, 58])
-  11 => ([8, 8, 0], [70, 63, 153, 51, 56, 50, 143])
-  12 => ([6, 7, 7], [60, 53, 72, 36, 56, 60, 78])
+  11 => ([8, 0, 0], [70, 63, 153, 51, 56, 40, 143])
+  12 => ([6, 6, 0], [60, 53, 72, 44, 56, 53, 71])
 }

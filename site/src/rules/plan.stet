@@ -3,11 +3,12 @@
 import random
 import ./guests { Guest, Jury, rivals_under }
 import ./house { Room }
+import ./juries { jury_at }
 
 pub const party_count = 10_000
 pub const turn_count = 12
 
-// A party's number is the seed for its plan.
+// A party's number chooses its judges, and is the seed for the rest of its plan.
 pub type PartyNumber = Int where 1 <= it <= party_count
 pub type Turn = Int where 0 <= it < turn_count
 pub data Spot { room: Room, place: Int }
@@ -39,7 +40,7 @@ pub fn party_following(number: PartyNumber) -> PartyNumber {
 // The same number always gives the same evening.
 pub fn Plan.new(number: PartyNumber) -> Plan {
   var rng = random.new(number)
-  judges: Jury = [:odile, :pruitt, :bea]
+  judges = jury_at(number)
   rivals = rivals_under(judges)
   confidant = rivals[rng.below(rivals.size)]
   var spots: List<List<Spot>> = [rng.sample(all_spots, Guest.all.size)]

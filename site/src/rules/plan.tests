@@ -18,6 +18,10 @@ test "the confidant is never a judge, so a friend needn't cost the prize" (numbe
   expect not Plan(number).is_judge(Plan(number).confidant)
 }
 
+test "each guest can bear the truth at one of the first 35 parties" {
+  expect Set.of(List.filled_by(35, i => Plan(i + 1).confidant)).size == 7
+}
+
 table initial(room: Room) -> Str {
   :library     => "L"
   :balcony     => "M"  // It has the moon.
@@ -49,5 +53,5 @@ test "a party's number always gives the same routes and the same confidant" {
     "BBBLLLLLLLLL",
   ]
   expect List.filled_by(8, i => Plan(i + 1).confidant)
-    == [:lou, :gary, :lou, :imani, :imani, :wendell, :lou, :wendell]
+    == [:lou, :odile, :imani, :pruitt, :gary, :imani, :lou, :wendell]
 }

@@ -4,7 +4,7 @@ import ./party { Move }
 import ./plan { PartyNumber }
 
 // Raise this whenever the same moves at the same party could go differently. README.md has a list.
-pub const rules_version = 1
+pub const rules_version = 2
 
 // This is whatever was found there, so its number may be no party's.
 pub data Saved {

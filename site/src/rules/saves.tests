@@ -11,7 +11,7 @@ test "other rules' moves are never opened" (version: Int, number: PartyNumber, m
 }
 
 test "a move that these rules don't have is damage in their own save, and not in another's" {
-  expect opened(`{"number":7,"moves":["wink"]}`) is none
-  expect opened(`{"version":2,"number":7,"moves":["wink"]}`)
+  expect opened(`{"version":2,"number":7,"moves":["wink"]}`) is none
+  expect opened(`{"version":3,"number":7,"moves":["wink"]}`)
     == Evening { number: 7, has_lost_moves: true }
 }

@@ -1,4 +1,4 @@
-// Bea is a judge. She makes costumes for a living, and can’t find your seams.
+// Bea makes costumes for a living, and can’t find your seams.
 import ./lines { Lie, Part, Question, answer }
 
 pub const part = Part {

@@ -1,4 +1,4 @@
-// Odile is a judge. She has directed everyone, and sees the theater in everything.
+// Odile has directed everyone, and sees the theater in everything.
 import ./lines { Lie, Part, Question, answer }
 
 pub const part = Part {

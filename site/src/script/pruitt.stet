@@ -1,4 +1,4 @@
-// Pruitt is a judge. He runs the neighborhood watch, and has brought his clipboard.
+// Pruitt runs the neighborhood watch, and has brought his clipboard.
 import ./lines { Lie, Part, Question, answer }
 
 pub const part = Part {

@@ -4,6 +4,7 @@ import ../helpers {
   confess, perfect_evening, play_through, tied_evening, undone_by_gossip, won_in_absence,
 }
 import ../rules/party { Move }
+import ../rules/wording { joined }
 
 with test_tabs
 
@@ -120,5 +121,5 @@ test "at other parties, the prize goes to the highest total on the scorecard" {
 
   best = totals.filter(entry => totals.all(other => other.1 <= entry.1)).map(entry => entry.0)
   expect totals.size == 5
-  expect tab.texts(css("h2")) == ["Best Costume goes to {best.join(" and ")}"]
+  expect tab.texts(css("h2")) == ["Best Costume goes to {joined(best)}"]
 }
