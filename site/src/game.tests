@@ -1,6 +1,6 @@
 import json
 import test_tabs { BrowserTab, css, open_blank_tab, open_tab, wait }
-import ./helpers { act, open_save, play_through, say, undone_by_gossip }
+import ./helpers { act, dance_till_the_end, open_save, play_through, say, undone_by_gossip }
 
 with test_tabs
 
@@ -161,10 +161,6 @@ test "a damaged save starts the first party" {
 // The party's number, as the page has saved it.
 fn saved_number(tab: BrowserTab) -> Int {
   json.parse(tab.stored(:local, "party") else panic("nothing is saved")).at("number").int()
-}
-
-fn dance_till_the_end(tab: BrowserTab) {
-  while tab.count(css(".house")) == 1 { play_through(tab, [:antic(:dance)]) }
 }
 
 fn expect_fresh_party(tab: BrowserTab, party_number: PartyNumber) {

@@ -1,12 +1,31 @@
+import json
 import test_tabs { BrowserTab, css, open_blank_tab }
 import ./rules/house { Room }
-import ./rules/party { Move }
+import ./rules/party { Move, Party }
+import ./rules/plan { PartyNumber }
+import ./rules/saves { Saved }
 
 // Opens the page in a browser that has this save.
 pub fn open_save(saved: Str) -> BrowserTab {
   tab = open_blank_tab()
   tab.store(:local, "party", saved)
   tab.visit("/")
+  tab
+}
+
+// Makes these moves, and dances with every one that's left.
+pub fn finished(number: PartyNumber, moves: [Move]) -> Party {
+  var party = Party(number)
+  for move in moves { expect party.play(move) and party.play(:mingle) }
+  while party.phase != :over { expect party.play(:antic(:dance)) and party.play(:mingle) }
+  party
+}
+
+// Opens the page just before the last click of that evening, and makes the click.
+pub fn open_ending(number: PartyNumber, moves: [Move]) -> BrowserTab {
+  played = finished(number, moves).moves
+  tab = open_save(json.encode(Saved.of(number, played[..played.size - 1])))
+  make_move(tab, :mingle)
   tab
 }
 
@@ -61,6 +80,14 @@ pub fn play_through(tab: BrowserTab, moves: [Move]) {
     make_move(tab, move)
     make_move(tab, :mingle)
   }
+}
+
+pub fn dance_till_the_end(tab: BrowserTab) {
+  while tab.count(css(".house")) == 1 { play_through(tab, [:antic(:dance)]) }
+}
+
+pub fn scorecard(tab: BrowserTab) -> List<Text> {
+  tab.texts(css(".scorecard tbody td")).chunks(5).map(row => row.join(" "))
 }
 
 // These are whole evenings at the first party.

@@ -1,6 +1,7 @@
 // The words that close an evening.
+import ./guests { nickname }
 import ./house { dish_count }
-import ./judging { Entrant, all_cards, bear_card, prize, score_to_beat, winners }
+import ./judging { Entrant, all_cards, bear_card, front_runners, prize, score_to_beat, winners }
 import ./party { Party }
 import ./wording { joined, names }
 
@@ -19,14 +20,16 @@ pub data Outcome { is_achieved: Bool, words: Text }
 
 pub fn prize_outcome(party: Party) -> Outcome {
   total = bear_card(party).total()
-  to_beat = score_to_beat(party.plan.judges)
+  rivals = front_runners(party.plan.judges).map(rival => Text(nickname(rival)))
+  to_beat = "{joined(rivals.map(rival => "{rival}’s"))} {score_to_beat(party.plan.judges)}"
+  lets = if rivals.size == 1 { "lets" } else { "let" }
   believers = party.plan.judges.filter(judge => party.is_frightened(judge))
   words = match prize(party) {
     :won if party.is_welcome() => "You win with {total} points, and without one word of a lie. You are asked for a speech, and eat the flowers."
     :won => "You win with {total} points, in your absence. Denise pins the ribbon on you with a very long pole."
-    :shared => "You tie on {total} points. There is one ribbon, and the lobster lets you have it."
-    :lost if not believers.is_empty() => "You score {total} to the lobster’s {to_beat}. {names(believers)} felt that a costume should involve a costume."
-    :lost => "You score {total} to the lobster’s {to_beat}. The judges thought that the ears looked a bit fake."
+    :shared => "You tie on {total} points. There is one ribbon, and {joined(rivals)} {lets} you have it."
+    :lost if not believers.is_empty() => "You score {total} to {to_beat}. {names(believers)} felt that a costume should involve a costume."
+    :lost => "You score {total} to {to_beat}. The judges thought that the ears looked a bit fake."
   }
 
   Outcome { is_achieved: prize(party) != :lost, words }

@@ -14,6 +14,17 @@ pub table Guest | called: Str | costume: Str   | hunch: Str | job: Str {
   wendell       | "Wendell"   | "a lighthouse" | "Bigfoot"  | "Paranormal podcaster"
 }
 
+// What the bear calls a rival, going by their costume.
+pub table nickname(guest: Guest) -> Str {
+  :odile   => "the queen"
+  :pruitt  => "the vampire"
+  :bea     => "the bee"
+  :gary    => "the other bear"
+  :imani   => "Goldilocks"
+  :lou     => "the lobster"
+  :wendell => "the lighthouse"
+}
+
 // A panel of three different judges, in the order of the guest list.
 pub type Jury = [Guest; 3] where Int(it[0]) < Int(it[1]) < Int(it[2])
 

@@ -61,15 +61,21 @@ fn costume_score(rival: Guest, judge: Guest) -> Score {
   costume_scores(rival)[Int(judge)] else panic("no judge is a contestant")
 }
 
+fn rival_card(rival: Guest, judges: Jury) -> Card {
+  Card { entrant: :rival(rival), scores: card_scores(judges, judge => costume_score(rival, judge)) }
+}
+
 fn rival_cards(judges: Jury) -> List<Card> {
-  rivals_under(judges).map(rival => Card {
-    entrant: :rival(rival),
-    scores: card_scores(judges, judge => costume_score(rival, judge)),
-  })
+  rivals_under(judges).map(rival => rival_card(rival, judges))
 }
 
 pub fn score_to_beat(judges: Jury) -> Int {
   rival_cards(judges).map(card => card.total()).max() else panic("there are four rivals")
+}
+
+// The rivals who have that score.
+pub fn front_runners(judges: Jury) -> List<Guest> {
+  rivals_under(judges).filter(rival => rival_card(rival, judges).total() == score_to_beat(judges))
 }
 
 pub fn all_cards(party: Party) -> List<Card> {

@@ -55,6 +55,16 @@ test "at every panel, each rival has the published score from each judge" {
   }
 }
 
+test "the ones to beat are those who win if the bear says nothing, and the stage has room for them" {
+  for number in 1..=35 {
+    party = Party(number)
+    rivals = front_runners(party.plan.judges)
+    expect winners(all_cards(party)).map(card => card.entrant)
+      == rivals.map(rival => Entrant.rival(rival))
+    expect 1 <= rivals.size <= 2
+  }
+}
+
 fn legal_moves(party: Party) -> List<Move> {
   var moves = Antic.all.map(antic => Move.antic(antic))
   for guest in Guest.all {

@@ -10,6 +10,8 @@ import ../rules/guests { Guest }
 import ../rules/judging { Card, all_cards, prize, score, winners }
 import ../rules/mood { mood_of }
 
+const rival_spacing = 112
+
 pub view Ceremony() {
   live has_ribbon = prize(game.party) != :lost
   live is_welcome = game.party.is_welcome()
@@ -21,16 +23,25 @@ pub view Ceremony() {
 
   live pose = if @has_ribbon and @is_welcome { Pose.dancing } else { Pose.standing }
 
+  // A bear who's thrown out doesn't see the stage.
+  live on_stage = Guest.all.filter(guest => @is_welcome and is_winner(guest))
+
+  // The bear and its friend move over to make room for a second winning rival.
+  live shift = rival_spacing * max(0, @on_stage.size - 1)
+
   <svg class="ceremony" viewBox="0 0 840 360" role="img" aria-label={@caption}>
-    if @is_welcome { <Stage/> <Judges/> <WinningRivals/> } else { <Driveway/> }
-    <g transform="translate(250 72) scale(1.38)">
-      <Bear pose={@pose} wears_rosette={@has_ribbon}/>
-    </g>
-    if game.party.friend() is some(friend) and not (@is_welcome and is_winner(friend)) {
-      <g class="friend" transform="translate(128 152) scale(1.22)">
-        <Figure guest={friend} mood={:friend}/>
+    if @is_welcome { <Stage/> <Judges/> } else { <Driveway/> }
+    <g transform="translate({-@shift} 0)">
+      <WinningRivals rivals={@on_stage}/>
+      <g transform="translate(250 72) scale(1.38)">
+        <Bear pose={@pose} wears_rosette={@has_ribbon}/>
       </g>
-    }
+      if game.party.friend() is some(friend) and not @on_stage.has(friend) {
+        <g class="friend" transform="translate(128 152) scale(1.22)">
+          <Figure guest={friend} mood={:friend}/>
+        </g>
+      }
+    </g>
     if @has_ribbon { <Confetti/> }
   </svg>
 }
@@ -39,9 +50,9 @@ fn is_winner(guest: Guest) -> Bool {
   winners(all_cards(game.party)).any(card => card.entrant == :rival(guest))
 }
 
-view WinningRivals() {
-  for guest in Guest.all if is_winner(guest) {
-    <g class="rival" transform="translate(432 152) scale(1.22)">
+view WinningRivals(rivals: [Guest]) {
+  for position, guest in rivals key guest {
+    <g class="rival" transform="translate({432 + rival_spacing * position} 152) scale(1.22)">
       <Figure guest={guest} mood={mood_of(game.party, guest)}/>
       if prize(game.party) == :lost { <g transform="translate(-22 -4)"><Rosette/></g> }
     </g>

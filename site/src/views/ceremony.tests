@@ -1,16 +1,12 @@
 import random
 import test_tabs { BrowserTab, css, open_blank_tab, open_tab }
 import ../helpers {
-  confess, perfect_evening, play_through, tied_evening, undone_by_gossip, won_in_absence,
+  confess, perfect_evening, play_through, scorecard, tied_evening, undone_by_gossip, won_in_absence,
 }
 import ../rules/party { Move }
 import ../rules/wording { joined }
 
 with test_tabs
-
-fn scorecard(tab: BrowserTab) -> List<Text> {
-  tab.texts(css("tbody td")).chunks(5).map(row => row.join(" "))
-}
 
 test "a perfect evening ends with the prize, a welcome, supper and a friend" {
   tab = open_tab("/")

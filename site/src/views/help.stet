@@ -1,7 +1,6 @@
 import widgets/shortcuts
-import ../game
 import ../keys
-import ../rules/judging { score_to_beat }
+import ./contest { Contest }
 
 pub view Help() {
   <h3>"An evening"</h3>
@@ -23,8 +22,9 @@ pub view Help() {
   <p>"A whisper isn’t a secret. Only its listener hears it, but they may pass it on."</p>
   <h3>"The prize"</h3>
   <p>
-    "A judge’s score is the share of their points that Actor and Bear have between them, rounded to a whole number out of 10. So a little Bear helps. But if Bear takes the lead, they see no costume, and give 0. The highest total wins, a tie is shared, and the lobster has {score_to_beat(game.judges)}."
+    "A judge’s score is the share of their points that Actor and Bear have between them, rounded to a whole number out of 10. So a little Bear helps. But if Bear takes the lead, they see no costume, and give 0. The highest total wins, and everyone on it shares the prize. Each party has its own judges, and the other four guests are your rivals."
   </p>
+  <Contest/>
   <h3>"Your welcome"</h3>
   <p>
     "A guest is scared while Bear is in the lead, and you can talk them round. If three are scared at once, the evening is over."

@@ -8,6 +8,7 @@ import ../rules/house { Room }
 import ../rules/judging { score_to_beat }
 import ../rules/recap { new_events, newly_frightened }
 import ./clock { time_at }
+import ./contest { Contest }
 import ./reaction { Witnesses }
 import ../rules/wording { gists, names }
 
@@ -39,6 +40,7 @@ view Premise() {
   <p class="narration">
     "You came in for the buffet. It turns out to be a costume party, and everyone loves your suit. They have questions, and you can’t lie."
   </p>
+  <Contest/>
   <ul class="aims">
     <Aim icon={icons.award} title="Win Best Costume.">
       "Pick truths that sound like an actor’s. You need {score_to_beat(game.judges) + 1} from the three judges by midnight."
