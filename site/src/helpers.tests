@@ -110,3 +110,6 @@ pub const won_in_absence: List<Move> = [
 ]
 
 pub const undone_by_gossip: List<Move> = [:antic(:cake), :answer(:gary, 1), :answer(:gary, 2)]
+
+// This is only the start of one.
+pub const befriending_lou: List<Move> = [:antic(:trifle), :answer(:lou, 0), :confess(:lou)]

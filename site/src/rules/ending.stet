@@ -1,4 +1,4 @@
-// The words that close an evening.
+// The aims that an evening achieved, and the words that close it.
 import ./guests { nickname }
 import ./house { dish_count }
 import ./judging { Entrant, all_cards, bear_card, front_runners, prize, score_to_beat, winners }
@@ -14,6 +14,23 @@ pub fn entrant_name(entrant: Entrant) -> Text {
 
 pub fn announcement(party: Party) -> Text {
   "Best Costume goes to {joined(winners(all_cards(party)).map(card => entrant_name(card.entrant)))}"
+}
+
+pub table Aim | words: Str {
+  prize       | "the prize"
+  welcome     | "the welcome"
+  supper      | "supper"
+  friend      | "a friend"
+}
+
+// A shared prize counts.
+pub fn achieves(party: Party, aim: Aim) -> Bool {
+  match aim {
+    :prize => prize(party) != :lost
+    :welcome => party.is_welcome()
+    :supper => party.dishes_eaten() == dish_count
+    :friend => party.friend() is not none
+  }
 }
 
 pub data Outcome { is_achieved: Bool, words: Text }
@@ -32,7 +49,7 @@ pub fn prize_outcome(party: Party) -> Outcome {
     :lost => "You score {total} to {to_beat}. The judges thought that the ears looked a bit fake."
   }
 
-  Outcome { is_achieved: prize(party) != :lost, words }
+  Outcome { is_achieved: achieves(party, :prize), words }
 }
 
 pub fn welcome_outcome(party: Party) -> Outcome {
@@ -45,7 +62,7 @@ pub fn welcome_outcome(party: Party) -> Outcome {
     "You’re invited back. {names(frightened)} will tell the true story for years, and nobody will believe it."
   }
 
-  Outcome { is_achieved: party.is_welcome(), words }
+  Outcome { is_achieved: achieves(party, :welcome), words }
 }
 
 pub fn supper_outcome(party: Party) -> Outcome {
@@ -58,7 +75,7 @@ pub fn supper_outcome(party: Party) -> Outcome {
     "You had {eaten} of the {dish_count} dishes, and will dream of the rest all winter."
   }
 
-  Outcome { is_achieved: eaten == dish_count, words }
+  Outcome { is_achieved: achieves(party, :supper), words }
 }
 
 pub fn friend_outcome(party: Party) -> Outcome {
@@ -69,5 +86,5 @@ pub fn friend_outcome(party: Party) -> Outcome {
     "{name} knows what you are, and didn’t back away. In March, there is someone waiting outside the cave with a flask."
   }
 
-  Outcome { is_achieved: party.friend() is not none, words }
+  Outcome { is_achieved: achieves(party, :friend), words }
 }

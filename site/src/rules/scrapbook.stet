@@ -1,0 +1,82 @@
+// The best evening at each party, and the friends from all of them.
+import json { Json }
+import ./ending { Aim, achieves }
+import ./guests { Guest }
+import ./judging { bear_card, score_to_beat }
+import ./party { Party }
+import ./plan { PartyNumber }
+
+// This is what an ending showed. None of it is worked out again from the party's number, so new
+// rules can't change it.
+pub data Entry { judges: List<Guest>, total: Int, best_rival: Int, aims: List<Aim> }
+
+// Only `enter` can change one.
+pub type Scrapbook {
+  pub readonly entries: Map<PartyNumber, Entry> = Map(),
+  pub readonly friends: List<Guest> = [],
+}
+
+pub Scrapbook is Json
+
+pub fn Scrapbook.new() -> Scrapbook { Scrapbook {} }
+
+pub fn entry_for(party: Party) -> Entry {
+  claim result.judges == party.plan.judges
+  claim result.total == bear_card(party).total()
+  claim result.best_rival == score_to_beat(party.plan.judges)
+  claim every aim: Aim {
+    result.aims.count(it => it == aim) == if achieves(party, aim) { 1 } else { 0 }
+  }
+
+  Entry {
+    judges: party.plan.judges,
+    total: bear_card(party).total(),
+    best_rival: score_to_beat(party.plan.judges),
+    aims: Aim.all.filter(aim => achieves(party, aim)),
+  }
+}
+
+fn Entry.beats(self, other: Entry) -> Bool { (@aims.size, @total) > (other.aims.size, other.total) }
+
+pub fn Scrapbook.enter(edit self, party: Party) {
+  spec before = old self
+  spec number = party.plan.number
+  spec tonight = entry_for(party)
+
+  // An unfinished evening is never entered.
+  claim if party.phase != :over { identical(self, before) }
+
+  // A party's entry is the evening with the most aims, then the highest total, then the earliest.
+  claim if party.phase == :over {
+    if before.entries.get(number) is some(best)
+        and (best.aims.size > tonight.aims.size
+          or (best.aims.size == tonight.aims.size and best.total >= tonight.total)) {
+      @entries.get(number) == best
+    } else {
+      @entries.get(number) == tonight
+    }
+  }
+
+  claim every other: PartyNumber {
+    other == number or @entries.get(other) == before.entries.get(other)
+  }
+
+  // A friend counts from any finished evening, whether or not it's the best.
+  claim every guest: Guest {
+    @friends.has(guest)
+      == (before.friends.has(guest) or (party.phase == :over and party.friend() == guest))
+  }
+
+  // No entry is ever lost, or traded for a worse one.
+  claim every at, earlier in before.entries {
+    @entries.get(at) is some(later)
+      and later.aims.size >= earlier.aims.size
+      and (later.aims.size > earlier.aims.size or later.total >= earlier.total)
+  }
+
+  if party.phase != :over { return }
+  if party.friend() is some(friend) and not @friends.has(friend) { @friends.push(friend) }
+  entry = entry_for(party)
+  if @entries.get(party.plan.number) is some(best) and not entry.beats(best) { return }
+  @entries[party.plan.number] = entry
+}
