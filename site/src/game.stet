@@ -1,10 +1,11 @@
-// The game's state. Only the moves are saved, and the party is whatever they lead to.
+// The game's state. Only an evening's moves are saved, and the party is whatever they lead to.
 import storage
 import ./rules/guests { Guest, Jury }
 import ./rules/house { Room }
 import ./rules/party { Move, Party, replay }
 import ./rules/plan { PartyNumber }
 import ./rules/saves { Saved, read_save }
+import ./rules/scrapbook { Scrapbook }
 
 // What the player has walked up to. Looking costs nothing, so it isn't a move.
 pub type Attention = guest(Guest) | room(Room)
@@ -31,6 +32,11 @@ pub live judges: Jury = @party.plan.judges
 // The party as it was one move ago, for showing what has changed.
 pub live before: Party = replay(@number, @party.moves[..max(0, @party.moves.size - 1)])
 
+// This has its own key and no version, so nothing that happens to the evening's save can touch it.
+live keepsakes = storage.slot("scrapbook", Scrapbook())
+
+pub live scrapbook: Scrapbook = @keepsakes.value
+
 // Whether the player is busy in one room, which is then all that a phone shows.
 pub live is_engaged = @attention is not none or @party.phase == :reacting
 
@@ -56,7 +62,18 @@ fn save(next: Saved) {
   shown = copy @store.value
   @store.change(saved => if saved == shown { saved = next })
   @attention = none
+  enter_ending()
 }
+
+// This goes by the evening that the tab now shows, so a last move that wasn't saved enters nothing.
+fn enter_ending() {
+  if @party.phase != :over { return }
+  ended = copy @party
+  @keepsakes.change(it => it.enter(ended))
+}
+
+// The page may open at an ending whose entry couldn't be saved at the time.
+task enter_saved_ending { enter_ending() }
 
 // Walking off in the middle of a reaction lets the evening move on.
 pub fn approach(target: Attention) {

@@ -21,10 +21,20 @@ pub fn finished(number: PartyNumber, moves: [Move]) -> Party {
   party
 }
 
-// Opens the page just before the last click of that evening, and makes the click.
-pub fn open_ending(number: PartyNumber, moves: [Move]) -> BrowserTab {
+// The save of that evening, just before its last click.
+pub fn nearly_finished(number: PartyNumber, moves: [Move]) -> Text {
   played = finished(number, moves).moves
-  tab = open_save(json.encode(Saved.of(number, played[..played.size - 1])))
+  json.encode(Saved.of(number, played[..played.size - 1]))
+}
+
+// Makes the last click of that evening, as if the rest had been played in another tab.
+pub fn finish(tab: BrowserTab, number: PartyNumber, moves: [Move]) {
+  tab.store(:local, "party", nearly_finished(number, moves))
+  make_move(tab, :mingle)
+}
+
+pub fn open_ending(number: PartyNumber, moves: [Move]) -> BrowserTab {
+  tab = open_save(nearly_finished(number, moves))
   make_move(tab, :mingle)
   tab
 }

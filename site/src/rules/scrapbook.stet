@@ -5,6 +5,7 @@ import ./guests { Guest }
 import ./judging { bear_card, score_to_beat }
 import ./party { Party }
 import ./plan { PartyNumber }
+import ./wording { joined }
 
 // This is what an ending showed. None of it is worked out again from the party's number, so new
 // rules can't change it.
@@ -34,6 +35,10 @@ pub fn entry_for(party: Party) -> Entry {
     best_rival: score_to_beat(party.plan.judges),
     aims: Aim.all.filter(aim => achieves(party, aim)),
   }
+}
+
+pub fn Entry.aims_in_words(self) -> Text {
+  if @aims.is_empty() { "no aims" } else { joined(@aims.map(aim => Text(aim.words))) }
 }
 
 fn Entry.beats(self, other: Entry) -> Bool { (@aims.size, @total) > (other.aims.size, other.total) }

@@ -18,3 +18,5 @@ h3 { font-size: 1rem; }
 }
 
 .achieved .medal { border: 2px solid #d3a020; background: var(--gold); color: var(--ink); }
+
+.best { padding: 0.6rem 0.75rem; border-radius: var(--radius); background: #f3e4c8; font-size: 0.9rem; line-height: 1.35; }

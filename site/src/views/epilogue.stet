@@ -16,6 +16,12 @@ pub view Epilogue() {
     <Result title="Supper" icon={icons.fish} outcome={supper_outcome(game.party)}/>
     <Result title="A friend" icon={icons.paw_print} outcome={friend_outcome(game.party)}/>
   </ul>
+  if game.scrapbook.entries.get(game.number) is some(best) {
+    <p class="best">
+      <b>"Your best at party {game.number.with_commas()}:"</b>
+      " {best.total} against {best.best_rival}, with {best.aims_in_words()}."
+    </p>
+  }
   if not new_events(game.before, game.party).is_empty() {
     <h3>"The last straw"</h3>
     <Gossip/>
