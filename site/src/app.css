@@ -9,7 +9,9 @@
 }
 
 header { display: flex; align-items: center; gap: 0.5rem; min-height: 3.5rem; color: var(--paper); }
-h1 { flex: 1; color: var(--gold); font-size: 1.65rem; font-style: italic; }
+hgroup { display: flex; flex: 1; flex-wrap: wrap; align-items: baseline; gap: 0 0.8rem; }
+h1 { color: var(--gold); font-size: 1.65rem; font-style: italic; white-space: nowrap; }
+#party { color: inherit; font: 700 1.1rem var(--font-heading); white-space: nowrap; }
 
 main { display: grid; grid-template-columns: minmax(0, 1fr) 25rem; align-items: start; gap: 1rem; }
 main > :global(.panel) { max-height: calc(100dvh - 4.25rem); }
@@ -23,10 +25,13 @@ main > :global(.panel) { max-height: calc(100dvh - 4.25rem); }
   .scene > :global(.scoreboard) { order: -2; }
   .scene > :global(.scorecard) { order: 1; }
   .panel-first > :global(.panel) { order: -1; }
+  hgroup { display: grid; }
+  h1 { font-size: 1.2rem; }
+  #party { font-size: 0.9rem; }
 }
 
 @media (width < 760px) {
   header { flex-wrap: wrap; gap: 0.2rem; padding-block: 0.5rem; }
-  h1 { font-size: 1.2rem; white-space: nowrap; }
+  h1 { font-size: min(1.2rem, 4.6vw); }
   header > :global(#clock) { order: 1; width: 100%; }
 }

@@ -11,7 +11,14 @@ import ./views/toolbar { Toolbar }
 
 view Page() {
   <div class="page light" on.keydown={keys.press(event)}>
-    <header><h1>"Best Costume Goes to Bear"</h1><TimeLeft/><Toolbar/></header>
+    <header>
+      <hgroup>
+        <h1>"Best Costume Goes to Bear"</h1>
+        <p id="party">"Party {game.number.with_commas()}"</p>
+      </hgroup>
+      <TimeLeft/>
+      <Toolbar/>
+    </header>
     <main id="top" class.panel-first={not game.is_engaged and game.party.phase != :over}>
       <div class="scene">
         if game.party.phase == :over { <Ceremony/> <Scorecard/> } else { <House/> <Scoreboard/> }

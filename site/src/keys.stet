@@ -1,9 +1,9 @@
-// The keyboard shortcuts, and the drawers that two of them open.
+// The keyboard shortcuts, and the drawers, two of which they open.
 import widgets/shortcuts { Command, Listener }
 import ./game
 import ./rules/party { Move }
 
-pub type Reading = life_story | help
+pub type Reading = life_story | scrapbook | help
 pub type Shortcut = choose(Int) | step_away | read(Reading)
 
 pub const commands: List<Command<Shortcut>> = [

@@ -85,3 +85,10 @@ pub fn Scrapbook.enter(edit self, party: Party) {
   if @entries.get(party.plan.number) is some(best) and not entry.beats(best) { return }
   @entries[party.plan.number] = entry
 }
+
+pub fn Scrapbook.in_order(self) -> List<(PartyNumber, Entry)> {
+  claim is_permutation(result, @entries.map((number, entry) => (number, entry)))
+  claim every i in 1..result.size { result[i - 1].0 <= result[i].0 }
+
+  @entries.map((number, entry) => (number, entry)).sorted_by(listed => listed.0)
+}

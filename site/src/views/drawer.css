@@ -1,3 +1,4 @@
 .drawer { width: min(32rem, 100vw); max-width: none; background: var(--paper); color: var(--ink); }
-.contents { display: grid; gap: 0.6rem; }
+.roomy { width: min(52rem, 100vw); }
+.contents { display: grid; grid-template-columns: minmax(0, 1fr); gap: 0.6rem; }
 .top { display: flex; align-items: center; justify-content: space-between; }

@@ -5,6 +5,7 @@ import ../keys
 import ./drawer { Drawer }
 import ./help { Help }
 import ./life_story { LifeStory }
+import ./scrapbook { Scrapbook }
 
 action start_over() {
   skip if running
@@ -23,6 +24,9 @@ pub view Toolbar() {
   <div class="toolbar">
     <button class="ghost" aria-label="Life story" on.click={keys.open(:life_story)}>
       <Icon name={icons.book_open}/><span class="wide-only">"Life story"</span>
+    </button>
+    <button class="ghost" aria-label="Scrapbook" on.click={keys.open(:scrapbook)}>
+      <Icon name={icons.book_heart}/><span class="wide-only">"Scrapbook"</span>
     </button>
     <button
       class="ghost icon"
@@ -46,6 +50,7 @@ pub view Toolbar() {
     some(:life_story) => <Drawer title="Your life story" on.close={keys.close()}>
       <LifeStory/>
     </Drawer>
+    some(:scrapbook) => <Drawer title="Your scrapbook" is_wide={true} on.close={keys.close()}><Scrapbook/></Drawer>
     some(:help) => <Drawer title="How to play" on.close={keys.close()}><Help/></Drawer>
     none => {}
   }

@@ -1,0 +1,176 @@
+import json
+import test_tabs { BrowserTab, css, open_blank_tab, open_tab, wait }
+import ../helpers {
+  befriending_lou, dance_till_the_end, finish, finished, open_ending, open_save, play_through,
+  undone_by_gossip,
+}
+import ../rules/juries { jury_at }
+import ../rules/party { Move }
+import ../rules/plan { party_count }
+import ../rules/saves { Saved }
+
+with test_tabs
+
+// Reads the scrapbook's entries and its friends, and closes it again.
+fn expect_scrapbook(tab: BrowserTab, entries: [Text], friends: [Text]) {
+  tab.click("Scrapbook")
+  expect shown_entries(tab) == entries
+  expect tab.has_text(css(".drawer"), "Your scrapbook is empty.") == entries.is_empty()
+  expect tab.texts(css("#friend-count")) == ["{friends.size} of 7 friends"]
+  expect tab.texts(css(".friends span"))
+    == ["Odile", "Pruitt", "Bea", "Gary", "Imani", "Lou", "Wendell"]
+  expect tab.texts(css(".befriended span")) == friends
+  expect tab.texts(css(".befriended b")) == List.filled(friends.size, Text("Friend"))
+  tab.click("Close")
+}
+
+fn shown_entries(tab: BrowserTab) -> List<Text> {
+  tab.texts(css(".entries tbody td:not(:empty)")).chunks(5).map(row => row.join(" | "))
+}
+
+const dancing_at_1 = "Party 1 | Odile, Pruitt and Bea | 16 | 22 | the welcome"
+const dancing_at_2 = "Party 2 | Gary, Imani and Wendell | 12 | 22 | the welcome"
+
+test "a new browser shows party 1 and an empty scrapbook, which the first ending goes into" {
+  tab = open_tab("/")
+  expect tab.texts(css("#party")) == ["Party 1"]
+  expect_scrapbook(tab, [], [])
+  dance_till_the_end(tab)
+  expect_scrapbook(tab, [dancing_at_1], [])
+  expect tab.texts(css("#party")) == ["Party 1"]
+  tab.click("Go to another party")
+  expect tab.texts(css("#party")) == ["Party 2"]
+  expect_scrapbook(tab, [dancing_at_1], [])
+}
+
+test "a shared prize is entered as the prize" {
+  tab = open_ending(2, [:answer(:gary, 0), :antic(:scratch)])
+  expect_scrapbook(
+    tab,
+    ["Party 2 | Gary, Imani and Wendell | 22 | 22 | the prize and the welcome"],
+    [],
+  )
+}
+
+test "five evenings at one party leave one entry, for the best, and a friend stays" {
+  set_time_limit(120s)
+  tab = open_tab("/")
+  evenings: List<(List<Move>, Text, List<Text>)> = [
+    (undone_by_gossip, "11 | 22 | no aims", []),
+    (befriending_lou, "19 | 22 | the welcome and a friend", ["Lou"]),
+    (
+      [:antic(:salmon), :answer(:gary, 0), :antic(:scratch)],
+      "23 | 22 | the prize and the welcome",
+      ["Lou"],
+    ),
+    ([], "23 | 22 | the prize and the welcome", ["Lou"]),
+    (
+      befriending_lou + [:antic(:cake), :antic(:salmon)],
+      "20 | 22 | the welcome, supper and a friend",
+      ["Lou"],
+    ),
+  ]
+
+  for (moves, entry, friends) in evenings {
+    play_through(tab, moves)
+    dance_till_the_end(tab)
+    if moves.is_empty() {
+      expect tab.has_text(css(".outcomes"), "You score 16 ")
+      expect tab.has_text(css(".best"), "23 against 22")
+    }
+
+    expect_scrapbook(tab, ["Party 1 | Odile, Pruitt and Bea | {entry}"], friends)
+    tab.click("Try this one again")
+    expect tab.texts(css("[data-aim=Friend] small")) == ["Not yet"]
+  }
+}
+
+test "an evening that's started over isn't entered, and nor is its friend" {
+  tab = open_tab("/")
+  play_through(tab, befriending_lou)
+  expect_scrapbook(tab, [], [])
+  tab.click("Start over")
+  tab.click("Start again")
+  expect_scrapbook(tab, [], [])
+}
+
+test "tabs share the scrapbook, and damage to it or to the evening spares the other" {
+  set_time_limit(120s)
+  (first, second) = (open_tab("/"), open_tab("/"))
+  finish(first, 2, [])
+  wait(1s)
+  finish(second, 1, [])
+  wait(1s)
+  for tab in [first, second] {
+    expect_scrapbook(tab, [dancing_at_1, dancing_at_2], [])
+    tab.reload()
+    expect_scrapbook(tab, [dancing_at_1, dancing_at_2], [])
+  }
+
+  first.store(:local, "party", `{"moves": [7`)
+  first.reload()
+  expect first.texts(css("#party, #clock")) == ["Party 1", "9:00 pm 12 moves left"]
+  expect_scrapbook(first, [dancing_at_1, dancing_at_2], [])
+
+  play_through(first, [:antic(:dance)])
+  first.store(:local, "scrapbook", `{"entries": [[`)
+  first.reload()
+  expect first.texts(css("#clock")) == ["9:15 pm 11 moves left"]
+  expect_scrapbook(first, [], [])
+  dance_till_the_end(first)
+  first.reload()
+  expect_scrapbook(first, [dancing_at_1], [])
+}
+
+test "an evening that was finished under other rules isn't entered" {
+  version = each("", `"version":1,`, `"version":3,`)
+  set_time_limit(120s)
+  saved = json.encode(Saved.of(2, finished(2, []).moves))
+  tab = open_save(saved.replace(`"version":2,`, version))
+  expect_scrapbook(tab, [], [])
+}
+
+test "an entry from other rules keeps its own judges and totals" {
+  tab = open_save(`{"version":3,"number":2,"moves":["wink"]}`)
+  entry =
+    `[2,{"judges":["odile","bea","lou"],"total":27,"best_rival":19,"aims":["prize","supper"]}]`
+  tab.store(:local, "scrapbook", `{"entries":[` + entry + `],"friends":["wendell","odile"]}`)
+  dance_till_the_end(tab)
+  expect_scrapbook(
+    tab,
+    ["Party 2 | Odile, Bea and Lou | 27 | 19 | the prize and supper"],
+    ["Odile", "Wendell"],
+  )
+}
+
+// Every party but the first, with the longest entries, in reverse order.
+fn open_full_scrapbook() -> BrowserTab {
+  rest = `"total":25,"best_rival":22,"aims":["prize","welcome","supper","friend"]`
+  var entries = List<Text>()
+  for number in reverse 2..=party_count {
+    judges = json.encode(jury_at(number).map(judge => Text(judge.name)))
+    entries.push("[{number}," + `{"judges":` + judges + "," + rest + `}]`)
+  }
+
+  tab = open_blank_tab()
+  tab.store(:local, "scrapbook", `{"entries":[` + entries.join(",") + `],"friends":["lou"]}`)
+  tab.visit("/")
+  tab
+}
+
+test "all 10,000 entries are saved, and only those in view are drawn, on a phone too" {
+  width = each(1280, 360)
+  set_time_limit(120s)
+  tab = open_full_scrapbook()
+  tab.resize(width, 740)
+  finish(tab, 1, [])
+  tab.click("Go to another party")
+  tab.reload()
+  tab.click("Scrapbook")
+  expect shown_entries(tab)[0] == dancing_at_1 and shown_entries(tab).size < 60
+  tab.scroll_by(css(".entries"), 0.0, 9_000_000.0)
+  wait(1s)
+  expect (shown_entries(tab).last() else "").starts_with("Party 10,000 | ")
+  expect shown_entries(tab).size < 60
+  expect not tab.overflows_horizontally(css("html, .drawer, .entries"))
+}
