@@ -10,7 +10,7 @@
 
 header { display: flex; align-items: center; gap: 0.5rem; min-height: 3.5rem; color: var(--paper); }
 hgroup { display: flex; flex: 1; flex-wrap: wrap; align-items: baseline; gap: 0 0.8rem; }
-h1 { color: var(--gold); font-size: 1.65rem; font-style: italic; white-space: nowrap; }
+h1 { color: var(--gold); font-size: 1.65rem; font-style: italic; }
 #party { color: inherit; font: 700 1.1rem var(--font-heading); white-space: nowrap; }
 
 main { display: grid; grid-template-columns: minmax(0, 1fr) 25rem; align-items: start; gap: 1rem; }

@@ -354,3 +354,12 @@ test "the scoreboard and the candles keep up with a good evening" {
   tab.click(css("summary"))
   expect tab.is_visible("You eat salmon whole (saw it happen)")
 }
+
+test "the party's number and the Scrapbook button fit at any width" {
+  tab = open_save(`{"number":10000}`)
+  for width in [320, 360, 600, 760, 960, 1280] {
+    tab.resize(width, 740)
+    expect tab.is_visible("Party 10,000") and tab.is_visible("Scrapbook")
+    expect not tab.overflows_horizontally(css("html, header, hgroup"))
+  }
+}
