@@ -1,6 +1,7 @@
 // All that's settled before the bear walks in: who is judging, where each guest will be through the
 // evening, and which of them can bear the truth.
 import random
+import unicode
 import ./guests { Guest, Jury, rivals_under }
 import ./house { Room }
 import ./juries { jury_at }
@@ -35,6 +36,13 @@ pub fn party_following(number: PartyNumber) -> PartyNumber {
   claim result == number % 10_000 + 1
 
   if number == party_count { 1 } else { number + 1 }
+}
+
+// The page writes 10,000 with a comma, so it may be typed with one, though only in that place.
+pub fn read_party_number(typed: Str) -> PartyNumber? {
+  text = unicode.trim(typed)
+  number = try PartyNumber.of(try text.replace(",", "").to_int())
+  if text.has(',') and text != number.with_commas() { none } else { number }
 }
 
 // The same number always gives the same evening.

@@ -33,6 +33,10 @@ pub view Help() {
   <p>
     "Guests start to suspect when Bear has three quarters of the leader’s points. Most turn uneasy, but one turns curious. That one isn’t a judge, never gossips, and can’t be scared. Whisper the truth to them while they suspect."
   </p>
+  <h3>"The scrapbook"</h3>
+  <p>
+    "It keeps your best finished evening at each party: the most aims, and then the highest total. It also keeps every friend from a finished evening, and can take you to any party."
+  </p>
   <h3>"Keys"</h3>
   <shortcuts.Sheet commands={keys.commands}/>
 }

@@ -5,4 +5,8 @@
 .befriended .portrait { outline: 2px solid #d3a020; filter: none; opacity: 1; }
 .befriended b { color: var(--primary-text); }
 
-.entries { max-height: max(16rem, 100dvh - 21rem); }
+form { display: flex; flex-flow: row nowrap; align-items: center; gap: 0.5rem; }
+input { width: 7rem; min-width: 0; }
+
+.entries :global(tr) { --row-background: var(--paper); }
+.entries { max-height: max(16rem, 100dvh - 20rem); }

@@ -1,16 +1,36 @@
-// The scrapbook's drawer: the friends made so far, and the best evening at each party.
+// The scrapbook's drawer: the friends made so far, the best evening at each party, and the way to
+// any party.
 import fields
 import extra/data_table
+import widgets/dialog
 import ../art/costumes { Portrait }
 import ../game
+import ../keys
 import ../rules/guests { Guest }
 import ../rules/mood { Mood }
-import ../rules/plan { PartyNumber }
+import ../rules/plan { PartyNumber, party_count, read_party_number }
 import ../rules/scrapbook { Entry }
 import ../rules/wording { names }
 
+action go_to(number: PartyNumber) {
+  skip if running
+
+  is_sure = game.party.moves.is_empty()
+    or game.party.phase == :over
+    or await dialog.confirm(
+      "Start party {number.with_commas()}?",
+      detail: "This evening isn’t over, so it won’t go in your scrapbook.",
+      accept: "Start the party",
+      decline: "Keep playing",
+    )
+  if not is_sure { return }
+  game.start(number)
+  keys.close()
+}
+
 pub view Scrapbook() {
   <Friends/>
+  <NumberForm/>
   <h3>"Your best evenings"</h3>
   if game.scrapbook.entries.is_empty() {
     <p class="narration">
@@ -41,12 +61,40 @@ view Friends() {
   </ul>
 }
 
-data Row { number: PartyNumber, judges: Text, total: Int, best_rival: Int, aims: Text }
+view NumberForm() {
+  var typed = ""
+  var is_refused = false
+
+  fn submit() {
+    number = read_party_number(@typed)
+    @is_refused = number is none
+    if number is some(chosen) { go_to(chosen) }
+  }
+
+  <form on.submit={submit()}>
+    <label for="party-number">"Party number"</label>
+    <input
+      id="party-number"
+      inputmode="numeric"
+      autocomplete="off"
+      aria-invalid={@is_refused}
+      value={edit @typed}
+      on.input={@is_refused = false}
+    />
+    <button class="primary">"Go"</button>
+  </form>
+  if @is_refused {
+    <p class="danger" role="alert">"Parties are numbered 1 to {party_count.with_commas()}."</p>
+  }
+}
+
+data Row { number: PartyNumber, party: Text, judges: Text, total: Int, best_rival: Int, aims: Text }
 Row is fields.Fields
 
 fn row_for(number: PartyNumber, entry: Entry) -> Row {
   Row {
     number,
+    party: "Party {number.with_commas()}",
     judges: names(entry.judges),
     total: entry.total,
     best_rival: entry.best_rival,
@@ -57,20 +105,28 @@ fn row_for(number: PartyNumber, entry: Entry) -> Row {
 view Entries() {
   live rows = game.scrapbook.in_order().map(((number, entry)) => row_for(number, entry))
   live columns = [
-    data_table.column("number", "Party", sortable: false, width: 116),
+    data_table.column("party", "Party", sortable: false, width: 116),
     data_table.column("judges", "Judges", sortable: false, width: 200, cell_class: "wrap"),
     data_table.column("total", "You", sortable: false, width: 56),
     data_table.column("best_rival", "Best rival", sortable: false, width: 88),
     data_table.column("aims", "Aims", sortable: false, cell_class: "wrap"),
+    data_table.Column { ..data_table.actions_column("Play"), width: 80 },
   ]
 
   // Only the rows in view are drawn.
-  live table = data_table.table(@rows, row => "{row.number}", @columns, is_paged: false)
+  live table = data_table.table(@rows, row => row.party, @columns, is_paged: false)
 
   <data_table.Table table={@table} label="Your best evenings" class="entries in-pane">
     view cell(row, field) {
       match field {
-        "number" => <b>"Party {row.number.with_commas()}"</b>
+        "party" => <b>{row.party}</b>
+        "actions" => <button
+          class="small"
+          aria-label="Play {row.party.lower_ascii()}"
+          on.click={go_to(row.number)}
+        >
+          "Play"
+        </button>
         else => "{@table.cell_text(row, field)}"
       }
     }

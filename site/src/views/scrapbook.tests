@@ -1,7 +1,7 @@
 import json
 import test_tabs { BrowserTab, css, open_blank_tab, open_tab, wait }
 import ../helpers {
-  befriending_lou, dance_till_the_end, finish, finished, open_ending, open_save, play_through,
+  act, befriending_lou, dance_till_the_end, finish, finished, open_ending, open_save, play_through,
   undone_by_gossip,
 }
 import ../rules/juries { jury_at }
@@ -25,7 +25,7 @@ fn expect_scrapbook(tab: BrowserTab, entries: [Text], friends: [Text]) {
 }
 
 fn shown_entries(tab: BrowserTab) -> List<Text> {
-  tab.texts(css(".entries tbody td:not(:empty)")).chunks(5).map(row => row.join(" | "))
+  tab.texts(css(".entries tbody td:not(:empty)")).chunks(6).map(row => row[..5].join(" | "))
 }
 
 const dancing_at_1 = "Party 1 | Odile, Pruitt and Bea | 16 | 22 | the welcome"
@@ -143,6 +143,76 @@ test "an entry from other rules keeps its own judges and totals" {
   )
 }
 
+fn type_number(tab: BrowserTab, typed: Str) {
+  tab.type("Party number", typed)
+  tab.click("Go")
+}
+
+const refusal = "Parties are numbered 1 to 10,000."
+
+test "a typed number starts that party, after asking if the evening has moves" {
+  tab = open_tab("/")
+  play_through(tab, [:antic(:dance)])
+  saved = tab.stored(:local, "party")
+  tab.click("Scrapbook")
+  for typed in ["", "0", "10001", "2.5", "bear", ""] {
+    type_number(tab, typed)
+    expect tab.is_visible(refusal) and not tab.is_visible("Keep playing")
+    expect tab.stored(:local, "party") == saved
+  }
+
+  type_number(tab, "4")
+  tab.click("Keep playing")
+  expect not tab.is_visible(refusal) and tab.stored(:local, "party") == saved
+  expect tab.texts(css("#party, #clock")) == ["Party 1", "9:15 pm 11 moves left"]
+  type_number(tab, "4")
+  tab.click("Start the party")
+  expect tab.texts(css("#party, #clock")) == ["Party 4", "9:00 pm 12 moves left"]
+  expect tab.count(css(".drawer")) == 0
+
+  tab.click("Scrapbook")
+  tab.type("Party number", "10000")
+  tab.press("enter")
+  expect tab.texts(css("#party, #clock")) == ["Party 10,000", "9:00 pm 12 moves left"]
+  expect_scrapbook(tab, [], [])
+}
+
+test "typing a party's number gives no answer to the guest behind the scrapbook" {
+  tab = open_tab("/")
+  tab.click("Talk to Bea")
+  tab.click("Scrapbook")
+  tab.press_in("Party number", "2")
+  expect tab.value("Party number") == "2" and tab.stored(:local, "party") is none
+}
+
+test "an entry starts its party, and asks first only in the middle of an evening" {
+  set_time_limit(120s)
+  tab = open_ending(37, [])
+  finish(tab, 2, [])
+  tab.click("Scrapbook")
+  tab.click("Play party 37")
+  expect tab.texts(css("#party, #clock")) == ["Party 37", "9:00 pm 12 moves left"]
+
+  // A move counts before its mingling, too.
+  act(tab, "Dance", "Dance")
+  tab.click("Scrapbook")
+  tab.click("Play party 2")
+  tab.click("Keep playing")
+  expect tab.texts(css("#party, #clock")) == ["Party 37", "9:00 pm 11 moves left"]
+  tab.click("Play party 2")
+  tab.click("Start the party")
+  expect tab.texts(css("#party, #clock")) == ["Party 2", "9:00 pm 12 moves left"]
+}
+
+test "a tab that has fallen behind doesn't start a party over an evening that it hasn't shown" {
+  tab = open_tab("/")
+  tab.click("Scrapbook")
+  elsewhere = `{"version":2,"number":5,"moves":[{"antic":"dance"},"mingle"]}`
+  tab.store(:local, "party", elsewhere, is_heard: false)
+  type_number(tab, "4")
+  expect tab.stored(:local, "party") == elsewhere and tab.texts(css("#party")) == ["Party 5"]
+}
+
 // Every party but the first, with the longest entries, in reverse order.
 fn open_full_scrapbook() -> BrowserTab {
   rest = `"total":25,"best_rival":22,"aims":["prize","welcome","supper","friend"]`
@@ -159,7 +229,7 @@ fn open_full_scrapbook() -> BrowserTab {
 }
 
 test "all 10,000 entries are saved, and only those in view are drawn, on a phone too" {
-  width = each(1280, 360)
+  width = each(1280, 720, 360)
   set_time_limit(120s)
   tab = open_full_scrapbook()
   tab.resize(width, 740)
@@ -173,4 +243,8 @@ test "all 10,000 entries are saved, and only those in view are drawn, on a phone
   expect (shown_entries(tab).last() else "").starts_with("Party 10,000 | ")
   expect shown_entries(tab).size < 60
   expect not tab.overflows_horizontally(css("html, .drawer, .entries"))
+  (button, list) = (tab.bounding_box("Play party 10,000"), tab.bounding_box(css(".entries")))
+  expect button.x + button.width <= list.x + list.width
+  tab.click("Play party 10,000")
+  expect tab.texts(css("#party")) == ["Party 10,000"]
 }
