@@ -23,8 +23,12 @@ pub table Aim | words: Str {
   friend      | "a friend"
 }
 
-// A shared prize counts.
 pub fn achieves(party: Party, aim: Aim) -> Bool {
+  // A shared prize counts.
+  claim if aim == :prize {
+    result == (bear_card(party).total() >= score_to_beat(party.plan.judges))
+  }
+
   match aim {
     :prize => prize(party) != :lost
     :welcome => party.is_welcome()
@@ -44,7 +48,8 @@ pub fn prize_outcome(party: Party) -> Outcome {
   words = match prize(party) {
     :won if party.is_welcome() => "You win with {total} points, and without one word of a lie. You are asked for a speech, and eat the flowers."
     :won => "You win with {total} points, in your absence. Denise pins the ribbon on you with a very long pole."
-    :shared => "You tie on {total} points. There is one ribbon, and {joined(rivals)} {lets} you have it."
+    :shared =>
+      "You tie on {total} points. There is one ribbon, and {joined(rivals)} {lets} you have it."
     :lost if not believers.is_empty() => "You score {total} to {to_beat}. {names(believers)} felt that a costume should involve a costume."
     :lost => "You score {total} to {to_beat}. The judges thought that the ears looked a bit fake."
   }

@@ -1,6 +1,6 @@
 // The judges' scores, and the prize. The page shows these same cards, and nothing else goes into
 // the result.
-import ./guests { Guest, Jury, rivals_under }
+import ./guests { Guest, Jury }
 import ./mind { Mind }
 import ./party { Party }
 
@@ -58,24 +58,73 @@ table costume_scores(costume: Guest) -> [Score?; 7] {
 }
 
 fn costume_score(rival: Guest, judge: Guest) -> Score {
+  require rival != judge
+  claim never panics
+
   costume_scores(rival)[Int(judge)] else panic("no judge is a contestant")
 }
 
 fn rival_card(rival: Guest, judges: Jury) -> Card {
+  require not judges.has(rival)
+  claim never panics
+  claim result.entrant == :rival(rival) and result.total() == total_for(rival, judges)
+
   Card { entrant: :rival(rival), scores: card_scores(judges, judge => costume_score(rival, judge)) }
 }
 
 fn rival_cards(judges: Jury) -> List<Card> {
-  rivals_under(judges).map(rival => rival_card(rival, judges))
+  claim never panics
+  claim every guest: Guest {
+    result.count(card => card.entrant == :rival(guest)) == if judges.has(guest) { 0 } else { 1 }
+  }
+
+  claim every guest: Guest { judges.has(guest) or result.has(rival_card(guest, judges)) }
+  claim every card in result {
+    card.entrant is :rival(guest) and not judges.has(guest) and card == rival_card(guest, judges)
+  }
+
+  var cards = List<Card>()
+  for at, rival in Guest.all {
+    invariant every guest: Guest {
+      cards.count(card => card.entrant == :rival(guest))
+        == if Int(guest) < at and not judges.has(guest) { 1 } else { 0 }
+    }
+
+    invariant every guest: Guest {
+      Int(guest) >= at or judges.has(guest) or cards.has(rival_card(guest, judges))
+    }
+
+    if not judges.has(rival) { cards.push(rival_card(rival, judges)) }
+  }
+
+  cards
+}
+
+// What these judges give a costume between them.
+spec fn total_for(rival: Guest, judges: Jury) -> Int {
+  judges.sum(judge => Int(costume_scores(rival)[Int(judge)] else 0))
 }
 
 pub fn score_to_beat(judges: Jury) -> Int {
-  rival_cards(judges).map(card => card.total()).max() else panic("there are four rivals")
+  claim never panics
+
+  // It's the best total of anyone who isn't judging.
+  claim every guest: Guest { judges.has(guest) or total_for(guest, judges) <= result }
+  claim any guest: Guest { not judges.has(guest) and total_for(guest, judges) == result }
+
+  best = rival_cards(judges).max_by(card => card.total()) else panic("there are four rivals")
+  best.total()
 }
 
 // The rivals who have that score.
 pub fn front_runners(judges: Jury) -> List<Guest> {
-  rivals_under(judges).filter(rival => rival_card(rival, judges).total() == score_to_beat(judges))
+  claim every guest: Guest {
+    result.has(guest)
+      == (not judges.has(guest) and total_for(guest, judges) == score_to_beat(judges))
+  }
+
+  best = score_to_beat(judges)
+  Guest.all.filter(guest => not judges.has(guest) and rival_card(guest, judges).total() == best)
 }
 
 pub fn all_cards(party: Party) -> List<Card> {
@@ -84,6 +133,15 @@ pub fn all_cards(party: Party) -> List<Card> {
   claim every guest: Guest {
     result.count(card => card.entrant == :rival(guest))
       == if party.plan.judges.has(guest) { 0 } else { 1 }
+  }
+
+  // A rival's scores are from the same judges as the bear's, in the same order.
+  claim every card in result {
+    if card.entrant is :rival(guest) {
+      every seat in 0..3 {
+        card.scores[seat] == costume_scores(guest)[Int(party.plan.judges[seat])]
+      }
+    }
   }
 
   [bear_card(party)] + rival_cards(party.plan.judges)
@@ -110,7 +168,18 @@ pub fn prize(party: Party) -> Prize {
   claim (result == :won) == (total > score_to_beat(party.plan.judges))
   claim (result == :shared) == (total == score_to_beat(party.plan.judges))
 
+  spec rivals = rival_cards(party.plan.judges)
+  prove bear_card(party).total() == total
+  prove every card in rivals {
+    card.entrant != :bear and card.total() <= score_to_beat(party.plan.judges)
+  }
+
+  prove any card in rivals { card.total() == score_to_beat(party.plan.judges) }
+  prove all_cards(party).has(bear_card(party))
+  prove every card in rivals { all_cards(party).has(card) }
+  prove every card in all_cards(party) { card == bear_card(party) or rivals.has(card) }
   top = winners(all_cards(party))
+  prove top.has(bear_card(party)) == (total >= score_to_beat(party.plan.judges))
   if not top.any(card => card.entrant == :bear) { return :lost }
   if top.all(card => card.entrant == :bear) { :won } else { :shared }
 }

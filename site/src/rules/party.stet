@@ -30,6 +30,8 @@ pub type Party {
   claim @moves.count(move => move != :mingle) <= @turn + if @phase == :choosing { 0 } else { 1 }
 
 pub fn Party.new(number: PartyNumber) -> Party {
+  claim result.plan.number == number
+
   // Nobody knows anything before the bear walks in.
   claim every guest: Guest { result.mind(guest).notes.is_empty() }
 

@@ -23,6 +23,8 @@ pub type Plan {
 }
   // Every guest is somewhere in every turn.
   claim @spots.size == turn_count and @spots.all(row => row.size == Guest.all.size)
+  // The judges are that party's own.
+  claim @judges == jury_at(@number)
   // A friend needn't cost the prize.
   claim not @judges.has(@confidant)
 
@@ -47,6 +49,8 @@ pub fn read_party_number(typed: Str) -> PartyNumber? {
 
 // The same number always gives the same evening.
 pub fn Plan.new(number: PartyNumber) -> Plan {
+  claim result.number == number
+
   var rng = random.new(number)
   judges = jury_at(number)
   rivals = rivals_under(judges)

@@ -2,7 +2,13 @@ import icons { Icon }
 import widgets/dialog
 
 pub view Drawer(title: Str, children: view(), is_wide: Bool = false, on.close) {
-  <dialog.Sheet side={:right} class="drawer" class.roomy={is_wide} aria-label={title} on.close={on.close()}>
+  <dialog.Sheet
+    side={:right}
+    class="drawer"
+    class.roomy={is_wide}
+    aria-label={title}
+    on.close={on.close()}
+  >
     <div class="contents">
       <div class="top">
         <h2>{title}</h2>

@@ -50,7 +50,9 @@ pub view Toolbar() {
     some(:life_story) => <Drawer title="Your life story" on.close={keys.close()}>
       <LifeStory/>
     </Drawer>
-    some(:scrapbook) => <Drawer title="Your scrapbook" is_wide={true} on.close={keys.close()}><Scrapbook/></Drawer>
+    some(:scrapbook) => <Drawer title="Your scrapbook" is_wide={true} on.close={keys.close()}>
+      <Scrapbook/>
+    </Drawer>
     some(:help) => <Drawer title="How to play" on.close={keys.close()}><Help/></Drawer>
     none => {}
   }
