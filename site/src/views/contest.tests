@@ -1,6 +1,8 @@
+import json
 import test_tabs { BrowserTab, css, open_tab }
-import ../helpers { dance_till_the_end, open_ending, open_save, play_through, scorecard }
+import ../helpers { dance_till_the_end, finished, open_ending, open_save, play_through, scorecard }
 import ../rules/guests { Guest }
+import ../rules/saves { Saved }
 
 with test_tabs
 
@@ -62,6 +64,24 @@ test "two rivals share the prize, side by side on the stage" {
   expect on_stage(tab) == [:odile, :lou] and tab.count(css(".rival .rosette")) == 2
   figures = tab.bounding_boxes(css(".rival [data-guest]"))
   expect not figures[0].overlaps(figures[1])
+}
+
+test "a friend has room on the stage beside two winning rivals" {
+  tab = open_ending(72, [:answer(:bea, 1), :confess(:bea)])
+  expect on_stage(tab) == [:odile, :lou] and tab.count(css(".friend [data-guest=bea]")) == 1
+  stage = tab.bounding_box(css(".ceremony"))
+  figures = tab.bounding_boxes(css(".friend [data-guest], .rival [data-guest]"))
+  for at, figure in figures {
+    expect figure.x >= stage.x and not figures[..at].any(other => other.overlaps(figure))
+  }
+}
+
+test "a tab that goes straight from one party's ending to another's changes its judges" {
+  tab = open_ending(2, [])
+  tab.store(:local, "party", json.encode(Saved.of(3, finished(3, []).moves)))
+  expect tab.texts(css("th")) == ["Entrant", "Odile", "Pruitt", "Lou", "Total"]
+  expect tab.texts(css(".placard")) == ["6", "5", "6"] and on_stage(tab) == [:bea]
+  expect scorecard(tab).has("Bear, as is 6 5 6 17")
 }
 
 test "party 3 needs 25, and Bea wins it" {
