@@ -58,7 +58,10 @@ You can start a party from its entry, or by typing its number, as 10000 or 10,00
 has moves and isn't over, you're asked first.
 
 The scrapbook is saved apart from the evening, and tabs share it. It survives reloads, fresh starts,
-a damaged evening and new versions of the rules. If it can't be read, it starts empty.
+a damaged evening and new versions of the rules, and an entry keeps the judges and totals that its
+ending showed. If it can't be read, it starts empty. An ending that's still on the page when you
+reload is then entered again. With all 10,000 entries it takes 1.2 million characters of the
+browser's storage, and by hand in Chromium it opened in 60 ms and took a new entry in 120 ms.
 
 ## Saved evenings
 
@@ -129,7 +132,10 @@ points themselves are only tested, for every fact, guest and theory.
 **The prize follows the judges' displayed whole-number scores.** It's proved that:
 - a score is the share of Actor and Bear in the judge's points, rounded to the nearest tenth and
   given out of 10, or 0 from a judge who has more points for Bear than for any other theory;
-- the bear has one card, which gives each judge their own score;
+- the bear has one card, which gives each of that party's three judges their own score;
+- every guest who isn't judging has one card, with the table's scores from the same judges, and no
+  judge has one;
+- the score to beat is the best of those rivals' totals, and the ones to beat are just those on it;
 - the winners are exactly those with the highest total, and there's always at least one;
 - the bear wins outright just when its three scores add up to more than the best rival's, and shares
   the prize just when they equal it;
@@ -138,26 +144,46 @@ points themselves are only tested, for every fact, guest and theory.
 - the evening ends just after the last turn, or once three guests are frightened at the same time,
   and no move changes it after that.
 
+The table's numbers and the order of the panels are only tested, though for all 35 panels and all
+10,000 parties.
+
 It's also proved that the guest who can bear the truth isn't a judge, is the only one who ever looks
 curious, does so only when they suspect, always shows it when they suspect, and never looks uneasy
 or frightened. Anyone else looks uneasy or frightened just when they suspect. You have a friend just
 when that one guest has heard your heartbeat, and you can whisper to anyone who hasn't. Each dish
 can be eaten exactly once, and supper counts those that were.
 
+**The scrapbook shows only results that an ending showed, and never loses a friend or trades an
+entry for a worse one.** One function can change a scrapbook, and it's proved that:
+- an unfinished evening changes nothing;
+- a finished one becomes its party's entry, unless the old entry has more aims, or as many and at
+  least the same total, and it changes no other party's;
+- the new entry has that evening's judges, total and score to beat, and each aim that it achieved,
+  where a shared prize counts;
+- a finished evening's friend is added, nobody else is, and no friend is ever removed;
+- the list has each entry once, in order of number.
+
+That the page enters just the endings that it shows is only tested, as are saving the scrapbook,
+sharing it between tabs, and reading a typed number.
+
 ### Where the proofs stop
 
 - **The page.** No claim says what it draws, so that's only tested. Tests compare the rooms,
   bubbles, paddles, rumors and reactions with the party after each move of fifteen games. Twelve more
   are played without "Mingle on", to check that the next panel tells of each rumor. Others read back
-  the bars, placards, scorecard and endings.
+  the bars, placards, scorecard, endings and scrapbook.
 - **Panics.** The proofs are about calls that return, and rely on the claims of Stet's own
   libraries. Playing a move and working out a score are proved not to panic. Elsewhere, as in drawing
   up a party's plan, some indexes and sums are checked at run time.
 - **Saves.** The version is raised by hand. To catch a change that needs a new one, tests hold a
-  record of all the points and answers, three parties' routes and twelve evenings' results. Saving,
-  and replaying a save's moves, are only tested. A saved move that isn't allowed is skipped.
+  record of all the points and answers, the panels, the rivals' scores, three parties' routes and
+  twelve evenings' results. Saving, and replaying a save's moves, are only tested. A saved move that
+  isn't allowed is skipped.
 - **Whether a party can be won.** A test finds a way to achieve all four aims at each of the first
-  thirty parties. A wider search, which was run once by hand, found one at each of the 10,000.
+  35 parties, with the prize won outright. A wider search, which was run by hand, checked the other
+  9,965, and found a way at 9,955 of them. At party 6,513 its way shares the prize. It found none at
+  parties 356, 540, 2,010, 5,620, 6,044, 7,015, 8,564, 8,984, 9,734 and 9,905, but it doesn't try
+  every evening.
   That the heartbeat convinces a guest for good is only tested.
 
 ## Where the brief was silent
@@ -173,12 +199,12 @@ can be eaten exactly once, and supper counts those that were.
 
 | In site/src | What it has |
 |-|-|
-| rules/ | The life story, minds, gossip, moves, judging and saves, with their claims |
+| rules/ | The life story, minds, gossip, moves, judging, saves and the scrapbook, with their claims |
 | script/ | Each guest's questions, and the bear's answers |
-| game.stet, keys.stet | The saved moves, what the player is looking at, and the shortcuts |
-| views/ | The house, the panel beside it, and the ending |
+| game.stet, keys.stet | The saved moves and scrapbook, what the player is looking at, and the shortcuts |
+| views/ | The house, the panel beside it, the ending and the drawers |
 | art/ | The drawings |
 
 It uses Stet's look, icons, dialogs, tooltips, shortcuts and data table. It leaves out toasts, since
 a reaction, a rumor or a notice should stay until the player moves on, and tabs, since the life
-story and the help each read as one page.
+story, the scrapbook and the help each read as one page.
