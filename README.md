@@ -63,6 +63,21 @@ ending showed. If it can't be read, it starts empty. An ending that's still on t
 reload is then entered again. With all 10,000 entries it takes 1.2 million characters of the
 browser's storage, and by hand in Chromium it opened in 60 ms and took a new entry in 120 ms.
 
+### Copies
+
+**Save a copy** downloads bear-scrapbook.json, which has every entry and friend, and nothing from an
+unfinished evening. It's disabled while the scrapbook is empty.
+
+**Load a copy** brings them back, in every open tab, and says how many the file held. In a new
+browser, that gives exactly the scrapbook that was saved. Otherwise the copy is added to what's
+there, since a scrapbook never loses a friend or trades an entry for a worse one. Where both have an
+entry for a party, the one with the most aims stays, and then the one with the highest total. Entries
+have no dates, so in a tie the one that's already there stays.
+
+A copy has no version of the rules, and its entries keep the judges, totals and aims that they were
+saved with. A file that isn't a copy, or can't be read whole, is refused and changes nothing. There's
+no check for forgery. Neither button changes the evening that you're playing.
+
 ## Saved evenings
 
 A save is a party's number, a list of moves, and the version of the rules that they were played
