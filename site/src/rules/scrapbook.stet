@@ -11,7 +11,7 @@ import ./wording { joined }
 // rules can't change it.
 pub data Entry { judges: List<Guest>, total: Int, best_rival: Int, aims: List<Aim> }
 
-// Only `enter` can change one.
+// Only `enter` and `merge` can change one.
 pub type Scrapbook {
   pub readonly entries: Map<PartyNumber, Entry> = Map(),
   pub readonly friends: List<Guest> = [],
@@ -81,9 +81,53 @@ pub fn Scrapbook.enter(edit self, party: Party) {
 
   if party.phase != :over { return }
   if party.friend() is some(friend) and not @friends.has(friend) { @friends.push(friend) }
-  entry = entry_for(party)
-  if @entries.get(party.plan.number) is some(best) and not entry.beats(best) { return }
-  @entries[party.plan.number] = entry
+  @keep_best(party.plan.number, entry_for(party))
+}
+
+// Adds what a copy held.
+pub fn Scrapbook.merge(edit self, loaded: Scrapbook) {
+  spec before = old self
+
+  // A new browser gets exactly the scrapbook that was saved.
+  claim if before == Scrapbook() { self == loaded }
+
+  // A party's entry is the one with the most aims, then the highest total, then the one that was
+  // here.
+  claim every number: PartyNumber {
+    @entries.get(number) == match (before.entries.get(number), loaded.entries.get(number)) {
+      (some(ours), some(theirs)) => if ours.aims.size > theirs.aims.size
+          or (ours.aims.size == theirs.aims.size and ours.total >= theirs.total) {
+        some(ours)
+      } else {
+        some(theirs)
+      }
+      (ours, none) => ours
+      (none, theirs) => theirs
+    }
+  }
+
+  claim every guest: Guest {
+    @friends.has(guest) == (before.friends.has(guest) or loaded.friends.has(guest))
+  }
+
+  // No entry of either is lost, or traded for a worse one.
+  claim keeps_up_with(self, before) and keeps_up_with(self, loaded)
+
+  @friends += loaded.friends.filter(friend => not @friends.has(friend))
+  for number, entry in loaded.entries { @keep_best(number, entry) }
+}
+
+fn Scrapbook.keep_best(edit self, number: PartyNumber, entry: Entry) {
+  if @entries.get(number) is some(best) and not entry.beats(best) { return }
+  @entries[number] = entry
+}
+
+spec fn keeps_up_with(scrapbook: Scrapbook, other: Scrapbook) -> Bool {
+  every number, earlier in other.entries {
+    scrapbook.entries.get(number) is some(later)
+      and later.aims.size >= earlier.aims.size
+      and (later.aims.size > earlier.aims.size or later.total >= earlier.total)
+  }
 }
 
 pub fn Scrapbook.in_order(self) -> List<(PartyNumber, Entry)> {

@@ -43,9 +43,13 @@ test "of two evenings with as many aims and the same total, the earlier stays" {
 type FewParties = Int where 1 <= it <= 3
 type Evenings = List<(FewParties, u8)> where it.size <= 10
 
+// Each party is played with the moves of some other, as far as they go there.
+fn evenings_from(picks: Evenings) -> List<Party> {
+  picks.map(((number, seed)) => replay(number, random_evening(Int(seed) + 1).moves))
+}
+
 test "a scrapbook agrees with a list of every evening, and reads back" (picks: Evenings) {
-  // Each party is played with the moves of some other, as far as they go there.
-  evenings = picks.map(((number, seed)) => replay(number, random_evening(Int(seed) + 1).moves))
+  evenings = evenings_from(picks)
   ended = evenings.filter(party => party.phase == :over)
   scrapbook = scrapbook_of(evenings)
   for number in 1..=3 {
@@ -56,4 +60,37 @@ test "a scrapbook agrees with a list of every evening, and reads back" (picks: E
 
   expect scrapbook.friends == Set.of(ended.filter_map(party => party.friend())).keys()
   expect json.try_decode<Scrapbook>(json.encode(scrapbook)) == scrapbook
+}
+
+test "a copy's entry comes in only where it's better, and the friends of both stay" {
+  entry = Entry { judges: [:odile, :pruitt, :bea], total: 16, best_rival: 22, aims: [:welcome] }
+  (loaded_entry, is_better) = each(
+    (Entry { ..entry, total: 9, aims: [:welcome, :supper] }, true),
+    (Entry { ..entry, total: 17 }, true),
+    (Entry { judges: [:odile, :bea, :lou], total: 16, best_rival: 12, aims: [:prize] }, false),
+    (Entry { ..entry, total: 15 }, false),
+    (Entry { ..entry, total: 30, aims: [] }, false),
+  )
+
+  var scrapbook = Scrapbook { entries: Map.of([1, 2], at => (at, entry)), friends: [:lou, :bea] }
+  scrapbook.merge(Scrapbook {
+    entries: Map.of([3, 2], at => (at, loaded_entry)),
+    friends: [:gary, :lou],
+  })
+
+  expect scrapbook.in_order()
+    == [(1, entry), (2, if is_better { loaded_entry } else { entry }), (3, loaded_entry)]
+  expect scrapbook.friends == [:lou, :bea, :gary]
+}
+
+test "merging a copy is like playing its evenings next, even if it's done twice" (
+  here: Evenings,
+  elsewhere: Evenings,
+) {
+  (ours, theirs) = (evenings_from(here), evenings_from(elsewhere))
+  var scrapbook = scrapbook_of(ours)
+  for _ in 0..2 {
+    scrapbook.merge(scrapbook_of(theirs))
+    expect scrapbook == scrapbook_of(ours + theirs)
+  }
 }
