@@ -136,3 +136,28 @@ pub fn Scrapbook.in_order(self) -> List<(PartyNumber, Entry)> {
 
   @entries.map((number, entry) => (number, entry)).sorted_by(listed => listed.0)
 }
+
+pub fn Scrapbook.is_empty(self) -> Bool { @entries.is_empty() and @friends.is_empty() }
+
+// What's in a copy's file. Its fields have no defaults, so that other JSON isn't taken for an empty
+// scrapbook. It has no version of the rules, since no entry depends on them.
+data CopyFile { kind: CopyKind, entries: Map<PartyNumber, Entry>, friends: List<Guest> }
+type CopyKind = bear_scrapbook
+
+CopyFile is Json { is_saved = true }
+
+pub fn write_copy(scrapbook: Scrapbook) -> Text {
+  claim read_copy(result) == scrapbook
+
+  json.encode(CopyFile {
+    kind: :bear_scrapbook,
+    entries: scrapbook.entries,
+    friends: scrapbook.friends,
+  })
+}
+
+// A file that has anything which this page doesn't know is refused, and not read in part.
+pub fn read_copy(bytes: [u8]) -> Scrapbook? {
+  file = json.decode_saved<CopyFile>(bytes) catch _ { return none }
+  Scrapbook { entries: file.entries, friends: file.friends }
+}

@@ -94,3 +94,44 @@ test "merging a copy is like playing its evenings next, even if it's done twice"
     expect scrapbook == scrapbook_of(ours + theirs)
   }
 }
+
+// People keep their copies, so every later version of the page has to read this one.
+const first_copy = `{"kind":"bear_scrapbook","entries":[`
+  + `[2,{"judges":["odile","bea","lou"],"total":27,"best_rival":19,"aims":["prize","supper"]}],`
+  + `[1,{"judges":["odile","pruitt","bea"],"total":11,"best_rival":22,"aims":[]}]`
+  + `],"friends":["wendell","odile"]}`
+
+test "a copy is read just as it was written, whatever today's rules would give" {
+  scrapbook = read_copy(first_copy) else panic("the copy was refused")
+  expect scrapbook.in_order() == [
+    (1, Entry { judges: [:odile, :pruitt, :bea], total: 11, best_rival: 22, aims: [] }),
+    (2, Entry { judges: [:odile, :bea, :lou], total: 27, best_rival: 19, aims: [:prize, :supper] }),
+  ]
+  expect scrapbook.friends == [:wendell, :odile]
+  expect write_copy(scrapbook) == first_copy
+}
+
+test "a copy that's cut short anywhere is refused" {
+  for size in 0..first_copy.size { expect read_copy(first_copy[..size]) is none }
+}
+
+test "a copy with one part that can't be read is refused whole" {
+  (part, damaged) = each(
+    (`"kind":"bear_scrapbook",`, ""),
+    ("bear_scrapbook", "stamp_album"),
+    (`,"friends":["wendell","odile"]`, ""),
+    (`["wendell","odile"]`, "null"),
+    (`"friends"`, `"hats":[],"friends"`),
+    ("wendell", "denise"),
+    ("supper", "pudding"),
+    (`"total":11,`, ""),
+    (`"total":11`, `"total":1.5`),
+    ("[1,", "[0,"),
+    ("[1,", "[10001,"),
+    ("[1,", "[2,"),
+    (`"odile"]}`, `"odile"]}bear`),
+  )
+
+  expect first_copy.contains(part)
+  expect read_copy(first_copy.replace(part, damaged)) is none
+}
