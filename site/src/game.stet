@@ -5,7 +5,7 @@ import ./rules/house { Room }
 import ./rules/party { Move, Party, replay }
 import ./rules/plan { PartyNumber }
 import ./rules/saves { Saved, read_save }
-import ./rules/scrapbook { Scrapbook }
+import ./rules/scrapbook { Scrapbook, write_copy }
 
 // What the player has walked up to. Looking costs nothing, so it isn't a move.
 pub type Attention = guest(Guest) | room(Room)
@@ -97,3 +97,10 @@ pub fn step_away() {
 }
 
 pub fn start(party_number: PartyNumber) { save(Saved.of(party_number, [])) }
+
+// A tab that was frozen may have missed an ending in another, so it catches up first.
+pub fn save_copy() {
+  @keepsakes.read_again()
+  if @scrapbook.is_empty() { return }
+  Files.download(Files.from_bytes("bear-scrapbook.json", "application/json", write_copy(@scrapbook)))
+}

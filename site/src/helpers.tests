@@ -100,6 +100,23 @@ pub fn scorecard(tab: BrowserTab) -> List<Text> {
   tab.texts(css(".scorecard tbody td")).chunks(5).map(row => row.join(" "))
 }
 
+// Reads the scrapbook's entries and its friends, and closes it again.
+pub fn expect_scrapbook(tab: BrowserTab, entries: [Text], friends: [Text]) {
+  tab.click("Scrapbook")
+  expect shown_entries(tab) == entries
+  expect tab.has_text(css(".drawer"), "Your scrapbook is empty.") == entries.is_empty()
+  expect tab.texts(css("#friend-count")) == ["{friends.size} of 7 friends"]
+  expect tab.texts(css(".friends span"))
+    == ["Odile", "Pruitt", "Bea", "Gary", "Imani", "Lou", "Wendell"]
+  expect tab.texts(css(".befriended span")) == friends
+  expect tab.texts(css(".befriended b")) == List.filled(friends.size, Text("Friend"))
+  tab.click("Close")
+}
+
+pub fn shown_entries(tab: BrowserTab) -> List<Text> {
+  tab.texts(css(".entries tbody td:not(:empty)")).chunks(6).map(row => row[..5].join(" | "))
+}
+
 // These are whole evenings at the first party.
 pub const perfect_evening: List<Move> = [
   :antic(:trifle), :answer(:lou, 0), :confess(:lou), :answer(:gary, 0), :antic(:salmon),

@@ -11,6 +11,7 @@ import ../rules/mood { Mood }
 import ../rules/plan { PartyNumber, party_count, read_party_number }
 import ../rules/scrapbook { Entry }
 import ../rules/wording { names }
+import ./copies { Copies }
 
 action go_to(number: PartyNumber) {
   skip if running
@@ -31,6 +32,7 @@ action go_to(number: PartyNumber) {
 pub view Scrapbook() {
   <Friends/>
   <NumberForm/>
+  <Copies/>
   <h3>"Your best evenings"</h3>
   if game.scrapbook.entries.is_empty() {
     <p class="narration">

@@ -1,8 +1,8 @@
 import json
 import test_tabs { BrowserTab, css, open_blank_tab, open_tab, wait }
 import ../helpers {
-  act, befriending_lou, dance_till_the_end, finish, finished, open_ending, open_save, play_through,
-  undone_by_gossip,
+  act, befriending_lou, dance_till_the_end, expect_scrapbook, finish, finished, open_ending,
+  open_save, play_through, shown_entries, undone_by_gossip,
 }
 import ../rules/juries { jury_at }
 import ../rules/party { Move }
@@ -10,23 +10,6 @@ import ../rules/plan { party_count }
 import ../rules/saves { Saved }
 
 with test_tabs
-
-// Reads the scrapbook's entries and its friends, and closes it again.
-fn expect_scrapbook(tab: BrowserTab, entries: [Text], friends: [Text]) {
-  tab.click("Scrapbook")
-  expect shown_entries(tab) == entries
-  expect tab.has_text(css(".drawer"), "Your scrapbook is empty.") == entries.is_empty()
-  expect tab.texts(css("#friend-count")) == ["{friends.size} of 7 friends"]
-  expect tab.texts(css(".friends span"))
-    == ["Odile", "Pruitt", "Bea", "Gary", "Imani", "Lou", "Wendell"]
-  expect tab.texts(css(".befriended span")) == friends
-  expect tab.texts(css(".befriended b")) == List.filled(friends.size, Text("Friend"))
-  tab.click("Close")
-}
-
-fn shown_entries(tab: BrowserTab) -> List<Text> {
-  tab.texts(css(".entries tbody td:not(:empty)")).chunks(6).map(row => row[..5].join(" | "))
-}
 
 const dancing_at_1 = "Party 1 | Odile, Pruitt and Bea | 16 | 22 | the welcome"
 const dancing_at_2 = "Party 2 | Gary, Imani and Wendell | 12 | 22 | the welcome"
