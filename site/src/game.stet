@@ -5,7 +5,7 @@ import ./rules/house { Room }
 import ./rules/party { Move, Party, replay }
 import ./rules/plan { PartyNumber }
 import ./rules/saves { Saved, read_save }
-import ./rules/scrapbook { Scrapbook, write_copy }
+import ./rules/scrapbook { Scrapbook, read_copy, write_copy }
 
 // What the player has walked up to. Looking costs nothing, so it isn't a move.
 pub type Attention = guest(Guest) | room(Room)
@@ -102,5 +102,14 @@ pub fn start(party_number: PartyNumber) { save(Saved.of(party_number, [])) }
 pub fn save_copy() {
   @keepsakes.read_again()
   if @scrapbook.is_empty() { return }
-  Files.download(Files.from_bytes("bear-scrapbook.json", "application/json", write_copy(@scrapbook)))
+  Files.download(
+    Files.from_bytes("bear-scrapbook.json", "application/json", write_copy(@scrapbook))
+  )
+}
+
+// Returns what the file held, or none if it isn't a copy.
+pub fn load_copy(file: File) -> Scrapbook? {
+  loaded = try read_copy(try await Files.read_bytes(file))
+  @keepsakes.change(it => it.merge(loaded))
+  loaded
 }

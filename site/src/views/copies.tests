@@ -1,5 +1,8 @@
-import test_tabs { BrowserTab, css, open_tab }
-import ../helpers { befriending_lou, dance_till_the_end, expect_scrapbook, play_through }
+import test_tabs { BrowserTab, css, open_tab, wait }
+import ../helpers {
+  befriending_lou, dance_till_the_end, expect_scrapbook, finish, open_ending, open_save,
+  play_through, shown_entries,
+}
 
 with test_tabs
 
@@ -64,4 +67,162 @@ test "a copy has an entry that the browser had no room to store" {
   play_through(tab, befriending_lou)
   dance_till_the_end(tab)
   expect save(tab) == two_entries
+}
+
+// Chooses a file in the open scrapbook, and gives what the page says of it.
+fn choose(tab: BrowserTab, contents: [u8]) -> Text {
+  evening = tab.stored(:local, "party")
+  tab.add_file("bear-scrapbook.json", "application/json", contents)
+  tab.type("Load a copy", "bear-scrapbook.json")
+  wait(1s)
+  expect tab.stored(:local, "party") == evening
+  tab.texts(css("#copy-report")).join("")
+}
+
+fn load_into(tab: BrowserTab, contents: [u8]) -> Text {
+  tab.click("Scrapbook")
+  said = choose(tab, contents)
+  tab.click("Close")
+  said
+}
+
+const loaded_two = "Loaded a copy with 2 entries and 1 friend."
+const refusal = "That isn't a copy of a scrapbook."
+
+test "a loaded copy shows in every tab, outlasts a reload, and can be loaded twice running" {
+  set_time_limit(120s)
+  (first, second) = (open_tab("/"), open_tab("/"))
+  second.click("Scrapbook")
+  first.click("Scrapbook")
+  expect first.is_enabled("Load a copy")
+  expect choose(first, two_entries) == loaded_two
+  for tab in [first, second] {
+    expect shown_entries(tab) == [lou_at_1, tie_at_2]
+    tab.reload()
+    expect_scrapbook(tab, [lou_at_1, tie_at_2], ["Lou"])
+  }
+
+  first.click("Scrapbook")
+  for _ in 0..2 {
+    expect choose(first, two_entries) == loaded_two
+    expect first.stored(:local, "scrapbook") == two_entries_stored
+  }
+
+  // The very same choice is heard again.
+  first.store(:local, "scrapbook", none)
+  first.type("Load a copy", "bear-scrapbook.json")
+  wait(1s)
+  expect shown_entries(first) == [lou_at_1, tie_at_2]
+  first.click("Play party 2")
+  expect first.texts(css("#party, #clock")) == ["Party 2", "9:00 pm 12 moves left"]
+  first.click("Scrapbook")
+  expect not first.is_visible(loaded_two)
+}
+
+test "loading leaves the evening alone, and a later copy has the old entries and the new" {
+  set_time_limit(120s)
+  tab = open_save(`{"number":3}`)
+  play_through(tab, [:antic(:dance)])
+  evening = tab.screen()
+  expect load_into(tab, two_entries) == loaded_two
+  expect tab.texts(css("#party, #clock")) == ["Party 3", "9:15 pm 11 moves left"]
+  expect tab.screen() == evening
+  tab.click("Start over")
+  tab.click("Start again")
+  expect_scrapbook(tab, [lou_at_1, tie_at_2], ["Lou"])
+  dance_till_the_end(tab)
+  phone = open_tab("/", browser: "phone")
+  expect load_into(phone, save(tab)) == "Loaded a copy with 3 entries and 1 friend."
+  expect_scrapbook(
+    phone,
+    [lou_at_1, tie_at_2, "Party 3 | Odile, Pruitt and Lou | 17 | 24 | the welcome"],
+    ["Lou"],
+  )
+}
+
+test "a copy has nothing from an unfinished evening" {
+  set_time_limit(120s)
+  tab = open_ending(2, [])
+  tab.click("Scrapbook")
+  tab.type("Party number", "1")
+  tab.click("Go")
+  play_through(tab, befriending_lou)
+  expect tab.texts(css("[data-aim=Friend] small")) == ["Lou"]
+  phone = open_tab("/", browser: "phone")
+  expect load_into(phone, save(tab)) == "Loaded a copy with 1 entry and 0 friends."
+  expect_scrapbook(phone, ["Party 2 | Gary, Imani and Wendell | 12 | 22 | the welcome"], [])
+  expect phone.texts(css("#party, #clock")) == ["Party 1", "9:00 pm 12 moves left"]
+}
+
+test "a file that isn't a whole copy is refused, and changes nothing" {
+  set_time_limit(120s)
+  picture: List<u8> = [0x89, 'P', 'N', 'G', 0x0d, 0x0a, 0x1a, 0x0a, 0, 0, 0, 0x0d, 0xff]
+  tab = open_tab("/")
+  tab.click("Scrapbook")
+  expect choose(tab, picture) == refusal
+  for text in ["", "bear", `{}`, two_entries[..two_entries.size / 2]] {
+    expect choose(tab, text) == refusal
+    expect tab.stored_keys(:local).is_empty() and tab.is_disabled("Save a copy")
+  }
+
+  expect choose(tab, two_entries) == loaded_two and not tab.is_visible(refusal)
+  expect shown_entries(tab) == [lou_at_1, tie_at_2]
+  expect choose(tab, two_entries.replace("19", "29").replace("prize", "pudding")) == refusal
+  expect tab.stored(:local, "scrapbook") == two_entries_stored
+}
+
+test "an old copy takes away no friend and no better entry, even those that a tab has missed" {
+  set_time_limit(120s)
+  tab = open_ending(2, [])
+  newer = `{"entries":[`
+    + `[1,{"judges":["odile","pruitt","bea"],"total":23,"best_rival":22,"aims":["prize","supper"]}],`
+    + `[2,{"judges":["gary","imani","wendell"],"total":12,"best_rival":22,"aims":["welcome"]}],`
+    + `[3,{"judges":["odile","pruitt","lou"],"total":17,"best_rival":24,"aims":["friend"]}]`
+    + `],"friends":["bea"]}`
+  tab.store(:local, "scrapbook", newer, is_heard: false)
+  expect load_into(tab, two_entries) == loaded_two
+  expect_scrapbook(
+    tab,
+    [
+      "Party 1 | Odile, Pruitt and Bea | 23 | 22 | the prize and supper",
+      tie_at_2,
+      "Party 3 | Odile, Pruitt and Lou | 17 | 24 | a friend",
+    ],
+    ["Bea", "Lou"],
+  )
+  expect tab.has_text(css(".outcomes"), "You score 12 ")
+  expect tab.has_text(css(".best"), "22 against 22")
+}
+
+test "two tabs load copies while a third ends an evening, and all three keep everything" {
+  set_time_limit(120s)
+  tabs = [open_tab("/"), open_tab("/"), open_tab("/")]
+  tabs[0].add_file("a.json", "application/json", two_entries)
+  tabs[1].add_file(
+    "b.json",
+    "application/json",
+    two_entries.replace("[1,", "[4,").replace("lou", "bea"),
+  )
+  for tab in tabs[..2] { tab.click("Scrapbook") }
+  tabs[0].type("Load a copy", "a.json")
+  finish(tabs[2], 3, [])
+  tabs[1].type("Load a copy", "b.json")
+  wait(1s)
+  for tab in tabs[..2] { tab.click("Close") }
+  dancing_at_3 = "Party 3 | Odile, Pruitt and Lou | 17 | 24 | the welcome"
+  for tab in tabs {
+    expect_scrapbook(
+      tab,
+      [lou_at_1, tie_at_2, dancing_at_3, lou_at_1.replace("Party 1", "Party 4")],
+      ["Bea", "Lou"],
+    )
+  }
+}
+
+test "the page says so if it has no room to store a loaded copy" {
+  tab = open_tab("/")
+  tab.set_storage_full(true)
+  tab.click("Scrapbook")
+  expect choose(tab, two_entries) == loaded_two
+  expect tab.has_text(css(".drawer"), "Your changes couldn't be saved on this device.")
 }
