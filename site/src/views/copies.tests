@@ -1,8 +1,11 @@
-import test_tabs { BrowserTab, css, open_tab, wait }
+import json
+import test_tabs { BrowserTab, css, open_blank_tab, open_tab, wait }
 import ../helpers {
   befriending_lou, dance_till_the_end, expect_scrapbook, finish, open_ending, open_save,
   play_through, shown_entries,
 }
+import ../rules/juries { jury_at }
+import ../rules/plan { party_count }
 
 with test_tabs
 
@@ -225,4 +228,82 @@ test "the page says so if it has no room to store a loaded copy" {
   tab.click("Scrapbook")
   expect choose(tab, two_entries) == loaded_two
   expect tab.has_text(css(".drawer"), "Your changes couldn't be saved on this device.")
+}
+
+test "both buttons work by keyboard, and leave the guest behind the scrapbook waiting" {
+  key = each("enter", "space")
+  tab = open_tab("/")
+  tab.click("Talk to Bea")
+  evening = tab.screen()
+  tab.press_in("Scrapbook", key)
+  expect choose(tab, two_entries) == loaded_two
+  tab.press_in("Go", "tab")
+  expect tab.is_focused("Save a copy")
+  tab.press(key)
+  expect tab.downloads().map(file => file.text()) == [two_entries]
+  tab.press("tab")
+  expect tab.is_focused("Load a copy")
+
+  // This opens the file chooser, where nothing is chosen.
+  tab.press(key)
+  wait(1s)
+  expect tab.is_visible(loaded_two) and tab.stored(:local, "scrapbook") == two_entries_stored
+  tab.press("1")
+  tab.press("escape")
+  expect tab.screen() == evening and tab.stored(:local, "party") is none
+}
+
+// Every party and every friend. Party 2's entry is from other rules.
+fn full_scrapbook() -> Text {
+  rest = `"total":25,"best_rival":22,"aims":["prize","welcome","supper","friend"]`
+  var entries: List<Text> = [
+    `[2,{"judges":["odile","bea","lou"],"total":27,"best_rival":19,"aims":["prize"]}]`,
+  ]
+  for number in reverse 1..=party_count {
+    if number == 2 { continue }
+    judges = json.encode(jury_at(number).map(judge => Text(judge.name)))
+    entries.push("[{number}," + `{"judges":` + judges + "," + rest + `}]`)
+  }
+
+  friends = `["wendell","odile","pruitt","bea","gary","imani","lou"]`
+  `{"entries":[` + entries.join(",") + `],"friends":` + friends + `}`
+}
+
+fn open_phone(browser: Str, scrapbook: Str?) -> BrowserTab {
+  phone = open_blank_tab(browser: browser)
+  phone.add_touch_screen()
+  phone.resize(360, 740)
+  phone.store(:local, "scrapbook", scrapbook)
+  phone.visit("/")
+  phone.tap("Scrapbook")
+  wait(1s)
+  phone
+}
+
+test "all 10,000 entries and seven friends go from one phone to another" {
+  set_time_limit(120s)
+  scrapbook = full_scrapbook()
+  old_phone = open_phone("old", scrapbook)
+  old_phone.tap("Save a copy")
+  [file] = old_phone.downloads() else panic("there should be one download")
+
+  phone = open_phone("new", none)
+  expect choose(phone, file.body) == "Loaded a copy with 10,000 entries and 7 friends."
+  expect phone.stored(:local, "scrapbook") == scrapbook
+  expect phone.texts(css("#friend-count")) == ["7 of 7 friends"]
+  expect shown_entries(phone)[1] == "Party 2 | Odile, Bea and Lou | 27 | 19 | the prize"
+  phone.scroll_by(css(".entries"), 0.0, 9_000_000.0)
+  wait(1s)
+  expect (shown_entries(phone).last() else "").starts_with("Party 10,000 | ")
+  expect not phone.overflows_horizontally(css("html, .drawer, .drawer .row, .entries"))
+  for target in ["Save a copy", "Load a copy", css("#copy-report")] {
+    box = phone.bounding_box(target)
+    expect box.x >= 0.0 and box.x + box.width <= 360.0
+  }
+}
+
+test "the help mentions both buttons" {
+  tab = open_tab("/")
+  tab.click("How to play")
+  expect tab.has_text(css(".drawer"), "Save a copy downloads it as a file, and Load a copy brings")
 }

@@ -37,6 +37,13 @@ pub view Help() {
   <p>
     "It keeps your best finished evening at each party: the most aims, and then the highest total. It also keeps every friend from a finished evening, and can take you to any party."
   </p>
+  <p>
+    "It lives in this browser. "
+    <b>"Save a copy"</b>
+    " downloads it as a file, and "
+    <b>"Load a copy"</b>
+    " brings that back, here or on another device. Loading keeps the friends that you have, and only replaces an entry with a better one."
+  </p>
   <h3>"Keys"</h3>
   <shortcuts.Sheet commands={keys.commands}/>
 }

@@ -9,4 +9,4 @@ form { display: flex; flex-flow: row nowrap; align-items: center; gap: 0.5rem; }
 input { width: 7rem; min-width: 0; }
 
 .entries :global(tr) { --row-background: var(--paper); }
-.entries { max-height: max(16rem, 100dvh - 20rem); }
+.entries { max-height: max(16rem, 100dvh - 23rem); }
