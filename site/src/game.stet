@@ -5,7 +5,7 @@ import ./rules/house { Room }
 import ./rules/party { Move, Party, replay }
 import ./rules/plan { PartyNumber }
 import ./rules/saves { Saved, read_save }
-import ./rules/scrapbook { Scrapbook, read_copy, write_copy }
+import ./rules/scrapbook { Scrapbook, could_start_copy, read_copy, write_copy }
 
 // What the player has walked up to. Looking costs nothing, so it isn't a move.
 pub type Attention = guest(Guest) | room(Room)
@@ -109,7 +109,9 @@ pub fn save_copy() {
 
 // Returns what the file held, or none if it isn't a copy.
 pub fn load_copy(file: File) -> Scrapbook? {
-  loaded = try read_copy(try await Files.read_bytes(file))
+  // A video that's chosen by mistake may not fit in memory, so its start is looked at first.
+  if not could_start_copy(try await Files.read_bytes(Files.slice(file, 0, 16))) { return none }
+  loaded = try read_copy(try await Files.read_text(file))
   @keepsakes.change(it => it.merge(loaded))
   loaded
 }

@@ -161,3 +161,7 @@ pub fn read_copy(bytes: [u8]) -> Scrapbook? {
   file = json.decode_saved<CopyFile>(bytes) catch _ { return none }
   Scrapbook { entries: file.entries, friends: file.friends }
 }
+
+// Whether a file that starts with these bytes is worth reading. An editor may have put a byte-order
+// mark before the brace.
+pub fn could_start_copy(start: [u8]) -> Bool { start.has('{') }

@@ -135,3 +135,9 @@ test "a copy with one part that can't be read is refused whole" {
   expect first_copy.contains(part)
   expect read_copy(first_copy.replace(part, damaged)) is none
 }
+
+test "a video is refused by its first bytes, and a copy isn't" {
+  expect not could_start_copy(concat([[0, 0, 0, 0x20], "ftypisom"]))
+  expect could_start_copy(first_copy[..16])
+  expect could_start_copy(concat([[0xef, 0xbb, 0xbf], first_copy[..13]]))
+}
