@@ -100,6 +100,10 @@ pub fn start(party_number: PartyNumber) { save(Saved.of(party_number, [])) }
 
 // A tab that was frozen may have missed an ending in another, so it catches up first.
 pub fn save_copy() {
+  // It stores nothing, and never makes a move or starts a party.
+  claim never uses Storage.set
+  claim never uses save
+
   @keepsakes.read_again()
   if @scrapbook.is_empty() { return }
   Files.download(
@@ -109,6 +113,9 @@ pub fn save_copy() {
 
 // Returns what the file held, or none if it isn't a copy.
 pub fn load_copy(file: File) -> Scrapbook? {
+  // It never makes a move or starts a party.
+  claim never uses save
+
   // A video that's chosen by mistake may not fit in memory, so its start is looked at first.
   if not could_start_copy(try await Files.read_bytes(Files.slice(file, 0, 16))) { return none }
   loaded = try read_copy(try await Files.read_text(file))
