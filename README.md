@@ -71,12 +71,16 @@ unfinished evening. It's disabled while the scrapbook is empty.
 **Load a copy** brings them back, in every open tab, and says how many the file held. In a new
 browser, that gives exactly the scrapbook that was saved. Otherwise the copy is added to what's
 there, since a scrapbook never loses a friend or trades an entry for a worse one. Where both have an
-entry for a party, the one with the most aims stays, and then the one with the highest total. Entries
-have no dates, so in a tie the one that's already there stays.
+entry for a party, the one with the most aims stays, and then the one with the highest total.
+Entries have no dates, so in a tie the one that's already there stays.
 
 A copy has no version of the rules, and its entries keep the judges, totals and aims that they were
 saved with. A file that isn't a copy, or can't be read whole, is refused and changes nothing. There's
 no check for forgery. Neither button changes the evening that you're playing.
+
+If the browser has no room for a loaded copy, the page says that it couldn't be saved, and shows it
+only in that tab. With all 10,000 entries a copy is 1.2 MB, and by hand in Chromium it was saved in
+30 ms and loaded in 110 ms.
 
 ## Saved evenings
 
@@ -169,7 +173,8 @@ when that one guest has heard your heartbeat, and you can whisper to anyone who 
 can be eaten exactly once, and supper counts those that were.
 
 **The scrapbook shows only results that an ending showed, and never loses a friend or trades an
-entry for a worse one.** One function can change a scrapbook, and it's proved that:
+entry for a worse one.** Two functions can change a scrapbook. One enters an evening, and the other
+adds a copy, whose entries are taken on trust. Of the first, it's proved that:
 - an unfinished evening changes nothing;
 - a finished one becomes its party's entry, unless the old entry has more aims, or as many and at
   least the same total, and it changes no other party's;
@@ -180,6 +185,22 @@ entry for a worse one.** One function can change a scrapbook, and it's proved th
 
 That the page enters just the endings that it shows is only tested, as are saving the scrapbook,
 sharing it between tabs, and reading a typed number.
+
+**A copy that's loaded in a new browser gives exactly the scrapbook that it was saved from.** It's
+proved that:
+- a copy's text reads back as the scrapbook that it was written from;
+- adding a copy to an empty scrapbook gives exactly the copy's entries and friends;
+- adding one to any scrapbook leaves each party with the better of its entries, or in a tie the one
+  that was there, and gives no entry to a party that had none in either;
+- the friends are then just those who were in either.
+
+Downloading and choosing the file, the look at its first bytes, refusing other files, the message,
+and storing what was loaded are only tested. Canceling the file chooser, and choosing a file of
+1.5 GB, were tried by hand in Chromium.
+
+**Neither button ever changes the evening.** The compiler checks that neither saving nor loading a
+copy can reach the function that saves a move or a fresh start, and that saving one stores nothing.
+That the evening is the same afterward, in storage and on the page, is only tested.
 
 ### Where the proofs stop
 
@@ -214,12 +235,13 @@ sharing it between tabs, and reading a typed number.
 
 | In site/src | What it has |
 |-|-|
-| rules/ | The life story, minds, gossip, moves, judging, saves and the scrapbook, with their claims |
+| rules/ | The life story, minds, gossip, moves, judging, saves, the scrapbook and its copies, with their claims |
 | script/ | Each guest's questions, and the bear's answers |
 | game.stet, keys.stet | The saved moves and scrapbook, what the player is looking at, and the shortcuts |
 | views/ | The house, the panel beside it, the ending and the drawers |
 | art/ | The drawings |
 
-It uses Stet's look, icons, dialogs, tooltips, shortcuts and data table. It leaves out toasts, since
-a reaction, a rumor or a notice should stay until the player moves on, and tabs, since the life
-story, the scrapbook and the help each read as one page.
+It uses Stet's look, icons, dialogs, tooltips, shortcuts, data table and file button. It leaves out
+toasts, since a reaction, a rumor or a notice should stay until the player moves on; tabs, since the
+life story, the scrapbook and the help each read as one page; and the upload list and drop zone,
+since a copy is one file that's chosen by a button and sent nowhere.
