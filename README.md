@@ -105,10 +105,13 @@ New wording, drawings or layout need none. The version is `rules_version`, in ru
 Every version has to save `version`, `number` and a list of `moves`, though the moves may take any
 form.
 
-It's proved that a save opens with all of its moves if it has this version and a party's number, and
-otherwise with none; that it opens at its own party, or at party 1 if there's no such party; and
-that each party is followed by the next. Reading the save's text, the notice, and which party each
-button starts are only tested.
+It's proved that:
+- a save keeps all of its moves if it has this version and a party's number, and otherwise none;
+- it opens at its own party, or at party 1 if there's no such party;
+- each party is followed by the next.
+
+Writing and reading a save, replaying its moves, the notice, and which party each button starts are
+only tested. A saved move that isn't allowed is skipped.
 
 ## The rules that it keeps
 
@@ -166,25 +169,28 @@ points themselves are only tested, for every fact, guest and theory.
 The table's numbers and the order of the panels are only tested, though for all 35 panels and all
 10,000 parties.
 
-It's also proved that the guest who can bear the truth isn't a judge, is the only one who ever looks
-curious, does so only when they suspect, always shows it when they suspect, and never looks uneasy
-or frightened. Anyone else looks uneasy or frightened just when they suspect. You have a friend just
-when that one guest has heard your heartbeat, and you can whisper to anyone who hasn't. Each dish
-can be eaten exactly once, and supper counts those that were.
+Of the friend and supper, it's proved that:
+- the guest who can bear the truth isn't a judge, and never looks uneasy or frightened;
+- nobody else ever looks curious or unafraid, and until they're your friend, that guest does so just
+  when they suspect;
+- anyone else looks uneasy or frightened just when they suspect;
+- you have a friend just when that one guest has heard your heartbeat, and you can whisper to anyone
+  who hasn't heard it;
+- each dish can be eaten exactly once, and the count of dishes eaten is right.
 
 **The scrapbook shows only results that an ending showed, and never loses a friend or trades an
-entry for a worse one.** Two functions can change a scrapbook. One enters an evening, and the other
-adds a copy, whose entries are taken on trust. Of the first, it's proved that:
+entry for a worse one.** A loaded copy's entries are taken on trust. When an evening is entered,
+it's proved that:
 - an unfinished evening changes nothing;
 - a finished one becomes its party's entry, unless the old entry has more aims, or as many and at
   least the same total, and it changes no other party's;
-- the new entry has that evening's judges, total and score to beat, and each aim that it achieved,
-  where a shared prize counts;
+- the new entry has that evening's judges, total and score to beat, and has the prize just when you
+  won or shared it;
 - a finished evening's friend is added, nobody else is, and no friend is ever removed;
 - the list has each entry once, in order of number.
 
-That the page enters just the endings that it shows is only tested, as are saving the scrapbook,
-sharing it between tabs, and reading a typed number.
+Whether an entry has earned the other three aims (the welcome, supper and a friend) is only tested.
+So are entering just the endings that the page shows, and reading a typed number.
 
 **A copy that's loaded in a new browser gives exactly the scrapbook that it was saved from.** It's
 proved that:
@@ -194,13 +200,13 @@ proved that:
   that was there, and gives no entry to a party that had none in either;
 - the friends are then just those who were in either.
 
-Downloading and choosing the file, the look at its first bytes, refusing other files, the message,
-and storing what was loaded are only tested. Canceling the file chooser, and choosing a file of
-1.5 GB, were tried by hand in Chromium.
+Downloading, choosing and opening the file, refusing other files, and the message are only tested.
+Canceling the file chooser, and choosing a file of 1.5 GB, were tried by hand in Chromium.
 
-**Neither button ever changes the evening.** The compiler checks that neither saving nor loading a
-copy can reach the function that saves a move or a fresh start, and that saving one stores nothing.
-That the evening is the same afterward, in storage and on the page, is only tested.
+**Neither "Save a copy" nor "Load a copy" ever changes the evening.** The compiler checks part of
+this: the code that downloads a copy stores nothing, and the code that loads one never calls the
+code that saves a move or a fresh start. That nothing else in loading, or in either button, changes
+the evening is only tested.
 
 ### Where the proofs stop
 
@@ -208,13 +214,16 @@ That the evening is the same afterward, in storage and on the page, is only test
   bubbles, paddles, rumors and reactions with the party after each move of fifteen games. Twelve more
   are played without "Mingle on", to check that the next panel tells of each rumor. Others read back
   the bars, placards, scorecard, endings and scrapbook.
+- **Storage and tabs.** No proof covers keeping the scrapbook in the browser, or sharing it or the
+  evening between tabs. Those are only tested, and REVIEWS.md has cases that lose entries and
+  friends: two tabs that write at the same moment, a scrapbook that can't be read, and a copy from a
+  tab that has found the storage full.
 - **Panics.** The proofs are about calls that return, and rely on the claims of Stet's own
   libraries. Playing a move and working out a score are proved not to panic. Elsewhere, as in drawing
   up a party's plan, some indexes and sums are checked at run time.
 - **Saves.** The version is raised by hand. To catch a change that needs a new one, tests hold a
   record of all the points and answers, the panels, the rivals' scores, three parties' routes and
-  twelve evenings' results. Saving, and replaying a save's moves, are only tested. A saved move that
-  isn't allowed is skipped.
+  twelve evenings' results.
 - **Whether a party can be won.** A test finds a way to achieve all four aims at each of the first
   35 parties, with the prize won outright. A wider search, which was run by hand, checked the other
   9,965, and found a way at 9,955 of them. At party 6,513 its way shares the prize. It found none at
