@@ -52,3 +52,56 @@ This was all on the built page, in Chromium.
   pixels wide.
 - **Saves and controls.** Older, newer and damaged saves, moves that aren't allowed, a frozen tab,
   the Back button, a held Enter, double taps, and number keys under a dialog all did as they should.
+
+## 2027-01-09, at f316c04
+
+This second review looked at what the first didn't: other screen shapes, a browser that's killed or
+has storage blocked, and the page as it's redrawn in play. There's one new bug, in the layout. The
+code hasn't changed, so the findings above still stand.
+
+### Bug: on a phone held sideways, tapping a guest shows neither their question nor the rumors
+
+1. Open party 1 in a new browser that's 844 by 390 pixels. Scroll down to Gary, and tap him.
+2. In another new browser of that size, scratch your back on the bookcase. Tap Gary in place of
+   "Mingle on", and then tap Bea.
+
+**The right answer** is that Gary's panel comes into view, as it does when the phone is upright. In
+step 2 it should show "Imani tells everyone in the ballroom that you scratch your back on things."
+README.md says "Click a guest to hear their question", and that the next panel tells you of a rumor.
+The ticket at 5d03142 asked that "the next panel that I see" does, "on a phone too".
+
+**What it did:** in step 1 the page scrolled up, away from Gary, to the scores and the upstairs rooms.
+His panel began 709 pixels down a 390-pixel screen, and his question 891. Nothing in view showed that
+a panel had opened, so the player has to find it by scrolling, at every move. A room's button does the
+same. In step 2 a heart went and Bea's paddle read 6, but the rumor was 725 pixels down. Bea, who was
+in view, then had no rumor on her panel, so it was never on the screen. Stepping away from her left it
+off the top.
+
+The panel was also wholly out of view at 568×320, 667×375 and 932×430, and with a mouse at 911×433
+(a small laptop at 150% zoom) and 950×700. At 683×650 and 720×790, which are half a laptop's screen,
+its top showed but the question didn't. The question showed at 390×664, 768×1024 and 960×700.
+
+### For the owner to decide
+
+- **A browser that's killed can lose an ending that it has shown.** At party 1, taking six seconds a
+  move, play the trifle, Lou's first answer and a whisper to Lou, then dance to the end. With Chromium
+  killed 2, 15 or 45 seconds later, the page reopened at 11:15 pm with 0 of 7 friends, and no notice.
+  The last two moves can be played again. A loaded copy was lost to a kill after 3 seconds, but not
+  after 8, nor when the browser was closed normally. `stet doc storage` says that a kill can undo a
+  minute of saves, and README.md doesn't mention it.
+
+### What else was tried
+
+This was all on the built page, in Chromium, with phones and touch emulated.
+- **Redrawing.** 169 random evenings (1,583 moves) were played in one tab that was never reloaded. At
+  818 points it matched a page freshly opened from the same save. At every visit to a guest, their
+  notes had no repeats and added up to their bars. Nothing panicked.
+- **The list of entries.** With 60, 400 and 10,000 entries at three screen sizes, scrolling from five
+  places skipped no row, and Tab went through the rows in order. With 10,000, turning the screen kept
+  the place.
+- **Storage.** With site data blocked, the page warned, played a whole evening, loaded a copy, and
+  saved one that had both. A copy that was loaded over an unreadable scrapbook outlasted a reload.
+- **Wrong files that start like a copy.** Other JSON of 50 MB to 2.5 GB, a million nested brackets and
+  a folder were each refused, in 3 seconds at most.
+- **Phones.** A double tap on "Play" didn't accept the question that opens under the finger. The
+  scorecard fitted 320 pixels for all 35 panels. Dark mode was readable.
