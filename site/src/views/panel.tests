@@ -1,5 +1,9 @@
-import test_tabs { BrowserTab, css, open_blank_tab }
-import ../helpers { act }
+import random
+import test_tabs { BrowserTab, css, open_blank_tab, wait }
+import ../helpers { act, make_move, walk_up }
+import ../rules/guests { Guest }
+import ../rules/house { Antic }
+import ../rules/party { Move, Party }
 
 with test_tabs
 
@@ -69,4 +73,83 @@ test "a long reaction opens at its first line, and Enter still mingles on" {
   expect shows(tab, 320, css("#reaction > :first-child"))
   tab.press("enter")
   expect tab.is_visible("9:30 pm. The party shuffles.")
+}
+
+fn expect_top_in_view(tab: BrowserTab, height: Int) {
+  top = tab.bounding_box(css(".panel")).y
+  expect fits(top, top + 40.0, height)
+
+  // The panel hasn't scrolled its own contents, either.
+  expect tab.bounding_box(css(".panel > :first-child")).y > top
+}
+
+fn expect_offer_in_view(tab: BrowserTab, height: Int) {
+  expect_top_in_view(tab, height)
+  offer = css(".panel > .speech, .panel h2 ~ .choices > :first-child")
+  if tab.count(offer) == 0 { return }
+  box = tab.bounding_box(offer)
+  if box.y + box.height - tab.bounding_box(css(".panel")).y <= F64(height) {
+    expect shows(tab, height, offer)
+  }
+}
+
+// The windows are on both sides of each width at which the layout changes.
+test "in any window, each panel of an evening opens with its top and its offer in view" {
+  (width, height) = each(
+    (320, 320),
+    (320, 900),
+    (599, 320),
+    (599, 600),
+    (600, 320),
+    (600, 900),
+    (759, 480),
+    (760, 360),
+    (959, 320),
+    (959, 1000),
+    (960, 320),
+    (960, 400),
+    (1280, 480),
+    (1366, 640),
+    (1700, 900),
+  )
+  set_time_limit(240s)
+  var rng = random.new(width * height), party = Party(1)
+  tab = open_window(width, height)
+  while party.phase != :over {
+    moves: List<Move> = Guest.all.map(guest => Move.answer(guest, rng.below(3)))
+      + Antic.all.map(antic => Move.antic(antic))
+      + [Move.confess(Guest.all[rng.below(Guest.all.size)])]
+    allowed = moves.filter(move => party.allows(move))
+    move = allowed[rng.below(allowed.size)]
+    walk_up(tab, move)
+    expect_offer_in_view(tab, height)
+    wait(1s)
+    match rng.below(3) {
+      // The player scrolls back to the house, and chooses the same guest or room.
+      0 => walk_up(tab, move)
+      1 => {
+        tab.click("Step away")
+        opener = tab.bounding_box(css(".house button:focus"))
+        expect fits(opener.y, opener.y + opener.height, height)
+        wait(1s)
+        walk_up(tab, move)
+      }
+      else => {}
+    }
+
+    expect_offer_in_view(tab, height)
+    wait(1s)
+    make_move(tab, move)
+    expect party.play(move)
+    expect_top_in_view(tab, height)
+    if rng.below(4) == 0 {
+      tab.reload()
+      expect_top_in_view(tab, height)
+    }
+
+    // Otherwise the player walks straight off, and the next panel starts with any rumors.
+    wait(1s)
+    if rng.below(3) == 0 { make_move(tab, :mingle) }
+    expect party.play(:mingle)
+  }
 }
