@@ -27,6 +27,10 @@ Whenever gossip changes a guest's theories, the next panel tells you of the rumo
 a guest or a room straight from a reaction, that turn's rumors are at the top of its panel, with
 anyone whom they've just scared.
 
+In any window of at least 320×320, a guest's panel, a room's panel and a reaction open with their
+top on the screen. The guest's question or the room's first choice shows too, if the window is tall
+enough for both. Stepping away returns you to that guest or room.
+
 The question mark at the top has the full rules and the keys. The evening is saved in the browser.
 Each party has its own judges, its own comings and goings, and its own choice of who can bear the
 truth. They're numbered 1 to 10,000, and after 10,000 comes 1. The number is at the top of the page.

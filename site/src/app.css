@@ -14,8 +14,14 @@ h1 { color: var(--gold); font-size: 1.65rem; font-style: italic; }
 #party { color: inherit; font: 700 1.1rem var(--font-heading); white-space: nowrap; }
 
 main { display: grid; grid-template-columns: minmax(0, 1fr) 25rem; align-items: start; gap: 1rem; }
-main > :global(.panel) { max-height: calc(100dvh - 4.25rem); }
+/* In a short window the page scrolls anyway, so the panel may be as tall as the scene beside it. */
+main > :global(.panel) { max-height: max(33rem, 100dvh - 4.25rem); }
 .scene { display: grid; gap: 0.75rem; }
+
+/* A wide window can't show the house above the panel, so it shows the answers under the question. */
+@media (orientation: landscape) {
+  main :global(#offer) { scroll-margin-bottom: 18rem; }
+}
 
 @media (width < 960px) {
   .page { max-width: 52rem; padding-inline: 0.6rem; }

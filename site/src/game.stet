@@ -48,7 +48,10 @@ pub live bear_room: Room = match @attention {
 
 pub fn play(move: Move) {
   record(move)
-  if move == :mingle and @party.phase == :choosing { Window.focus("news") }
+  if move == :mingle and @party.phase == :choosing {
+    Window.focus("news")
+    Window.scroll_into_view("panel-top")
+  }
 }
 
 fn record(move: Move) {
@@ -84,16 +87,23 @@ pub fn approach(target: Attention) {
   // A second click on the same target, as in a double click, leaves its panel as it is.
   if @attention != target { @has_skipped_gossip = was_reacting }
   @attention = target
+
+  // Each of these gives way to the next, if the window is too short for both.
   Window.scroll_to("top")
+  Window.scroll_into_view("offer")
+  Window.scroll_into_view("panel-top")
 }
 
 // The panel is about to be redrawn, so the focus goes back to the button that opened it.
 pub fn step_away() {
-  match @attention.take() {
-    some(:guest(guest)) => Window.focus("guest-{guest.name}")
-    some(:room(room)) => Window.focus("antic-{room.name}")
-    none => {}
+  opener = match @attention.take() {
+    some(:guest(guest)) => "guest-{guest.name}"
+    some(:room(room)) => "antic-{room.name}"
+    none => return
   }
+
+  Window.focus(opener)
+  Window.scroll_into_view(opener)
 }
 
 pub fn start(party_number: PartyNumber) { save(Saved.of(party_number, [])) }

@@ -11,8 +11,8 @@ pub view MoveButton(move: Move, children: view(), ...button) {
 }
 
 // Something to say or do, with the facts that it would give away.
-pub view Choice(move: Move, words: Str) {
-  <MoveButton move={move} class="choice plain" disabled={not game.party.allows(move)}>
+pub view Choice(move: Move, words: Str, ...button) {
+  <MoveButton move={move} class="choice plain" disabled={not game.party.allows(move)} ...>
     <span class="words">{words}</span>
     <span class="facts">
       for fact in game.party.reveals(move) {

@@ -19,7 +19,7 @@ pub view Conversation(guest: Guest) {
   if game.party.next_question(guest) is some(question) {
     <Asking guest={guest} question={question}/>
   } else {
-    <p class="speech">
+    <p id="offer" class="speech">
       if game.party.is_frightened(guest) {
         "Please don’t eat me."
       } else {
@@ -72,7 +72,7 @@ view Asking(guest: Guest, question: Question) {
   if game.party.is_frightened(guest) {
     <p class="aside">"{guest.called} keeps talking, in a very small voice."</p>
   }
-  <p class="speech">{question.words}</p>
+  <p id="offer" class="speech">{question.words}</p>
   <p class="aside lie">
     <s>"“{question.lie.words}”"</s>
     " You can’t say that. {in_full(question.lie.contradicts)}"

@@ -34,5 +34,6 @@ pub view Panel() {
     } else {
       <Lull/>
     }
+    <div id="panel-top"></div>
   </section>
 }

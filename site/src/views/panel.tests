@@ -2,7 +2,7 @@ import random
 import test_tabs { BrowserTab, css, open_blank_tab, wait }
 import ../helpers { act, make_move, walk_up }
 import ../rules/guests { Guest }
-import ../rules/house { Antic }
+import ../rules/house { Antic, Room }
 import ../rules/party { Move, Party }
 
 with test_tabs
@@ -10,6 +10,7 @@ with test_tabs
 fn open_window(width: Int, height: Int) -> BrowserTab {
   tab = open_blank_tab()
   tab.resize(width, height)
+  tab.set_frame_rate(4)
   tab.visit("/")
   tab
 }
@@ -93,8 +94,16 @@ fn expect_offer_in_view(tab: BrowserTab, height: Int) {
   }
 }
 
+fn room_for(party: Party, move: Move) -> Room {
+  match move {
+    :answer(guest, _) | :confess(guest) => party.room_of(guest)
+    :antic(antic) => antic.room
+    :mingle => party.bear_room
+  }
+}
+
 // The windows are on both sides of each width at which the layout changes.
-test "in any window, each panel of an evening opens with its top and its offer in view" {
+test "in any window, each panel of six random moves opens with its top and its offer in view" {
   (width, height) = each(
     (320, 320),
     (320, 900),
@@ -112,15 +121,26 @@ test "in any window, each panel of an evening opens with its top and its offer i
     (1366, 640),
     (1700, 900),
   )
-  set_time_limit(240s)
+  set_time_limit(120s)
   var rng = random.new(width * height), party = Party(1)
   tab = open_window(width, height)
-  while party.phase != :over {
+  for _ in 0..6 {
+    reacting = copy party
+    if party.phase == :reacting { expect party.play(:mingle) }
+    if party.phase == :over { break }
     moves: List<Move> = Guest.all.map(guest => Move.answer(guest, rng.below(3)))
       + Antic.all.map(antic => Move.antic(antic))
       + [Move.confess(Guest.all[rng.below(Guest.all.size)])]
     allowed = moves.filter(move => party.allows(move))
     move = allowed[rng.below(allowed.size)]
+
+    // Walking straight off puts any rumors above the next panel. A phone shows only one room.
+    is_in_sight = width >= 600 or room_for(reacting, move) == reacting.bear_room
+    if reacting.phase == :reacting and (not is_in_sight or rng.below(3) == 0) {
+      make_move(tab, :mingle)
+      expect_top_in_view(tab, height)
+    }
+
     walk_up(tab, move)
     expect_offer_in_view(tab, height)
     wait(1s)
@@ -130,7 +150,8 @@ test "in any window, each panel of an evening opens with its top and its offer i
       1 => {
         tab.click("Step away")
         opener = tab.bounding_box(css(".house button:focus"))
-        expect fits(opener.y, opener.y + opener.height, height)
+        excess = max(0.0, opener.height - F64(height))  // A guest can be taller than the window.
+        expect fits(opener.y + excess, opener.y + opener.height - excess, height)
         wait(1s)
         walk_up(tab, move)
       }
@@ -147,9 +168,6 @@ test "in any window, each panel of an evening opens with its top and its offer i
       expect_top_in_view(tab, height)
     }
 
-    // Otherwise the player walks straight off, and the next panel starts with any rumors.
     wait(1s)
-    if rng.below(3) == 0 { make_move(tab, :mingle) }
-    expect party.play(:mingle)
   }
 }

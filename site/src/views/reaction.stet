@@ -16,6 +16,9 @@ fn onward(party: Party) -> Str {
 }
 
 pub view Reaction(move: Move) {
+  // The focus goes to the button at the end, which takes a long reaction's top off the screen.
+  task show_top { Window.scroll_into_view("panel-top") }
+
   <div id="reaction" class="stack">
     if move is :answer(guest, _) and game.before.next_question(guest) is some(question) {
       <p class="aside">"{guest.called} asked, “{question.words}”"</p>
