@@ -1,5 +1,5 @@
 import json
-import test_tabs { BrowserTab, css, open_blank_tab }
+import test_tabs { BrowserTab, css, open_blank_tab, wait }
 import ./rules/house { Room }
 import ./rules/party { Move, Party }
 import ./rules/plan { PartyNumber }
@@ -115,6 +115,35 @@ pub fn expect_scrapbook(tab: BrowserTab, entries: [Text], friends: [Text]) {
 
 pub fn shown_entries(tab: BrowserTab) -> List<Text> {
   tab.texts(css(".entries tbody td:not(:empty)")).chunks(6).map(row => row[..5].join(" | "))
+}
+
+// Saves a copy, and gives the text of the one file that that downloads.
+pub fn save(tab: BrowserTab) -> Text {
+  (earlier, evening) = (tab.downloads().size, tab.stored(:local, "party"))
+  tab.click("Scrapbook")
+  tab.click("Save a copy")
+  tab.click("Close")
+  files = tab.downloads()
+  expect files[earlier..].map(file => file.name) == ["bear-scrapbook.json"]
+  expect tab.stored(:local, "party") == evening
+  files[earlier].text()
+}
+
+// Chooses a file in the open scrapbook, and gives what the page says of it.
+pub fn choose(tab: BrowserTab, contents: [u8]) -> Text {
+  evening = tab.stored(:local, "party")
+  tab.add_file("bear-scrapbook.json", "application/json", contents)
+  tab.type("Load a copy", "bear-scrapbook.json")
+  wait(1s)
+  expect tab.stored(:local, "party") == evening
+  tab.texts(css("#copy-report")).join("")
+}
+
+pub fn load_into(tab: BrowserTab, contents: [u8]) -> Text {
+  tab.click("Scrapbook")
+  said = choose(tab, contents)
+  tab.click("Close")
+  said
 }
 
 // These are whole evenings at the first party.

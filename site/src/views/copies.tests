@@ -1,8 +1,8 @@
 import json
 import test_tabs { BrowserTab, css, open_blank_tab, open_tab, wait }
 import ../helpers {
-  befriending_lou, dance_till_the_end, expect_scrapbook, finish, open_ending, open_save,
-  play_through, shown_entries,
+  befriending_lou, choose, dance_till_the_end, expect_scrapbook, finish, load_into, open_ending,
+  open_save, play_through, save, shown_entries,
 }
 import ../rules/juries { jury_at }
 import ../rules/plan { party_count }
@@ -17,18 +17,6 @@ const two_entries = `{"kind":"bear_scrapbook","entries":[`
   + `[1,{"judges":["odile","pruitt","bea"],"total":19,"best_rival":22,"aims":["welcome","friend"]}],`
   + `[2,{"judges":["gary","imani","wendell"],"total":22,"best_rival":22,"aims":["prize","welcome"]}]`
   + `],"friends":["lou"]}`
-
-// Saves a copy, and gives the text of the one file that that downloads.
-fn save(tab: BrowserTab) -> Text {
-  (earlier, evening) = (tab.downloads().size, tab.stored(:local, "party"))
-  tab.click("Scrapbook")
-  tab.click("Save a copy")
-  tab.click("Close")
-  files = tab.downloads()
-  expect files[earlier..].map(file => file.name) == ["bear-scrapbook.json"]
-  expect tab.stored(:local, "party") == evening
-  files[earlier].text()
-}
 
 test "a copy can be saved once there's an entry, and leaves the ending and the scrapbook alone" {
   set_time_limit(120s)
@@ -70,23 +58,6 @@ test "a copy has an entry that the browser had no room to store" {
   play_through(tab, befriending_lou)
   dance_till_the_end(tab)
   expect save(tab) == two_entries
-}
-
-// Chooses a file in the open scrapbook, and gives what the page says of it.
-fn choose(tab: BrowserTab, contents: [u8]) -> Text {
-  evening = tab.stored(:local, "party")
-  tab.add_file("bear-scrapbook.json", "application/json", contents)
-  tab.type("Load a copy", "bear-scrapbook.json")
-  wait(1s)
-  expect tab.stored(:local, "party") == evening
-  tab.texts(css("#copy-report")).join("")
-}
-
-fn load_into(tab: BrowserTab, contents: [u8]) -> Text {
-  tab.click("Scrapbook")
-  said = choose(tab, contents)
-  tab.click("Close")
-  said
 }
 
 const loaded_two = "Loaded a copy with 2 entries and 1 friend."
