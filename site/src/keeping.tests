@@ -1,8 +1,15 @@
 // What's kept when storage is full, is damaged or loses its last writes.
+import json
+import random
 import test_tabs { BrowserTab, css, open_tab, wait }
 import ./helpers {
-  befriending_lou, dance_till_the_end, expect_scrapbook, load_into, play_through, save,
+  befriending_lou, dance_till_the_end, expect_scrapbook, finished, load_into, make_move,
+  play_through, save, walk_up,
 }
+import ./rules/party { Move, Party, replay }
+import ./rules/plan { PartyNumber }
+import ./rules/saves { Saved, read_save }
+import ./rules/scrapbook { Scrapbook, read_copy, write_copy }
 
 with test_tabs
 
@@ -65,5 +72,122 @@ test "a tab that couldn't save a move catches up with another tab's evening, and
     tab.reload()
     expect tab.texts(css(".panel")) == ending
     expect_scrapbook(tab, ["Party 1 | Odile, Pruitt and Bea | 18 | 22 | the welcome"], [])
+  }
+}
+
+// What a tab has that it couldn't store.
+data Held { scrapbook: Scrapbook = Scrapbook(), evening: Party? = none }
+
+// A browser with two tabs, as README.md describes it.
+data Model {
+  is_full: Bool = false,
+  scrapbook: Scrapbook = Scrapbook(),
+  evening: Party = Party(1),
+  held: List<Held> = [Held {}, Held {}],
+}
+
+fn Model.evening_in(self, tab: Int) -> Party { @held[tab].evening else @evening }
+
+fn Model.scrapbook_in(self, tab: Int) -> Scrapbook {
+  var both = copy @scrapbook
+  both.merge(@held[tab].scrapbook)
+  both
+}
+
+fn Model.store_evening(edit self, evening: Party) {
+  if evening == @evening { return }
+  @evening = evening
+  for edit held in @held { held.evening = none }
+}
+
+fn Model.play(edit self, tab: Int, evening: Party) {
+  @held[tab].evening = if @is_full and evening != @evening { some(evening) } else { none }
+  if not @is_full { @store_evening(evening) }
+  if evening.phase == :over { @add(tab, scrapbook_of(evening)) }
+}
+
+fn Model.add(edit self, tab: Int, news: Scrapbook) {
+  @held[tab].scrapbook.merge(news)
+  if not @is_full { @scrapbook = @scrapbook_in(tab) }
+  if @scrapbook == @scrapbook_in(tab) { @held[tab].scrapbook = Scrapbook() }
+}
+
+fn scrapbook_of(evening: Party) -> Scrapbook {
+  var scrapbook = Scrapbook()
+  scrapbook.enter(evening)
+  scrapbook
+}
+
+// Presses the next button in an evening of dancing, and gives the evening that it should lead to.
+fn press_on(tab: BrowserTab, take evening: Party) -> Party {
+  if evening.phase == :over {
+    tab.click("Try this one again")
+    return Party(evening.plan.number)
+  }
+
+  move = if evening.phase == :reacting { Move.mingle } else { :antic(:dance) }
+  walk_up(tab, move)
+  make_move(tab, move)
+  expect evening.play(move)
+  evening
+}
+
+fn expect_as_modeled(tab: BrowserTab, model: Model, position: Int) {
+  (evening, held) = (model.evening_in(position), model.held[position])
+  expect tab.texts(css("#party")) == ["Party {evening.plan.number}"]
+  expect tab.count(css(".house")) == if evening.phase == :over { 0 } else { 1 }
+  expect tab.count(css("#reaction")) == if evening.phase == :reacting { 1 } else { 0 }
+  if not held.scrapbook.is_empty() { expect is_warned(tab) }
+  if held == Held {} { expect not is_warned(tab) }
+  if not model.scrapbook_in(position).is_empty() {
+    expect read_copy(save(tab)) == model.scrapbook_in(position)
+  }
+}
+
+test "whenever storage fills, each tab's copy has what's stored and what it couldn't store" {
+  seed = each(0..6)
+  set_time_limit(120s)
+  tabs = [open_tab("/"), open_tab("/")]
+  for tab in tabs { tab.set_frame_rate(4) }
+  var rng = random.new(seed), model = Model {}
+  for _ in 0..12 {
+    if rng.below(3) == 0 {
+      model.is_full = not model.is_full
+      for tab in tabs { tab.set_storage_full(model.is_full) }
+    }
+
+    position = rng.below(2)
+    tab = tabs[position]
+    ended = if rng.below(4) == 0 {
+      finished(1, befriending_lou)
+    } else {
+      finished(PartyNumber(1 + rng.below(6)), [])
+    }
+
+    match rng.below(7) {
+      0 | 1 => model.play(position, press_on(tab, model.evening_in(position)))
+      2 | 3 => {
+        _ = load_into(tab, write_copy(scrapbook_of(ended)))
+        model.add(position, scrapbook_of(ended))
+      }
+      4 | 5 => {
+        // A third tab plays all of that evening but its last click.
+        nearly = replay(ended.plan.number, ended.moves[..ended.moves.size - 1])
+        tab.store(:local, "party", json.encode(Saved.of(nearly.plan.number, nearly.moves)))
+        model.store_evening(nearly)
+        wait(1s)
+        model.play(position, press_on(tab, model.evening_in(position)))
+      }
+      else => {
+        tab.reload()
+        model.held[position] = Held {}
+      }
+    }
+
+    wait(1s)
+    for i, each_tab in tabs { expect_as_modeled(each_tab, model, i) }
+    stored =
+      (read_save(tab.stored(:local, "party") else `{}`) else panic("it's readable")).evening()
+    expect replay(stored.number, stored.moves) == model.evening
   }
 }
