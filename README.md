@@ -82,9 +82,20 @@ A copy has no version of the rules, and its entries keep the judges, totals and 
 saved with. A file that isn't a copy, or can't be read whole, is refused and changes nothing. There's
 no check for forgery. Neither button changes the evening that you're playing.
 
-If the browser has no room for a loaded copy, the page says that it couldn't be saved, and shows it
-only in that tab. With all 10,000 entries a copy is 1.2 MB, and by hand in Chromium it was saved in
-30 ms and loaded in 110 ms.
+With all 10,000 entries a copy is 1.2 MB, and by hand in Chromium it was saved in 30 ms and loaded
+in 110 ms.
+
+## When storage fails
+
+**If a move, an ending or a loaded copy can't be saved,** the page says so, and plays on.
+- The tab keeps the entries and friends that it couldn't store until it's closed or reloaded. It
+  shows them with those that any tab has stored, and its copy has both. In a tie, the stored entry
+  stays.
+- Once there's room, its next ending or load stores them all, and the warning goes. A load never
+  saves the evening, so any unsaved moves wait for the next move.
+- If another tab saves an evening, this one catches up and drops the moves that it couldn't save.
+
+**Two tabs that write within a fraction of a second may lose one write.**
 
 ## Saved evenings
 

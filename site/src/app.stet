@@ -8,6 +8,7 @@ import ./views/house { House }
 import ./views/panel { Panel }
 import ./views/scoreboard { Scoreboard }
 import ./views/toolbar { Toolbar }
+import ./views/warning { SaveWarning }
 
 view Page() {
   <div class="page light" on.keydown={keys.press(event)}>
@@ -25,6 +26,7 @@ view Page() {
       </div>
       <Panel/>
     </main>
+    if keys.reading is none { <SaveWarning/> }
     <dialog.ConfirmDialog/>
     <tooltips.Tooltips/>
   </div>

@@ -1,5 +1,6 @@
 // The game's state. Only an evening's moves are saved, and the party is whatever they lead to.
 import storage
+import ./keepsakes
 import ./rules/guests { Guest, Jury }
 import ./rules/house { Room }
 import ./rules/party { Move, Party, replay }
@@ -15,10 +16,23 @@ pub var attention: Attention? = none
 // Whether the player came to it straight from a reaction, and so hasn't seen this turn's gossip.
 pub var has_skipped_gossip = false
 
-live store =
-  storage.slot("party", Saved.of(1, []), from_text: read_save, on.outside_change: @attention = none)
+live stored =
+  storage.slot("party", Saved.of(1, []), from_text: read_save, on.outside_change: follow())
 
-live evening = @store.value.evening()
+// A slot stops hearing other tabs once a save has failed, so the one that's read never writes.
+live writer = storage.slot("party", Saved.of(1, []), from_text: read_save, shows_notice: false)
+
+// The evening that this tab is playing, if it couldn't be stored.
+var unsaved: Saved? = none
+
+var is_warning_of_evening = false
+
+pub live is_warning = @is_warning_of_evening or keepsakes.is_warning
+
+// How many times the stored evening has changed since the page opened.
+var revision = 0
+
+live evening = (@unsaved else @stored.value).evening()
 
 pub live number: PartyNumber = @evening.number
 
@@ -31,11 +45,6 @@ pub live judges: Jury = @party.plan.judges
 
 // The party as it was one move ago, for showing what has changed.
 pub live before: Party = replay(@number, @party.moves[..max(0, @party.moves.size - 1)])
-
-// This has its own key and no version, so nothing that happens to the evening's save can touch it.
-live keepsakes = storage.slot("scrapbook", Scrapbook())
-
-pub live scrapbook: Scrapbook = @keepsakes.value
 
 // Whether the player is busy in one room, which is then all that a phone shows.
 pub live is_engaged = @attention is not none or @party.phase == :reacting
@@ -62,17 +71,33 @@ fn record(move: Move) {
 // A tab that was frozen may have missed another tab's saves. What the player chose was then meant
 // for an evening that has gone, so the tab only catches up.
 fn save(next: Saved) {
-  shown = copy @store.value
-  @store.change(saved => if saved == shown { saved = next })
+  shown = @revision
+  @stored.read_again()
+  if @revision == shown {
+    @writer.set(next)
+    @stored.read_again()
+    @unsaved = if @writer.has_failed { some(next) } else { none }
+    @is_warning_of_evening = @writer.has_failed
+  }
+
   @attention = none
   enter_ending()
 }
 
-// This goes by the evening that the tab now shows, so a last move that wasn't saved enters nothing.
+// Goes to the evening that has just been stored, by any tab.
+fn follow() {
+  // Clearing the storage to make room leaves no evening to go to.
+  if @unsaved is not none and @stored.found is none { return }
+  @revision += 1
+  @unsaved = none
+  @is_warning_of_evening = false
+  @attention = none
+}
+
+// This goes by the evening that the tab now shows, so a last move that only caught up enters
+// nothing.
 fn enter_ending() {
-  if @party.phase != :over { return }
-  ended = copy @party
-  @keepsakes.change(it => it.enter(ended))
+  if @party.phase == :over { keepsakes.enter(@party) }
 }
 
 // The page may open at an ending whose entry couldn't be saved at the time.
@@ -108,16 +133,20 @@ pub fn step_away() {
 
 pub fn start(party_number: PartyNumber) { save(Saved.of(party_number, [])) }
 
-// A tab that was frozen may have missed an ending in another, so it catches up first.
+pub fn dismiss_warning() {
+  @is_warning_of_evening = false
+  keepsakes.dismiss_warning()
+}
+
 pub fn save_copy() {
   // It stores nothing, and never makes a move or starts a party.
   claim never uses Storage.set
   claim never uses save
 
-  @keepsakes.read_again()
-  if @scrapbook.is_empty() { return }
+  keepsakes.catch_up()
+  if keepsakes.scrapbook.is_empty() { return }
   Files.download(
-    Files.from_bytes("bear-scrapbook.json", "application/json", write_copy(@scrapbook))
+    Files.from_bytes("bear-scrapbook.json", "application/json", write_copy(keepsakes.scrapbook))
   )
 }
 
@@ -129,6 +158,7 @@ pub fn load_copy(file: File) -> Scrapbook? {
   // A video that's chosen by mistake may not fit in memory, so its start is looked at first.
   if not could_start_copy(try await Files.read_bytes(Files.slice(file, 0, 16))) { return none }
   loaded = try read_copy(try await Files.read_text(file))
-  @keepsakes.change(it => it.merge(loaded))
+  keepsakes.merge(loaded)
+  if not keepsakes.is_warning { @is_warning_of_evening = false }
   loaded
 }

@@ -3,8 +3,8 @@ import json
 import random
 import test_tabs { BrowserTab, css, open_tab, wait }
 import ./helpers {
-  befriending_lou, dance_till_the_end, expect_scrapbook, finished, load_into, make_move,
-  play_through, save, walk_up,
+  act, befriending_lou, dance_till_the_end, expect_scrapbook, finish, finished, load_into,
+  make_move, nearly_finished, open_save, play_through, save, walk_up,
 }
 import ./rules/party { Move, Party, replay }
 import ./rules/plan { PartyNumber }
@@ -73,6 +73,53 @@ test "a tab that couldn't save a move catches up with another tab's evening, and
     expect tab.texts(css(".panel")) == ending
     expect_scrapbook(tab, ["Party 1 | Odile, Pruitt and Bea | 18 | 22 | the welcome"], [])
   }
+}
+
+test "a frozen tab that couldn't save a move catches up at its next one, and erases nothing" {
+  elsewhere = each(
+    `{"version":2,"number":5,"moves":[{"antic":"cake"},"mingle"]}`,
+    `{"version":3,"number":5,"moves":["wink"]}`,
+  )
+  is_still_full = each(false, true)
+  tab = open_tab("/")
+  tab.set_storage_full(true)
+  play_through(tab, [:antic(:dance)])
+  tab.set_storage_full(is_still_full)
+  tab.store(:local, "party", elsewhere, is_heard: false)
+  act(tab, "Dance", "Dance")
+  expect tab.stored(:local, "party") == elsewhere and tab.texts(css("#party")) == ["Party 5"]
+  expect not is_warned(tab)
+}
+
+test "an evening that couldn't be saved plays on when room is made by clearing the storage" {
+  tab = open_tab("/")
+  play_through(tab, [:antic(:dance)])
+  tab.set_storage_full(true)
+  play_through(tab, [:antic(:cake)])
+  tab.click("Dismiss")
+  expect not is_warned(tab)
+  play_through(tab, [:antic(:dance)])
+  expect is_warned(tab)
+  tab.store(:local, "party", none)
+  tab.set_storage_full(false)
+  play_through(tab, [:antic(:dance)])
+  expect not is_warned(tab)
+  tab.reload()
+  expect tab.texts(css("#clock")) == ["10:00 pm 8 moves left"]
+}
+
+test "a friend who couldn't be stored is stored by the next ending or load, and the warning goes" {
+  by_loading = each(false, true)
+  set_time_limit(120s)
+  tab = open_save(nearly_finished(1, befriending_lou))
+  tab.set_storage_full(true)
+  make_move(tab, :mingle)
+  expect is_warned(tab)
+  tab.set_storage_full(false)
+  if by_loading { _ = load_into(tab, the_copy) } else { finish(tab, 2, []) }
+  expect not is_warned(tab)
+  tab.reload()
+  expect_scrapbook(tab, [lou_at_1, dancing_at_2], ["Lou"])
 }
 
 // What a tab has that it couldn't store.

@@ -2,6 +2,7 @@
 import icons { Icon }
 import uploads
 import ../game
+import ../keepsakes
 
 type Report = loaded(entries: Int, friends: Int) | refused
 
@@ -22,7 +23,7 @@ pub view Copies() {
   task forget_last_visit { @report = none }
 
   <div class="row">
-    <button disabled={game.scrapbook.is_empty()} on.click={game.save_copy()}>
+    <button disabled={keepsakes.scrapbook.is_empty()} on.click={game.save_copy()}>
       <Icon name={icons.download}/>"Save a copy"
     </button>
     <uploads.FileButton multiple={false} on.files={for file in value { load(file) }}>

@@ -1,5 +1,6 @@
 import icons { Icon }
 import widgets/dialog
+import ./warning { SaveWarning }
 
 pub view Drawer(title: Str, children: view(), is_wide: Bool = false, on.close) {
   <dialog.Sheet
@@ -17,6 +18,7 @@ pub view Drawer(title: Str, children: view(), is_wide: Bool = false, on.close) {
         </button>
       </div>
       children()
+      <SaveWarning/>
     </div>
   </dialog.Sheet>
 }

@@ -1,6 +1,7 @@
 // The panel that says how the evening turned out.
 import icons { Icon }
 import ../game
+import ../keepsakes
 import ../rules/ending {
   Outcome, announcement, friend_outcome, prize_outcome, supper_outcome, welcome_outcome,
 }
@@ -16,7 +17,7 @@ pub view Epilogue() {
     <Result title="Supper" icon={icons.fish} outcome={supper_outcome(game.party)}/>
     <Result title="A friend" icon={icons.paw_print} outcome={friend_outcome(game.party)}/>
   </ul>
-  if game.scrapbook.entries.get(game.number) is some(best) {
+  if keepsakes.scrapbook.entries.get(game.number) is some(best) {
     <p class="best">
       <b>"Your best at party {game.number.with_commas()}:"</b>
       " {best.total} against {best.best_rival}, with {best.aims_in_words()}."

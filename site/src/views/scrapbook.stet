@@ -5,6 +5,7 @@ import extra/data_table
 import widgets/dialog
 import ../art/costumes { Portrait }
 import ../game
+import ../keepsakes
 import ../keys
 import ../rules/guests { Guest }
 import ../rules/mood { Mood }
@@ -34,7 +35,7 @@ pub view Scrapbook() {
   <NumberForm/>
   <Copies/>
   <h3>"Your best evenings"</h3>
-  if game.scrapbook.entries.is_empty() {
+  if keepsakes.scrapbook.entries.is_empty() {
     <p class="narration">
       "Your scrapbook is empty. Finish an evening, and it will be entered here."
     </p>
@@ -44,12 +45,12 @@ pub view Scrapbook() {
 }
 
 view Friends() {
-  live count = Guest.all.count(guest => game.scrapbook.friends.has(guest))
+  live count = Guest.all.count(guest => keepsakes.scrapbook.friends.has(guest))
 
   <h3 id="friend-count">"{@count} of {Guest.all.size} friends"</h3>
   <ul class="friends">
     for guest in Guest.all {
-      is_friend = game.scrapbook.friends.has(guest)
+      is_friend = keepsakes.scrapbook.friends.has(guest)
       <li class.befriended={is_friend}>
         <Portrait
           class="portrait"
@@ -105,7 +106,7 @@ fn row_for(number: PartyNumber, entry: Entry) -> Row {
 }
 
 view Entries() {
-  live rows = game.scrapbook.in_order().map(((number, entry)) => row_for(number, entry))
+  live rows = keepsakes.scrapbook.in_order().map(((number, entry)) => row_for(number, entry))
   live columns = [
     data_table.column("party", "Party", sortable: false, width: 116),
     data_table.column("judges", "Judges", sortable: false, width: 200, cell_class: "wrap"),
