@@ -238,3 +238,33 @@ test "whenever storage fills, each tab's copy has what's stored and what it coul
     expect replay(stored.number, stored.moves) == model.evening
   }
 }
+
+// The browser's texts, as they'd be on its disk if it wrote them now.
+fn on_disk(tab: BrowserTab) -> Map<Text, Text?> {
+  Map.of(tab.stored_keys(:local), key => (copy key, tab.stored(:local, key)))
+}
+
+// A browser that's killed goes back to the texts that it last wrote. slow/kill.mjs kills a real
+// one.
+fn kill_and_reopen(tab: BrowserTab, disk: Map<Text, Text?>) {
+  wait(5s)
+  for key in tab.stored_keys(:local) { tab.store(:local, key, none, is_heard: false) }
+  for key, text in disk { tab.store(:local, key, text, is_heard: false) }
+  tab.reload()
+  wait(1s)
+}
+
+test "a friend and a loaded copy survive a kill that loses the evening's last moves" {
+  set_time_limit(120s)
+  tab = open_tab("/")
+  play_through(tab, befriending_lou)
+  disk = on_disk(tab)
+  dance_till_the_end(tab)
+  kill_and_reopen(tab, disk)
+  expect tab.texts(css("#clock")) == ["9:45 pm 9 moves left"]
+  expect_scrapbook(tab, [lou_at_1], ["Lou"])
+  _ = load_into(tab, the_copy)
+  kill_and_reopen(tab, disk)
+  expect_scrapbook(tab, [lou_at_1, dancing_at_2], ["Lou"])
+  expect not is_warned(tab)
+}
