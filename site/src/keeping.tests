@@ -165,6 +165,11 @@ fn scrapbook_of(evening: Party) -> Scrapbook {
   scrapbook
 }
 
+fn any_ending(edit rng: random.Rng) -> Party {
+  if rng.below(4) == 0 { return finished(1, befriending_lou) }
+  finished(PartyNumber(1 + rng.below(6)), [])
+}
+
 // Presses the next button in an evening of dancing, and gives the evening that it should lead to.
 fn press_on(tab: BrowserTab, take evening: Party) -> Party {
   if evening.phase == :over {
@@ -205,12 +210,7 @@ test "whenever storage fills, each tab's copy has what's stored and what it coul
 
     position = rng.below(2)
     tab = tabs[position]
-    ended = if rng.below(4) == 0 {
-      finished(1, befriending_lou)
-    } else {
-      finished(PartyNumber(1 + rng.below(6)), [])
-    }
-
+    ended = any_ending(edit rng)
     match rng.below(7) {
       0 | 1 => model.play(position, press_on(tab, model.evening_in(position)))
       2 | 3 => {
@@ -267,4 +267,36 @@ test "a friend and a loaded copy survive a kill that loses the evening's last mo
   kill_and_reopen(tab, disk)
   expect_scrapbook(tab, [lou_at_1, dancing_at_2], ["Lou"])
   expect not is_warned(tab)
+}
+
+test "however far back a kill goes, the scrapbook has every ending and copy since it began" {
+  seed = each(0..5)
+  set_time_limit(120s)
+  tab = open_tab("/")
+  tab.set_frame_rate(4)
+  var rng = random.new(seed), kept = Scrapbook(), disks = [on_disk(tab)].list()
+  for _ in 0..8 {
+    ended = any_ending(edit rng)
+    if rng.below(5) == 0 {
+      // The scrapbook starts again, and a kill may bring the damage back.
+      tab.store(:local, "party", `{"version":2}`)
+      tab.store(:local, "scrapbook", "damaged")
+      tab.reload()
+      (kept, disks) = (Scrapbook(), [on_disk(tab)])
+    }
+
+    if rng.below(2) == 0 {
+      finish(tab, ended.plan.number, ended.moves.filter(move => move != :mingle))
+    } else {
+      _ = load_into(tab, write_copy(scrapbook_of(ended)))
+    }
+
+    kept.enter(ended)
+    wait(1s)
+    disks.push(on_disk(tab))
+    if rng.below(3) == 0 { continue }
+    disks.truncate(1 + rng.below(disks.size))
+    kill_and_reopen(tab, disks[disks.size - 1])
+    expect read_copy(save(tab)) == kept and not is_warned(tab)
+  }
 }
