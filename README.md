@@ -9,6 +9,7 @@ been tried only in Chromium.
     stet run --watch    # serves it at http://127.0.0.1:8080, and needs Node 22.15 or later
     stet test           # some of the tests need Chromium
     stet prove
+    stet build site/src/app.stet && slow/kill.mjs    # kills a real Chromium, and takes two minutes
 
 ## Playing
 
@@ -94,6 +95,10 @@ in 110 ms.
 - Once there's room, its next ending or load stores them all, and the warning goes. A load never
   saves the evening, so any unsaved moves wait for the next move.
 - If another tab saves an evening, this one catches up and drops the moves that it couldn't save.
+
+**If the browser is killed,** it keeps the entries and friends of any ending or loaded copy that had
+been on the page for five seconds, unless the page said that they couldn't be saved. They come back
+a moment after the page opens. The evening's last moves may be lost, up to about a minute of them.
 
 **Two tabs that write within a fraction of a second may lose one write.**
 
@@ -261,7 +266,8 @@ the evening is only tested.
 |-|-|
 | rules/ | The life story, minds, gossip, moves, judging, saves, the scrapbook and its copies, with their claims |
 | script/ | Each guest's questions, and the bear's answers |
-| game.stet, keys.stet | The saved moves and scrapbook, what the player is looking at, and the shortcuts |
+| game.stet, keys.stet | The saved moves, what the player is looking at, and the shortcuts |
+| keepsakes.stet | The stored scrapbook, and the backup that outlasts a kill |
 | views/ | The house, the panel beside it, the ending and the drawers |
 | art/ | The drawings |
 

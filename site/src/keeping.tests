@@ -269,6 +269,33 @@ test "a friend and a loaded copy survive a kill that loses the evening's last mo
   expect not is_warned(tab)
 }
 
+test "the page says so if an entry is stored, but can't be made safe from a kill" {
+  tab = open_tab("/")
+  tab.store(:local, "scrapbook", the_copy.replace(`"kind":"bear_scrapbook",`, ""))
+  tab.set_storage_full(true)
+  _ = load_into(tab, the_copy)
+  expect is_warned(tab)
+  tab.set_storage_full(false)
+  _ = load_into(tab, the_copy)
+  expect not is_warned(tab)
+}
+
+test "what a kill took is kept through a visit that has no room for it" {
+  set_time_limit(120s)
+  tab = open_tab("/")
+  disk = on_disk(tab)
+  _ = load_into(tab, the_copy)
+  tab.set_storage_full(true)
+  kill_and_reopen(tab, disk)
+  expect is_warned(tab)
+  expect_scrapbook(tab, [dancing_at_2], [])
+  tab.set_storage_full(false)
+  tab.reload()
+  wait(1s)
+  expect not is_warned(tab)
+  expect_scrapbook(tab, [dancing_at_2], [])
+}
+
 test "however far back a kill goes, the scrapbook has every ending and copy since it began" {
   seed = each(0..5)
   set_time_limit(120s)

@@ -1,7 +1,8 @@
 // Keeps the scrapbook in the browser, and shares it between tabs.
+import page
 import storage
 import ./rules/party { Party }
-import ./rules/scrapbook { Scrapbook }
+import ./rules/scrapbook { Scrapbook, read_copy, write_copy }
 
 // This has its own key and no version, so nothing that happens to the evening's save can touch it.
 live stored = storage.slot("scrapbook", Scrapbook())
@@ -26,25 +27,66 @@ pub fn catch_up() { @stored.read_again() }
 
 pub fn enter(ended: Party) {
   @unsaved.enter(ended)
-  store()
+  if store() { back_up() }
 }
 
 pub fn merge(loaded: Scrapbook) {
   @unsaved.merge(loaded)
-  store()
+  if store() { back_up() }
 }
 
-fn store() {
+fn store() -> Bool {
   catch_up()
   @is_warning = false
   if @scrapbook != @stored.value or @stored.is_unreadable {
     @writer.set(@scrapbook)
     @is_warning = @writer.has_failed
-    if @writer.has_failed { return }
+    if @writer.has_failed { return false }
     catch_up()
   }
 
   @unsaved = Scrapbook()
+  true
 }
 
 pub fn dismiss_warning() { @is_warning = false }
+
+// A killed browser can lose a minute of a slot's saves, but keeps a file. So the scrapbook is also
+// stored as a file, which has a new name each time. That name is noted beside the slot, under the
+// same key as the file, and a kill that undoes a save undoes its note too.
+const backup_key = "backup"
+
+action back_up() {
+  queue if running
+
+  if not (await restore() and await write_backup()) { @is_warning = true }
+}
+
+task restore_after_kill { _ = await restore() }
+
+// Takes in the backup if the slot is behind it. Returns whether it's now safe to replace.
+fn restore() -> Bool {
+  file = match await Storage.get_file(backup_key) {
+    :found(file) => file
+    :missing => return true
+    :failed(_) => return false
+  }
+
+  if Storage.get(:local, backup_key) == Files.name(file) { return true }
+  bytes = await Files.read_bytes(file) else return false
+  @unsaved.merge(read_copy(bytes) else return true)
+  if not store() { return false }
+  note_backup(file)
+  true
+}
+
+fn write_backup() -> Bool {
+  catch_up()
+  file = Files.from_bytes(page.uuid(), "application/json", write_copy(@stored.value))
+  if not await Storage.set_file(backup_key, file) { return false }
+  note_backup(file)
+  true
+}
+
+// If there's no room for the note, the backup is just taken in again.
+fn note_backup(file: File) { _ = Storage.set(:local, backup_key, Files.name(file)) }
