@@ -4,7 +4,7 @@ import random
 import test_tabs { BrowserTab, css, open_tab, wait }
 import ./helpers {
   act, befriending_lou, dance_till_the_end, expect_scrapbook, finish, finished, load_into,
-  make_move, nearly_finished, open_save, play_through, save, walk_up,
+  make_move, nearly_finished, open_ending, open_save, play_through, save, walk_up,
 }
 import ./rules/party { Move, Party, replay }
 import ./rules/plan { PartyNumber }
@@ -326,4 +326,44 @@ test "however far back a kill goes, the scrapbook has every ending and copy sinc
     kill_and_reopen(tab, disks[disks.size - 1])
     expect read_copy(save(tab)) == kept and not is_warned(tab)
   }
+}
+
+const notice =
+  "Your scrapbook couldn't be read, so it starts again. If you saved a copy, you can load it."
+
+fn has_notice(tab: BrowserTab) -> Bool { tab.texts(css(".panel > :first-child")) == [notice] }
+
+// Spoils one entry, and reloads.
+fn damage(tab: BrowserTab) {
+  wait(1s)
+  text = tab.stored(:local, "scrapbook") else panic("there's no scrapbook to damage")
+  tab.store(:local, "scrapbook", text.replace("welcome", "pudding"))
+  tab.reload()
+  wait(1s)
+}
+
+test "a scrapbook that can't be read starts again with a notice, until a copy is loaded" {
+  set_time_limit(120s)
+  tab = open_tab("/")
+  expect not has_notice(tab)
+  befriend_lou(tab)
+  tab.click("Go to another party")
+  act(tab, "Dance", "Dance")
+  damage(tab)
+  expect tab.texts(css("#party, #clock")) == ["Party 2", "9:00 pm 11 moves left"]
+  expect_scrapbook(tab, [], [])
+  expect has_notice(tab)
+  _ = load_into(tab, the_copy)
+  expect not has_notice(tab)
+  tab.reload()
+  expect_scrapbook(tab, [dancing_at_2], [])
+  expect not has_notice(tab)
+}
+
+test "the notice is there at an ending too, though that's entered again" {
+  set_time_limit(120s)
+  tab = open_ending(1, befriending_lou)
+  damage(tab)
+  expect_scrapbook(tab, [lou_at_1], ["Lou"])
+  expect has_notice(tab)
 }
