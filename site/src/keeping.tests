@@ -367,3 +367,45 @@ test "the notice is there at an ending too, though that's entered again" {
   expect_scrapbook(tab, [lou_at_1], ["Lou"])
   expect has_notice(tab)
 }
+
+test "any damage gets the notice on any panel, until a move, a fresh start or a loaded copy" {
+  (damaged, evening) = each(
+    ("", Text(`{"version":2,"moves":[{"antic":"dance"},"mingle"]}`)),
+    ("null", Text(`{"version":2,"moves":[{"antic":"dance"}]}`)),
+    (`{"entries":[[`, Text(`{"version":3,"moves":["wink"]}`)),
+    (`{"friends":["denise"]}`, nearly_finished(1, [])),
+    (`{"entries":[[1,{"total":19}]]}`, json.encode(Saved.of(1, finished(1, []).moves))),
+  )
+  next = each("move", "start", "load")
+  set_time_limit(120s)
+  tab = open_save(evening)
+  expect not has_notice(tab)
+  tab.store(:local, "scrapbook", damaged)
+  for _ in 0..2 {
+    tab.reload()
+    expect has_notice(tab)
+  }
+
+  // Mingling, looking round and choosing a wrong file aren't moves.
+  if tab.count(css("#reaction")) == 1 { make_move(tab, :mingle) }
+  is_over = tab.count(css(".house")) == 0
+  for target in if is_over { List<Text>() } else { ["Talk to Gary", "Step away", "Dance"] } {
+    tab.click(target)
+    expect has_notice(tab)
+  }
+
+  _ = load_into(tab, "bear")
+  expect has_notice(tab)
+  match next {
+    "move" => tab.click(if is_over { "Try this one again" } else { css(".choice") })
+    "start" => {
+      tab.click("Scrapbook")
+      tab.type("Party number", "3")
+      tab.click("Go")
+      if tab.is_visible("Start the party") { tab.click("Start the party") }
+    }
+    else => _ = load_into(tab, the_copy)
+  }
+
+  expect not tab.is_visible(notice)
+}
