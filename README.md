@@ -64,9 +64,8 @@ has moves and isn't over, you're asked first.
 
 The scrapbook is saved apart from the evening, and tabs share it. It survives reloads, fresh starts,
 a damaged evening and new versions of the rules, and an entry keeps the judges and totals that its
-ending showed. If it can't be read, it starts empty. An ending that's still on the page when you
-reload is then entered again. With all 10,000 entries it takes 1.2 million characters of the
-browser's storage, and by hand in Chromium it opened in 60 ms and took a new entry in 120 ms.
+ending showed. With all 10,000 entries it takes 1.2 million characters of the browser's storage, and
+by hand in Chromium it opened in 60 ms and took a new entry in 120 ms.
 
 ### Copies
 
@@ -99,6 +98,11 @@ in 110 ms.
 **If the browser is killed,** it keeps the entries and friends of any ending or loaded copy that had
 been on the page for five seconds, unless the page said that they couldn't be saved. They come back
 a moment after the page opens. The evening's last moves may be lost, up to about a minute of them.
+
+**If the page opens and can't read the scrapbook,** it starts empty, and the top of the panel says so.
+An ending that's still on the page is entered again. The notice stays until your next move, fresh
+start or loaded copy in that tab, and mingling on isn't a move. Until an ending or a copy has
+replaced the damaged scrapbook, the notice comes back whenever the page is opened.
 
 **Two tabs that write within a fraction of a second may lose one write.**
 

@@ -78,6 +78,7 @@ fn save(next: Saved) {
     @stored.read_again()
     @unsaved = if @writer.has_failed { some(next) } else { none }
     @is_warning_of_evening = @writer.has_failed
+    if next.moves.last() != :mingle { keepsakes.forget_loss() }
   }
 
   @attention = none
@@ -101,7 +102,10 @@ fn enter_ending() {
 }
 
 // The page may open at an ending whose entry couldn't be saved at the time.
-task enter_saved_ending { enter_ending() }
+task open_scrapbook {
+  keepsakes.open()
+  enter_ending()
+}
 
 // Walking off in the middle of a reaction lets the evening move on.
 pub fn approach(target: Attention) {

@@ -15,12 +15,26 @@ var unsaved = Scrapbook()
 
 pub var is_warning = false
 
+// An ending that's entered again replaces the damage, so this has to outlast a reload by itself.
+live loss = storage.slot("loss", false, area: :session, shows_notice: false)
+
+// Whether the player is being told that the scrapbook couldn't be read.
+pub live was_lost = @loss.value
+
 pub live scrapbook: Scrapbook = merged(@stored.value, @unsaved)
 
 fn merged(take scrapbook: Scrapbook, other: Scrapbook) -> Scrapbook {
   scrapbook.merge(other)
   scrapbook
 }
+
+// This has to come before anything is stored.
+pub fn open() {
+  if @stored.is_unreadable { @loss.set(true) }
+  recover()
+}
+
+pub fn forget_loss() { if @was_lost { @loss.set(false) } }
 
 // A tab that was frozen may have missed an ending in another.
 pub fn catch_up() { @stored.read_again() }
@@ -31,6 +45,7 @@ pub fn enter(ended: Party) {
 }
 
 pub fn merge(loaded: Scrapbook) {
+  forget_loss()
   @unsaved.merge(loaded)
   if store() { back_up() }
 }
@@ -62,7 +77,11 @@ action back_up() {
   if not (await restore() and await write_backup()) { @is_warning = true }
 }
 
-task restore_after_kill { _ = await restore() }
+action recover() {
+  skip if running
+
+  _ = await restore()
+}
 
 // Takes in the backup if the slot is behind it. Returns whether it's now safe to replace.
 fn restore() -> Bool {

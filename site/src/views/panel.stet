@@ -1,6 +1,7 @@
 // The card beside the house, which shows whatever the player is doing now.
 import icons { Icon }
 import ../game
+import ../keepsakes
 import ./antics { Antics }
 import ./conversation { Conversation }
 import ./epilogue { Epilogue }
@@ -13,6 +14,11 @@ pub view Panel() {
     aria-label="What’s happening"
     key={(game.party.moves.size, game.attention)}
   >
+    if keepsakes.was_lost {
+      <p class="alert warning" role="status">
+        "Your scrapbook couldn't be read, so it starts again. If you saved a copy, you can load it."
+      </p>
+    }
     if game.has_lost_moves {
       <p class="alert warning" role="status">
         "The party has changed since your last visit, so the evening starts again."
