@@ -148,6 +148,41 @@ test "no control changes a save that its tab hasn't shown" {
   expect tab.texts(css("#clock")) == [clock]
 }
 
+// The two questions that come before an evening is erased.
+table Question | agreement: Str    | party: Str {
+  again        | "Start again"     | "Party 1"
+  another      | "Start the party" | "Party 3"
+}
+
+fn go_to(tab: BrowserTab, typed: Str) {
+  tab.click("Scrapbook")
+  tab.type("Party number", typed)
+  tab.click("Go")
+}
+
+fn ask(tab: BrowserTab, question: Question) {
+  if question == :again { tab.click("Start over") } else { go_to(tab, "3") }
+}
+
+test "agreeing to a question about party 1 doesn't erase another tab's moves at party 2" {
+  question = each(Question.again, Question.another)
+  set_time_limit(120s)
+  first = open_tab("/")
+  act(first, "Dance", "Dance")
+  ask(first, question)
+  second = open_tab("/")
+  go_to(second, "2")
+  second.click("Start the party")
+  play_through(second, List.filled(5, Move.antic(:dance)))
+  wait(1s)
+  first.click(question.agreement)
+  wait(1s)
+  for tab in [first, second] {
+    expect tab.texts(css("#party, #clock")) == ["Party 2", "10:15 pm 7 moves left"]
+    expect tab.count(css("dialog")) == 0
+  }
+}
+
 test "a damaged save starts the first party" {
   tab = open_blank_tab()
   tab.store(:local, "party", `{"moves": [7`)
