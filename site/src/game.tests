@@ -1,6 +1,8 @@
 import json
 import test_tabs { BrowserTab, css, open_blank_tab, open_tab, wait }
-import ./helpers { act, dance_till_the_end, open_save, play_through, say, undone_by_gossip }
+import ./helpers {
+  act, dance_till_the_end, nearly_finished, open_save, play_through, say, undone_by_gossip,
+}
 
 with test_tabs
 
@@ -181,6 +183,40 @@ test "agreeing to a question about party 1 doesn't erase another tab's moves at 
     expect tab.texts(css("#party, #clock")) == ["Party 2", "10:15 pm 7 moves left"]
     expect tab.count(css("dialog")) == 0
   }
+}
+
+const one_dance = `{"version":2,"number":1,"moves":[{"antic":"dance"}]}`
+
+test "agreeing starts a party just when nothing has changed the evening since the question" {
+  question = each(Question.again, Question.another)
+  (saves, is_heard): (List<Text>, Bool) = each(
+    ([], true),
+    ([one_dance.replace("}]", `},"mingle"]`)], true),
+    ([one_dance.replace(":1", ":2")], true),
+    ([one_dance.replace(":1", ":2")], false),
+    ([one_dance.replace(":2", ":3")], true),
+    ([nearly_finished(1, [])], true),
+    // It's another evening, though it has the same moves.
+    ([`{"version":2,"number":1,"moves":[]}`, one_dance], true),
+  )
+  is_stored = each(true, false)
+  set_time_limit(120s)
+  tab = open_tab("/")
+  tab.set_storage_full(not is_stored)
+  act(tab, "Dance", "Dance")
+  tab.set_storage_full(false)
+  ask(tab, question)
+  for text in saves { tab.store(:local, "party", text, is_heard: is_heard) }
+  tab.click(question.agreement)
+  if saves.last() is some(newest) {
+    expect tab.stored(:local, "party") == newest
+  } else {
+    expect tab.texts(css("#party, #clock")) == [question.party, "9:00 pm 12 moves left"]
+  }
+
+  shown = tab.screen()
+  tab.reload()
+  expect tab.screen() == shown
 }
 
 test "a damaged save starts the first party" {
