@@ -36,7 +36,8 @@ The question mark at the top has the full rules and the keys. The evening is sav
 Each party has its own judges, its own comings and goings, and its own choice of who can bear the
 truth. They're numbered 1 to 10,000, and after 10,000 comes 1. The number is at the top of the page.
 Tabs share the evening. In one that has fallen behind, a move or a fresh start only brings it up to
-date.
+date. If another tab changes the evening while you're being asked whether to start again, agreeing
+erases nothing, and leaves you at the current evening.
 
 ## The contest
 

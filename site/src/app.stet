@@ -10,6 +10,9 @@ import ./views/scoreboard { Scoreboard }
 import ./views/toolbar { Toolbar }
 import ./views/warning { SaveWarning }
 
+// The evening can change while a question is open, so every question goes where that's allowed for.
+claim never uses dialog.confirm except [game.start_if_sure]
+
 view Page() {
   <div class="page light" on.keydown={keys.press(event)}>
     <header>

@@ -1,5 +1,6 @@
 // The game's state. Only an evening's moves are saved, and the party is whatever they lead to.
 import storage
+import widgets/dialog
 import ./keepsakes
 import ./rules/guests { Guest, Jury }
 import ./rules/house { Room }
@@ -136,6 +137,18 @@ pub fn step_away() {
 }
 
 pub fn start(party_number: PartyNumber) { save(Saved.of(party_number, [])) }
+
+// Asks first in the middle of an evening, and returns false if the player would rather keep
+// playing. Their answer is about the evening that they were asked about, so it never erases a later
+// one.
+pub fn start_if_sure(party_number: PartyNumber, question: Str, detail: Str, accept: Str) -> Bool {
+  asked_about = @revision
+  is_sure = @party.moves.is_empty()
+    or @party.phase == :over
+    or await dialog.confirm(question, detail: detail, accept: accept, decline: "Keep playing")
+  if is_sure and @revision == asked_about { start(party_number) }
+  is_sure
+}
 
 pub fn dismiss_warning() {
   @is_warning_of_evening = false

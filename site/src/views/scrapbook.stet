@@ -2,7 +2,6 @@
 // any party.
 import fields
 import extra/data_table
-import widgets/dialog
 import ../art/costumes { Portrait }
 import ../game
 import ../keepsakes
@@ -17,17 +16,13 @@ import ./copies { Copies }
 action go_to(number: PartyNumber) {
   skip if running
 
-  is_sure = game.party.moves.is_empty()
-    or game.party.phase == :over
-    or await dialog.confirm(
-      "Start party {number.with_commas()}?",
-      detail: "This evening isn’t over, so it won’t go in your scrapbook.",
-      accept: "Start the party",
-      decline: "Keep playing",
-    )
-  if not is_sure { return }
-  game.start(number)
-  keys.close()
+  is_sure = await game.start_if_sure(
+    number,
+    "Start party {number.with_commas()}?",
+    detail: "This evening isn’t over, so it won’t go in your scrapbook.",
+    accept: "Start the party",
+  )
+  if is_sure { keys.close() }
 }
 
 pub view Scrapbook() {

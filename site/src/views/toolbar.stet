@@ -1,5 +1,4 @@
 import icons { Icon }
-import widgets/dialog
 import ../game
 import ../keys
 import ./drawer { Drawer }
@@ -10,14 +9,12 @@ import ./scrapbook { Scrapbook }
 action start_over() {
   skip if running
 
-  is_sure = game.party.phase == :over
-    or await dialog.confirm(
-      "Start this party again?",
-      detail: "Everyone will forget you.",
-      accept: "Start again",
-      decline: "Keep playing",
-    )
-  if is_sure { game.start(game.number) }
+  _ = await game.start_if_sure(
+    game.number,
+    "Start this party again?",
+    detail: "Everyone will forget you.",
+    accept: "Start again",
+  )
 }
 
 pub view Toolbar() {
