@@ -16,6 +16,7 @@ h1 { color: var(--gold); font-size: 1.65rem; font-style: italic; }
 main { display: grid; grid-template-columns: minmax(0, 1fr) 25rem; align-items: start; gap: 1rem; }
 /* In a short window the page scrolls anyway, so the panel may be as tall as the scene beside it. */
 main > :global(.panel) { max-height: max(33rem, 100dvh - 4.25rem); }
+main > :global(.panel:has(> .alert)) { max-height: none; } /* A notice pushes the question down. */
 .scene { display: grid; gap: 0.75rem; }
 
 /* A wide window can't show the house above the panel, so it shows the answers under the question. */

@@ -76,6 +76,24 @@ test "a long reaction opens at its first line, and Enter still mingles on" {
   expect tab.is_visible("9:30 pm. The party shuffles.")
 }
 
+test "a notice, two rumors and a question all show in a wide window that's just tall enough" {
+  tab = open_window(960, 800)
+  saved =
+    `{"version":2,"number":20,"moves":[{"answer":["imani",2]},"mingle",{"answer":["odile",0]}]}`
+  tab.store(:local, "party", saved)
+  tab.store(:local, "scrapbook", "damaged")
+  tab.reload()
+  tab.click("Talk to Odile")
+  question = tab.bounding_box(css(".speech"))
+  needed = question.y + question.height - tab.bounding_box(css(".panel")).y
+  height = needed.ceil().to_int() else panic("it's a height")
+  tab.resize(960, height)
+  tab.store(:local, "party", saved)
+  tab.click("Talk to Odile")
+  expect tab.count(css(".rumor")) == 2 and shows(tab, height, css(".panel > .alert"))
+  expect shows(tab, height, css(".speech"))
+}
+
 fn expect_top_in_view(tab: BrowserTab, height: Int) {
   top = tab.bounding_box(css(".panel")).y
   expect fits(top, top + 40.0, height)
