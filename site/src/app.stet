@@ -10,7 +10,7 @@ import ./views/scoreboard { Scoreboard }
 import ./views/toolbar { Toolbar }
 import ./views/warning { SaveWarning }
 
-// The evening can change while a question is open, so every question goes where that's allowed for.
+// Another tab can change the evening while a question is open, and only this function checks that.
 claim never uses dialog.confirm except [game.start_if_sure]
 
 view Page() {

@@ -176,6 +176,8 @@ pub fn load_copy(file: File) -> Scrapbook? {
   if not could_start_copy(try await Files.read_bytes(Files.slice(file, 0, 16))) { return none }
   loaded = try read_copy(try await Files.read_text(file))
   keepsakes.merge(loaded)
+
+  // Storing works again. Any moves that weren't saved go with the next one.
   if not keepsakes.is_warning { @is_warning_of_evening = false }
   loaded
 }

@@ -1,7 +1,7 @@
 // What's kept when storage is full, is damaged or loses its last writes.
 import json
 import random
-import test_tabs { BrowserTab, css, open_tab, wait }
+import test_tabs { BrowserTab, css, open_blank_tab, open_tab, wait }
 import ./helpers {
   act, befriending_lou, dance_till_the_end, expect_scrapbook, finish, finished, load_into,
   make_move, nearly_finished, open_ending, open_save, play_through, save, walk_up,
@@ -408,4 +408,28 @@ test "any damage gets the notice on any panel, until a move, a fresh start or a 
   }
 
   expect not tab.is_visible(notice)
+}
+
+test "what was stored before there was a backup opens whole, and outlasts another ending" {
+  set_time_limit(120s)
+  tab = open_blank_tab()
+  dances = List.filled(3, Text(`{"antic":"dance"},"mingle"`)).join(",")
+  tab.store(:local, "party", `{"version":2,"number":3,"moves":[` + dances + `]}`)
+  tab.store(
+    :local,
+    "scrapbook",
+    `{"entries":[`
+      + `[1,{"judges":["odile","pruitt","bea"],"total":19,"best_rival":22,"aims":["welcome","friend"]}],`
+      + `[2,{"judges":["gary","imani","wendell"],"total":12,"best_rival":22,"aims":["welcome"]}]`
+      + `],"friends":["lou"]}`,
+  )
+  tab.visit("/")
+  expect tab.texts(css("#party, #clock")) == ["Party 3", "9:45 pm 9 moves left"]
+  expect_scrapbook(tab, [lou_at_1, dancing_at_2], ["Lou"])
+  expect not has_notice(tab) and not is_warned(tab)
+  dance_till_the_end(tab)
+  tab.reload()
+  dancing_at_3 = "Party 3 | Odile, Pruitt and Lou | 17 | 24 | the welcome"
+  expect_scrapbook(tab, [lou_at_1, dancing_at_2, dancing_at_3], ["Lou"])
+  expect not has_notice(tab) and not is_warned(tab)
 }

@@ -13,6 +13,7 @@ live writer = storage.slot("scrapbook", Scrapbook(), shows_notice: false)
 // The entries and friends that this tab hasn't been able to store.
 var unsaved = Scrapbook()
 
+// Whether the player is being told that the latest ending or load couldn't be saved.
 pub var is_warning = false
 
 // An ending that's entered again replaces the damage, so this has to outlast a reload by itself.
@@ -21,7 +22,11 @@ live loss = storage.slot("loss", false, area: :session, shows_notice: false)
 // Whether the player is being told that the scrapbook couldn't be read.
 pub live was_lost = @loss.value
 
-pub live scrapbook: Scrapbook = merged(@stored.value, @unsaved)
+pub live scrapbook: Scrapbook = if @unsaved.is_empty() {
+  @stored.value
+} else {
+  merged(@stored.value, @unsaved)
+}
 
 fn merged(take scrapbook: Scrapbook, other: Scrapbook) -> Scrapbook {
   scrapbook.merge(other)
@@ -34,7 +39,9 @@ pub fn open() {
   recover()
 }
 
-pub fn forget_loss() { if @was_lost { @loss.set(false) } }
+pub fn forget_loss() {
+  if @was_lost { @loss.set(false) }
+}
 
 // A tab that was frozen may have missed an ending in another.
 pub fn catch_up() { @stored.read_again() }
@@ -50,6 +57,7 @@ pub fn merge(loaded: Scrapbook) {
   if store() { back_up() }
 }
 
+// Adds what this tab holds to what's stored, and returns whether that worked.
 fn store() -> Bool {
   catch_up()
   @is_warning = false

@@ -18,14 +18,20 @@ pub view Antics(room: Room) {
 
   <h2 tabindex="-1" aria-describedby="overheard" autofocus>{room.title}</h2>
   if @options.is_empty() {
-    <p id="offer" class="narration">"There’s nothing left but the garnish. You have been thorough."</p>
+    <p id="offer" class="narration">
+      "There’s nothing left but the garnish. You have been thorough."
+    </p>
     return
   }
 
   <p class="narration">{temptation(room)}</p>
   <div class="choices">
     for i, antic in @options key antic {
-      <Choice id={if i == 0 { some("offer") } else { none }} move={:antic(antic)} words={antic.label}/>
+      <Choice
+        id={if i == 0 { some("offer") } else { none }}
+        move={:antic(antic)}
+        words={antic.label}
+      />
     }
   </div>
   <p class="aside earshot">
