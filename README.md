@@ -66,7 +66,8 @@ has moves and isn't over, you're asked first.
 The scrapbook is saved apart from the evening, and tabs share it. It survives reloads, fresh starts,
 a damaged evening and new versions of the rules, and an entry keeps the judges and totals that its
 ending showed. With all 10,000 entries it takes 1.2 million characters of the browser's storage, and
-by hand in Chromium it opened in 60 ms and took a new entry in 120 ms.
+as much again for a backup that outlasts a kill. By hand in Chromium, at best, it opened in 80 ms
+and took a new entry in 100 ms.
 
 ### Copies
 
@@ -83,8 +84,8 @@ A copy has no version of the rules, and its entries keep the judges, totals and 
 saved with. A file that isn't a copy, or can't be read whole, is refused and changes nothing. There's
 no check for forgery. Neither button changes the evening that you're playing.
 
-With all 10,000 entries a copy is 1.2 MB, and by hand in Chromium it was saved in 30 ms and loaded
-in 110 ms.
+With all 10,000 entries a copy is 1.2 MB, and by hand in Chromium, at best, it was saved in 20 ms
+and loaded in 150 ms.
 
 ## When storage fails
 
@@ -103,7 +104,8 @@ a moment after the page opens. The evening's last moves may be lost, up to about
 **If the page opens and can't read the scrapbook,** it starts empty, and the top of the panel says so.
 An ending that's still on the page is entered again. The notice stays until your next move, fresh
 start or loaded copy in that tab, and mingling on isn't a move. Until an ending or a copy has
-replaced the damaged scrapbook, the notice comes back whenever the page is opened.
+replaced the damaged scrapbook, the notice comes back whenever the page is opened. The backup only
+restores what a kill has undone, so it doesn't mend damage.
 
 **Two tabs that write within a fraction of a second may lose one write.**
 
@@ -233,6 +235,17 @@ this: the code that downloads a copy stores nothing, and the code that loads one
 code that saves a move or a fresh start. That nothing else in loading, or in either button, changes
 the evening is only tested.
 
+**Agreeing to start again erases only the evening that you were asked about.** The compiler checks
+that one function asks every such question. What that function does is only tested, for both
+questions and six ways that another tab can change the evening.
+
+**A saved copy has every entry and friend that's stored, and any that its tab couldn't store.** The
+two are put together in the way that a copy is added, which is proved above. Finding them is only
+tested, against a model of two tabs whose storage fills and empties at random.
+
+**When you walk up to a guest or a room, you see the top of its panel without scrolling.** This is
+only tested, in Chromium, with random moves in fifteen windows from 320×320 to 1700×900.
+
 ### Where the proofs stop
 
 - **The page.** No claim says what it draws, so that's only tested. Tests compare the rooms,
@@ -240,9 +253,9 @@ the evening is only tested.
   are played without "Mingle on", to check that the next panel tells of each rumor. Others read back
   the bars, placards, scorecard, endings and scrapbook.
 - **Storage and tabs.** No proof covers keeping the scrapbook in the browser, or sharing it or the
-  evening between tabs. Those are only tested, and REVIEWS.md has cases that lose entries and
-  friends: two tabs that write at the same moment, a scrapbook that can't be read, and a copy from a
-  tab that has found the storage full.
+  evening between tabs. Those are only tested, and so are the warning, the notice and surviving a
+  kill. The page tests imitate a kill by putting back older saves, and slow/kill.mjs kills a real
+  Chromium.
 - **Panics.** The proofs are about calls that return, and rely on the claims of Stet's own
   libraries. Playing a move and working out a score are proved not to panic. Elsewhere, as in drawing
   up a party's plan, some indexes and sums are checked at run time.

@@ -1,5 +1,7 @@
 # Reviews
 
+Each review describes the page at the commit that it names. README.md says what holds today.
+
 ## 2027-01-09, at 0ae6a44
 
 There's one bug, which takes full storage and two tabs. None was found in the game's rules.
