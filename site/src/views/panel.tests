@@ -1,30 +1,11 @@
 import random
-import test_tabs { BrowserTab, css, open_blank_tab, wait }
-import ../helpers { act, make_move, walk_up }
+import test_tabs { BrowserTab, css, wait }
+import ../helpers { act, fits, make_move, open_window, shows, walk_up }
 import ../rules/guests { Guest }
 import ../rules/house { Antic, Room }
 import ../rules/party { Move, Party }
 
 with test_tabs
-
-fn open_window(width: Int, height: Int) -> BrowserTab {
-  tab = open_blank_tab()
-  tab.resize(width, height)
-  tab.set_frame_rate(4)
-  tab.visit("/")
-  tab
-}
-
-// Whether all that lies between these heights is in the window. Scrolling is by whole pixels.
-fn fits(top: F64, bottom: F64, height: Int) -> Bool { top > -1.0 and bottom < F64(height) + 1.0 }
-
-// A wide window's panel scrolls by itself, so it can hide what's inside the window.
-fn shows(tab: BrowserTab, height: Int, target: Str) -> Bool {
-  (box, panel) = (tab.bounding_box(target), tab.bounding_box(css(".panel")))
-  fits(box.y, box.y + box.height, height)
-    and box.y >= panel.y
-    and box.y + box.height < panel.y + panel.height + 1.0
-}
 
 const garys_question = "Oh no. Another bear. Where’d you get yours?"
 
