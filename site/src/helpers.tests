@@ -146,6 +146,12 @@ pub fn load_into(tab: BrowserTab, contents: [u8]) -> Text {
   said
 }
 
+// These are on both sides of each width at which the layout changes.
+pub const windows: List<(Int, Int)> = [
+  (320, 320), (320, 900), (599, 320), (599, 600), (600, 320), (600, 900), (759, 480), (760, 360),
+  (959, 320), (959, 1000), (960, 320), (960, 400), (1280, 480), (1366, 640), (1700, 900),
+]
+
 pub fn open_window(width: Int, height: Int) -> BrowserTab {
   tab = open_blank_tab()
   tab.resize(width, height)

@@ -1,8 +1,16 @@
 // Where the page is scrolled to when an evening ends.
+import json
+import random
 import test_tabs { BrowserTab, css, wait }
 import ./helpers {
   dance_till_the_end, fits, make_move, open_window, play_through, shows, undone_by_gossip, walk_up,
+  windows,
 }
+import ./rules/guests { Guest }
+import ./rules/house { Antic }
+import ./rules/party { Move, Party, replay }
+import ./rules/plan { PartyNumber, party_count }
+import ./rules/saves { Saved }
 
 with test_tabs
 
@@ -58,4 +66,104 @@ test "the ranger's truck and the winner are on the screen, after mingling or wal
   tab.tap(last_press)
   expect is_on_screen(tab, height, css(".ceremony:has(.beacon)"))
   expect shows(tab, height, css("h2", text: lou_wins))
+}
+
+// A whole evening at any party, which may end at midnight or with the ranger.
+fn random_evening(edit rng: random.Rng) -> Saved {
+  number = PartyNumber.of(1 + rng.below(party_count)) else panic("it's a party")
+  moves = Guest.all.flat_map(guest => [0, 1, 2].map(choice => Move.answer(guest, choice)))
+    + Antic.all.map(antic => Move.antic(antic))
+  var party = Party(number)
+  while party.phase != :over {
+    allowed = moves.filter(move => party.allows(move))
+    expect party.play(allowed[rng.below(allowed.size)]) and party.play(:mingle)
+  }
+
+  Saved.of(number, party.moves)
+}
+
+// Opens the page afresh, with this much of the evening played.
+fn resume(tab: BrowserTab, evening: Saved, move_count: Int) {
+  tab.store(:local, "party", json.encode(Saved.of(evening.number, evening.moves[..move_count])))
+  tab.reload()
+  wait(1s)
+}
+
+// The player can leave the page, or a wide window's panel, scrolled to anywhere.
+fn scroll_at_random(tab: BrowserTab, edit rng: random.Rng) {
+  for target in [css(".panel"), css("main")] {
+    tab.scroll_by(target, 0.0, F64(rng.below(2000) - 1000))
+    wait(1s)
+  }
+}
+
+// How tall a window has to be to show both the picture and the heading.
+fn height_of_ending(tab: BrowserTab) -> F64 {
+  (picture, heading) = (tab.bounding_box(css(".ceremony")), tab.bounding_box(css(".panel h2")))
+  max(picture.y + picture.height, heading.y + heading.height) - min(picture.y, heading.y)
+}
+
+fn expect_ending_in_view(tab: BrowserTab, height: Int) {
+  heading = css(".panel h2", showing: "Best Costume goes to")
+  expect shows(tab, height, heading) and tab.is_focused(heading)
+  if height_of_ending(tab) <= F64(height) { expect is_on_screen(tab, height, css(".ceremony")) }
+}
+
+type LastPress = button | enter | guest | room
+
+fn end_evening(tab: BrowserTab, evening: Saved, press: LastPress, edit rng: random.Rng) {
+  resume(tab, evening, evening.moves.size - 1)
+  scroll_at_random(tab, edit rng)
+
+  // A phone shows only the bear's room, where there may be nobody to walk up to.
+  room = replay(evening.number, evening.moves[..evening.moves.size - 1]).bear_room
+  guests = tab.texts(css(".guest.{room.name} .name"))
+  match press {
+    :button => make_move(tab, :mingle)
+    :enter => tab.press("enter")
+    :guest if guests.first() is some(name) => tab.click("Talk to {name}")
+    :guest | :room => tab.click(css(".room.{room.name} .antic"))
+  }
+}
+
+test "in any window, however a random evening ends, its winner shows, and its picture if that fits" {
+  (width, height) = each(windows)
+  set_time_limit(120s)
+  var rng = random.new(width * height)
+  tab = open_window(width, height)
+  for press in LastPress.all {
+    // The notice of a damaged scrapbook pushes the heading down.
+    if rng.below(3) == 0 { tab.store(:local, "scrapbook", "damaged") }
+    end_evening(tab, random_evening(edit rng), press, edit rng)
+    expect_ending_in_view(tab, height)
+    wait(2s)
+    expect_ending_in_view(tab, height)
+  }
+}
+
+test "the picture shows in a window that's only just tall enough for it and the heading" {
+  width = each(683, 844, 959)
+  press = each(LastPress.all)
+  set_time_limit(120s)
+  var rng = random.new(width)
+  evening = random_evening(edit rng)
+  tab = open_window(width, 800)
+  resume(tab, evening, evening.moves.size)
+  height = height_of_ending(tab).ceil().to_int() else panic("it's a height")
+  tab.resize(width, height)
+  end_evening(tab, evening, press, edit rng)
+  expect is_on_screen(tab, height, css(".ceremony"))
+  expect_ending_in_view(tab, height)
+}
+
+test "the warning that an ending couldn't be saved doesn't cover the winner" {
+  (width, height) = each((320, 320), (568, 320), (844, 390), (960, 320))
+  set_time_limit(120s)
+  tab = open_window(width, height)
+  frighten_the_guests(tab)
+  tab.set_storage_full(true)
+  tab.click("Mingle on")
+  expect shows(tab, height, css("h2", text: lou_wins))
+  heading = tab.bounding_box(css("h2", text: lou_wins))
+  expect heading.y + heading.height < tab.bounding_box(css(".save-warning")).y + 1.0
 }

@@ -1,6 +1,6 @@
 import random
 import test_tabs { BrowserTab, css, wait }
-import ../helpers { act, fits, make_move, open_window, shows, walk_up }
+import ../helpers { act, fits, make_move, open_window, shows, walk_up, windows }
 import ../rules/guests { Guest }
 import ../rules/house { Antic, Room }
 import ../rules/party { Move, Party }
@@ -101,25 +101,8 @@ fn room_for(party: Party, move: Move) -> Room {
   }
 }
 
-// The windows are on both sides of each width at which the layout changes.
 test "in any window, each panel of six random moves opens with its top and its offer in view" {
-  (width, height) = each(
-    (320, 320),
-    (320, 900),
-    (599, 320),
-    (599, 600),
-    (600, 320),
-    (600, 900),
-    (759, 480),
-    (760, 360),
-    (959, 320),
-    (959, 1000),
-    (960, 320),
-    (960, 400),
-    (1280, 480),
-    (1366, 640),
-    (1700, 900),
-  )
+  (width, height) = each(windows)
   set_time_limit(120s)
   var rng = random.new(width * height), party = Party(1)
   tab = open_window(width, height)
