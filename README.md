@@ -32,6 +32,10 @@ In any window of at least 320×320, a guest's panel, a room's panel and a reacti
 top on the screen. The guest's question or the room's first choice shows too, if the window is tall
 enough for both. Stepping away returns you to that guest or room.
 
+An ending opens with all of its heading, "Best Costume goes to…", on the screen. The whole picture
+shows too, if the window is tall enough for both. While the page is warning that something couldn't
+be saved, the warning's strip at the foot of the window doesn't count as room.
+
 The question mark at the top has the full rules and the keys. The evening is saved in the browser.
 Each party has its own judges, its own comings and goings, and its own choice of who can bear the
 truth. They're numbered 1 to 10,000, and after 10,000 comes 1. The number is at the top of the page.

@@ -29,7 +29,7 @@ pub view Ceremony() {
   // The bear and its friend move over to make room for a second winning rival.
   live shift = rival_spacing * max(0, @on_stage.size - 1)
 
-  <svg class="ceremony" viewBox="0 0 840 360" role="img" aria-label={@caption}>
+  <svg id="ceremony" class="ceremony" viewBox="0 0 840 360" role="img" aria-label={@caption}>
     if @is_welcome { <Stage/> <Judges/> } else { <Driveway/> }
     <g transform="translate({-@shift} 0)">
       <WinningRivals rivals={@on_stage}/>

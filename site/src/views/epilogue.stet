@@ -10,7 +10,13 @@ import ../rules/recap { new_events }
 import ./lull { Gossip }
 
 pub view Epilogue() {
-  <h2 tabindex="-1" autofocus>{announcement(game.party)}</h2>
+  // The picture gives way to the heading, if the window is too short for both.
+  task show_result {
+    Window.scroll_into_view("ceremony")
+    Window.scroll_into_view("winners")
+  }
+
+  <h2 id="winners" tabindex="-1" autofocus>{announcement(game.party)}</h2>
   <ul class="outcomes">
     <Result title="The prize" icon={icons.award} outcome={prize_outcome(game.party)}/>
     <Result title="Your welcome" icon={icons.heart} outcome={welcome_outcome(game.party)}/>
