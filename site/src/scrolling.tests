@@ -1,4 +1,4 @@
-// Where the page is scrolled to when an evening ends.
+// Where the page is scrolled to when an evening ends, and when a party starts.
 import json
 import random
 import test_tabs { BrowserTab, css, wait }
@@ -166,4 +166,51 @@ test "the warning that an ending couldn't be saved doesn't cover the winner" {
   expect shows(tab, height, css("h2", text: lou_wins))
   heading = tab.bounding_box(css("h2", text: lou_wins))
   expect heading.y + heading.height < tab.bounding_box(css(".save-warning")).y + 1.0
+}
+
+fn expect_top_of_page(tab: BrowserTab) { expect tab.bounding_box(css("html")).y == 0.0 }
+
+test "the next party opens with its number and its judges on the screen, and Gary's panel does too" {
+  (width, height) = each((844, 390), (950, 700), (683, 650), (375, 553), (390, 664))
+  set_time_limit(120s)
+  tab = open_window(width, height)
+  dance_till_the_end(tab)
+  tab.click("Go to another party")
+  expect is_on_screen(tab, height, css("h1"))
+  expect is_on_screen(tab, height, css("#party", text: "Party 2"))
+  judges =
+    "Tonight’s judges are Gary, Imani and Wendell. The ones to beat are Odile and Lou, with 22."
+  expect shows(tab, height, css(".contest", text: judges))
+  wait(1s)
+  tab.tap("Talk to Gary")
+  expect shows(tab, height, css(".panel h2", showing: "Gary"))
+  expect shows(tab, height, css(".speech"))
+}
+
+test "trying a party again opens it at the top of the page" {
+  (width, height) = each((320, 320), (568, 320), (844, 390), (390, 664), (1280, 480))
+  set_time_limit(120s)
+  tab = open_window(width, height)
+  play_through(tab, undone_by_gossip)
+  tab.click("Try this one again")
+  expect_top_of_page(tab)
+  expect tab.is_visible("Party 1") and tab.texts(css("#clock")) == ["9:00 pm 12 moves left"]
+  expect tab.is_visible("You are a bear.")
+}
+
+test "starting over, and starting a party by its number, open it at the top of the page" {
+  set_time_limit(120s)
+  tab = open_window(844, 390)
+  play_through(tab, [:antic(:dance)])
+  tab.click("Start over")
+  tab.click("Start again")
+  expect_top_of_page(tab)
+  play_through(tab, [:antic(:dance)])
+  tab.click("Scrapbook")
+  tab.type("Party number", "3")
+  tab.click("Go")
+  tab.click("Start the party")
+  expect_top_of_page(tab)
+  judges = "Tonight’s judges are Odile, Pruitt and Lou. The one to beat is Bea, with 24."
+  expect shows(tab, 390, css(".contest", text: judges)) and tab.is_focused("Scrapbook")
 }
