@@ -214,3 +214,64 @@ test "starting over, and starting a party by its number, open it at the top of t
   judges = "Tonight’s judges are Odile, Pruitt and Lou. The one to beat is Bea, with 24."
   expect shows(tab, 390, css(".contest", text: judges)) and tab.is_focused("Scrapbook")
 }
+
+type Start = another_party | again | by_entry | start_over | by_number | before_any_move
+
+// How much of an evening has been played when a party is started in this way.
+fn moves_before(start: Start, evening: Saved, edit rng: random.Rng) -> Int {
+  match start {
+    :another_party | :again => evening.moves.size
+    :by_entry | :start_over | :by_number => 1 + rng.below(evening.moves.size)
+    :before_any_move => 0
+  }
+}
+
+fn start_party(tab: BrowserTab, start: Start) {
+  match start {
+    :another_party => tab.click("Go to another party")
+    :again => tab.click("Try this one again")
+    :start_over => tab.click("Start over")
+    :by_entry => {
+      tab.click("Scrapbook")
+      tab.click("Play {tab.texts(css(".entries td b"))[0].lower_ascii()}")
+    }
+    :by_number | :before_any_move => {
+      tab.click("Scrapbook")
+      tab.type("Party number", "3")
+      tab.press("enter")
+    }
+  }
+
+  wait(1s)
+  for agreement in ["Start again", "Start the party"] {
+    if tab.is_visible(agreement) { tab.click(agreement) }
+  }
+}
+
+test "in any window, however a party is started, neither the page nor its panel is left scrolled" {
+  (width, height) = each(windows)
+  set_time_limit(120s)
+  var rng = random.new(width * height)
+  tab = open_window(width, height)
+  first_visit = tab.bounding_box(css(".panel > :first-child")).y
+  for start in Start.all {
+    evening = random_evening(edit rng)
+    resume(tab, evening, moves_before(start, evening, edit rng))
+    scroll_at_random(tab, edit rng)
+    start_party(tab, start)
+    for pause in [0s, 2s] {
+      wait(pause)
+      expect_top_of_page(tab)
+      expect tab.is_visible("You are a bear.")
+      expect tab.bounding_box(css(".panel > :first-child")).y == first_visit
+    }
+  }
+}
+
+test "a fresh start that only catches up with another tab shows the reaction that it finds" {
+  tab = open_window(844, 390)
+  play_through(tab, undone_by_gossip)
+  tab.store(:local, "party", json.encode(Saved.of(2, [:antic(:dance)])), is_heard: false)
+  tab.click("Go to another party")
+  expect shows(tab, 390, css("#reaction > :first-child"))
+}
