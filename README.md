@@ -36,6 +36,9 @@ An ending opens with all of its heading, "Best Costume goes to…", on the scree
 shows too, if the window is tall enough for both. While the page is warning that something couldn't
 be saved, the warning's strip at the foot of the window doesn't count as room.
 
+A party that you start opens at the top of the page, as on a first visit. That goes for both of the
+ending's buttons, for "Start over" and for the scrapbook.
+
 The question mark at the top has the full rules and the keys. The evening is saved in the browser.
 Each party has its own judges, its own comings and goings, and its own choice of who can bear the
 truth. They're numbered 1 to 10,000, and after 10,000 comes 1. The number is at the top of the page.

@@ -136,7 +136,16 @@ pub fn step_away() {
   Window.scroll_into_view(opener)
 }
 
-pub fn start(party_number: PartyNumber) { save(Saved.of(party_number, [])) }
+pub fn start(party_number: PartyNumber) {
+  save(Saved.of(party_number, []))
+
+  // A tab that had fallen behind may only have caught up, with an evening that's under way.
+  if not @party.moves.is_empty() { return }
+
+  // A wide window's panel scrolls apart from the page.
+  Window.scroll_into_view("panel-top")
+  Window.scroll("html", 0, 0)
+}
 
 // Asks first in the middle of an evening, and returns false if the player would rather keep
 // playing. Their answer is about the evening that they were asked about, so it never erases a later
