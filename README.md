@@ -112,7 +112,9 @@ a moment after the page opens. The evening's last moves may be lost, up to about
 An ending that's still on the page is entered again. The notice stays until your next move, fresh
 start or loaded copy in that tab, and mingling on isn't a move. Until an ending or a copy has
 replaced the damaged scrapbook, the notice comes back whenever the page is opened. The backup only
-restores what a kill has undone, so it doesn't mend damage.
+restores what a kill has undone, so it doesn't mend damage, even when the backup itself is whole.
+
+**A stored scrapbook that has lost its field names,** such as `{}`, may read as empty, with no notice.
 
 **Two tabs that write within a fraction of a second may lose one write.**
 
@@ -252,6 +254,10 @@ tested, against a model of two tabs whose storage fills and empties at random.
 
 **When you walk up to a guest or a room, you see the top of its panel without scrolling.** This is
 only tested, in Chromium, with random moves in fifteen windows from 320×320 to 1700×900.
+
+**When your evening ends, you see who won without scrolling, and the picture too if there's room. A
+party that you start opens at the top of the page.** These are only tested, in the same fifteen
+windows, with random evenings and each way of ending one or starting a party.
 
 ### Where the proofs stop
 
