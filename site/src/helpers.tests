@@ -161,7 +161,9 @@ pub fn open_window(width: Int, height: Int) -> BrowserTab {
 }
 
 // Whether all that lies between these heights is in the window. Scrolling is by whole pixels.
-pub fn fits(top: F64, bottom: F64, height: Int) -> Bool { top > -1.0 and bottom < F64(height) + 1.0 }
+pub fn fits(top: F64, bottom: F64, height: Int) -> Bool {
+  top > -1.0 and bottom < F64(height) + 1.0
+}
 
 // A wide window's panel scrolls by itself, so it can hide what's inside the window.
 pub fn shows(tab: BrowserTab, height: Int, target: Str) -> Bool {
