@@ -1,4 +1,5 @@
 import test_tabs { css, open_tab, role }
+import ./helpers { play_through }
 
 with test_tabs
 
@@ -51,4 +52,26 @@ test "no answer is given while a drawer is open" {
   tab.press("1")
   tab.press("escape")
   expect not tab.is_visible(role(:dialog, "How to play")) and tab.count(css(".choice")) == 3
+}
+
+test "L opens the life story, and neither it nor a declined fresh start disturbs the evening" {
+  tab = open_tab("/")
+  play_through(tab, [:antic(:dance)])
+  tab.click("Talk to Gary")
+  tab.press("l")
+  expect tab.is_visible(role(:dialog, "Your life story"))
+  tab.press("1")
+  tab.press("escape")
+  expect not tab.is_visible(role(:dialog, "Your life story"))
+  expect tab.texts(css(".panel h2"))[0].starts_with("Gary") and tab.count(css(".choice")) == 3
+
+  tab.click("Start over")
+  expect tab.is_visible("Everyone will forget you.")
+  tab.click("Keep playing")
+  tab.click("Scrapbook")
+  tab.type("Party number", "3")
+  tab.click("Go")
+  expect tab.is_visible("This evening isn’t over, so it won’t go in your scrapbook.")
+  tab.click("Keep playing")
+  expect tab.texts(css("#party, #clock")) == ["Party 1", "9:15 pm 11 moves left"]
 }

@@ -1,12 +1,35 @@
 import json
-import test_tabs { css }
+import test_tabs { css, open_tab }
 import ../helpers {
   befriending_lou, dance_till_the_end, finish, finished, nearly_finished, open_ending, open_save,
-  undone_by_gossip,
+  play_through, say, undone_by_gossip,
 }
 import ../rules/saves { Saved }
 
 with test_tabs
+
+test "a third frightened guest has the bear face the music, and the ranger comes" {
+  tab = open_tab("/")
+  play_through(tab, [:answer(:bea, 1)])
+  say(tab, "Odile", "There’s a poster of me. It has one word on it, in capitals.")
+  tab.click("Face the music")
+  expect tab.has_text(css(".outcomes"), "You score 3 ")
+  expect tab.is_visible(
+    "Odile, Bea and Imani compared notes, and called the ranger. Denise says, “Evening, 47,” and clears the passenger seat."
+  )
+}
+
+test "the ending tells of one dish, and of a friend" {
+  set_time_limit(120s)
+  tab = open_tab("/")
+  play_through(tab, befriending_lou)
+  dance_till_the_end(tab)
+  expect tab.texts(css("#clock")) == ["Midnight"]
+  expect tab.texts(css(".outcomes p"))[2..] == [
+    "You had 1 of the 3 dishes, and will dream of the rest all winter.",
+    "Lou knows what you are, and didn’t back away. In March, there is someone waiting outside the cave with a flask.",
+  ]
+}
 
 test "the ending shows that party's best, which may be tonight" {
   tab = open_ending(1, undone_by_gossip)
