@@ -1,13 +1,14 @@
 // The game's state. Only an evening's moves are saved, and the party is whatever they lead to.
-import storage
 import widgets/dialog
 import ./keepsakes
 import ./rules/guests { Guest, Jury }
 import ./rules/house { Room }
 import ./rules/party { Move, Party, replay }
 import ./rules/plan { PartyNumber }
-import ./rules/saves { Saved, read_save }
+import ./rules/saves { Saved }
 import ./rules/scrapbook { Scrapbook, could_start_copy, read_copy, write_copy }
+import ./saving/slots
+import ./saving/warning
 
 // What the player has walked up to. Looking costs nothing, so it isn't a move.
 pub type Attention = guest(Guest) | room(Room)
@@ -17,23 +18,13 @@ pub var attention: Attention? = none
 // Whether the player came to it straight from a reaction, and so hasn't seen this turn's gossip.
 pub var has_skipped_gossip = false
 
-live stored =
-  storage.slot("party", Saved.of(1, []), from_text: read_save, on.outside_change: follow())
-
-// A slot stops hearing other tabs once a save has failed, so the one that's read never writes.
-live writer = storage.slot("party", Saved.of(1, []), from_text: read_save, shows_notice: false)
-
 // The evening that this tab is playing, if it couldn't be stored.
 var unsaved: Saved? = none
-
-var is_warning_of_evening = false
-
-pub live is_warning = @is_warning_of_evening or keepsakes.is_warning
 
 // How many times the stored evening has changed since the page opened.
 var revision = 0
 
-live evening = (@unsaved else @stored.value).evening()
+live evening = (@unsaved else slots.evening.value).evening()
 
 pub live number: PartyNumber = @evening.number
 
@@ -73,12 +64,11 @@ fn record(move: Move) {
 // for an evening that has gone, so the tab only catches up.
 fn save(next: Saved) {
   shown = @revision
-  @stored.read_again()
+  slots.evening.read_again()
   if @revision == shown {
-    @writer.set(next)
-    @stored.read_again()
-    @unsaved = if @writer.has_failed { some(next) } else { none }
-    @is_warning_of_evening = @writer.has_failed
+    is_stored = slots.write_evening(next)
+    @unsaved = if is_stored { none } else { some(next) }
+    if is_stored { warning.withdraw(:evening) } else { warning.raise(:evening) }
     if next.moves.last() != :mingle { keepsakes.forget_loss() }
   }
 
@@ -87,12 +77,12 @@ fn save(next: Saved) {
 }
 
 // Goes to the evening that has just been stored, by any tab.
-fn follow() {
+pub fn follow() {
   // Clearing the storage to make room leaves no evening to go to.
-  if @unsaved is not none and @stored.found is none { return }
+  if @unsaved is not none and slots.evening.found is none { return }
   @revision += 1
   @unsaved = none
-  @is_warning_of_evening = false
+  warning.withdraw(:evening)
   @attention = none
 }
 
@@ -159,11 +149,6 @@ pub fn start_if_sure(party_number: PartyNumber, question: Str, detail: Str, acce
   is_sure
 }
 
-pub fn dismiss_warning() {
-  @is_warning_of_evening = false
-  keepsakes.dismiss_warning()
-}
-
 pub fn save_copy() {
   // It stores nothing, and never makes a move or starts a party.
   claim never uses Storage.set
@@ -185,8 +170,5 @@ pub fn load_copy(file: File) -> Scrapbook? {
   if not could_start_copy(try await Files.read_bytes(Files.slice(file, 0, 16))) { return none }
   loaded = try read_copy(try await Files.read_text(file))
   keepsakes.merge(loaded)
-
-  // Storing works again. Any moves that weren't saved go with the next one.
-  if not keepsakes.is_warning { @is_warning_of_evening = false }
   loaded
 }

@@ -3,18 +3,11 @@ import page
 import storage
 import ./rules/party { Party }
 import ./rules/scrapbook { Scrapbook, read_copy, write_copy }
-
-// This has its own key and no version, so nothing that happens to the evening's save can touch it.
-live stored = storage.slot("scrapbook", Scrapbook())
-
-// A slot stops hearing other tabs once a save has failed, so the one that's read never writes.
-live writer = storage.slot("scrapbook", Scrapbook(), shows_notice: false)
+import ./saving/slots
+import ./saving/warning
 
 // The entries and friends that this tab hasn't been able to store.
 var unsaved = Scrapbook()
-
-// Whether the player is being told that the latest ending or load couldn't be saved.
-pub var is_warning = false
 
 // An ending that's entered again replaces the damage, so this has to outlast a reload by itself.
 live loss = storage.slot("loss", false, area: :session, shows_notice: false)
@@ -23,9 +16,9 @@ live loss = storage.slot("loss", false, area: :session, shows_notice: false)
 pub live was_lost = @loss.value
 
 pub live scrapbook: Scrapbook = if @unsaved.is_empty() {
-  @stored.value
+  slots.scrapbook.value
 } else {
-  merged(@stored.value, @unsaved)
+  merged(slots.scrapbook.value, @unsaved)
 }
 
 fn merged(take scrapbook: Scrapbook, other: Scrapbook) -> Scrapbook {
@@ -35,7 +28,7 @@ fn merged(take scrapbook: Scrapbook, other: Scrapbook) -> Scrapbook {
 
 // This has to come before anything is stored.
 pub fn open() {
-  if @stored.is_unreadable { @loss.set(true) }
+  if slots.scrapbook.is_unreadable { @loss.set(true) }
   recover()
 }
 
@@ -44,7 +37,7 @@ pub fn forget_loss() {
 }
 
 // A tab that was frozen may have missed an ending in another.
-pub fn catch_up() { @stored.read_again() }
+pub fn catch_up() { slots.scrapbook.read_again() }
 
 pub fn enter(ended: Party) {
   @unsaved.enter(ended)
@@ -54,25 +47,26 @@ pub fn enter(ended: Party) {
 pub fn merge(loaded: Scrapbook) {
   forget_loss()
   @unsaved.merge(loaded)
-  if store() { back_up() }
+  if not store() { return }
+
+  // Storing works again. Any moves that weren't saved go with the next one.
+  warning.withdraw(:evening)
+  back_up()
 }
 
 // Adds what this tab holds to what's stored, and returns whether that worked.
 fn store() -> Bool {
   catch_up()
-  @is_warning = false
-  if @scrapbook != @stored.value or @stored.is_unreadable {
-    @writer.set(@scrapbook)
-    @is_warning = @writer.has_failed
-    if @writer.has_failed { return false }
-    catch_up()
+  is_up_to_date = @scrapbook == slots.scrapbook.value and not slots.scrapbook.is_unreadable
+  if not is_up_to_date and not slots.write_scrapbook(@scrapbook) {
+    warning.raise(:scrapbook)
+    return false
   }
 
+  warning.withdraw(:scrapbook)
   @unsaved = Scrapbook()
   true
 }
-
-pub fn dismiss_warning() { @is_warning = false }
 
 // A killed browser can lose a minute of a slot's saves, but keeps a file. So the scrapbook is also
 // stored as a file, which has a new name each time. That name is noted beside the slot, under the
@@ -82,7 +76,7 @@ const backup_key = "backup"
 action back_up() {
   queue if running
 
-  if not (await restore() and await write_backup()) { @is_warning = true }
+  if not (await restore() and await write_backup()) { warning.raise(:scrapbook) }
 }
 
 action recover() {
@@ -109,7 +103,7 @@ fn restore() -> Bool {
 
 fn write_backup() -> Bool {
   catch_up()
-  file = Files.from_bytes(page.uuid(), "application/json", write_copy(@stored.value))
+  file = Files.from_bytes(page.uuid(), "application/json", write_copy(slots.scrapbook.value))
   if not await Storage.set_file(backup_key, file) { return false }
   note_backup(file)
   true
