@@ -22,9 +22,6 @@
 
 body { min-height: 100dvh; background: #33215a linear-gradient(var(--night), #33215a) no-repeat; }
 
-/* Whatever is scrolled into view stays clear of the warning at the foot of the window. */
-html:has(.save-warning) { scroll-padding-bottom: 5.5rem; }
-
 h2 { font: 700 1.5rem/1.2 var(--font-heading); letter-spacing: 0; }
 h2:focus { outline: none; }
 p, h1, h2, h3 { margin: 0; }

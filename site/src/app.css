@@ -19,11 +19,6 @@ main > :global(.panel) { max-height: max(33rem, 100dvh - 4.25rem); }
 main > :global(.panel:has(> .alert)) { max-height: none; } /* A notice pushes the question down. */
 .scene { display: grid; gap: 0.75rem; }
 
-/* A wide window can't show the house above the panel, so it shows the answers under the question. */
-@media (orientation: landscape) {
-  main :global(#offer) { scroll-margin-bottom: 18rem; }
-}
-
 @media (width < 960px) {
   .page { max-width: 52rem; padding-inline: 0.6rem; }
   main { grid-template-columns: minmax(0, 1fr); gap: 0.6rem; }

@@ -2,6 +2,7 @@ import widgets/dialog
 import widgets/tooltips
 import ./game
 import ./keys
+import ./spotlight
 import ./views/ceremony { Ceremony, Scorecard }
 import ./views/clock { TimeLeft }
 import ./views/house { House }
@@ -23,7 +24,10 @@ view Page() {
       <TimeLeft/>
       <Toolbar/>
     </header>
-    <main id="top" class.panel-first={not game.is_engaged and game.party.phase != :over}>
+    <main
+      id={spotlight.play_area}
+      class.panel-first={not game.is_engaged and game.party.phase != :over}
+    >
       <div class="scene">
         if game.party.phase == :over { <Ceremony/> <Scorecard/> } else { <House/> <Scoreboard/> }
       </div>

@@ -9,6 +9,7 @@ import ./rules/saves { Saved }
 import ./rules/scrapbook { Scrapbook, could_start_copy, read_copy, write_copy }
 import ./saving/slots
 import ./saving/warning
+import ./spotlight
 
 // What the player has walked up to. Looking costs nothing, so it isn't a move.
 pub type Attention = guest(Guest) | room(Room)
@@ -49,10 +50,7 @@ pub live bear_room: Room = match @attention {
 
 pub fn play(move: Move) {
   record(move)
-  if move == :mingle and @party.phase == :choosing {
-    Window.focus("news")
-    Window.scroll_into_view("panel-top")
-  }
+  if move == :mingle and @party.phase == :choosing { spotlight.show_lull() }
 }
 
 fn record(move: Move) {
@@ -107,34 +105,22 @@ pub fn approach(target: Attention) {
   // A second click on the same target, as in a double click, leaves its panel as it is.
   if @attention != target { @has_skipped_gossip = was_reacting }
   @attention = target
-
-  // Each of these gives way to the next, if the window is too short for both.
-  Window.scroll_to("top")
-  Window.scroll_into_view("offer")
-  Window.scroll_into_view("panel-top")
+  spotlight.show_offer()
 }
 
-// The panel is about to be redrawn, so the focus goes back to the button that opened it.
 pub fn step_away() {
-  opener = match @attention.take() {
-    some(:guest(guest)) => "guest-{guest.name}"
-    some(:room(room)) => "antic-{room.name}"
-    none => return
+  match @attention.take() {
+    some(:guest(guest)) => spotlight.return_to(spotlight.guest_button(guest))
+    some(:room(room)) => spotlight.return_to(spotlight.room_button(room))
+    none => {}
   }
-
-  Window.focus(opener)
-  Window.scroll_into_view(opener)
 }
 
 pub fn start(party_number: PartyNumber) {
   save(Saved.of(party_number, []))
 
   // A tab that had fallen behind may only have caught up, with an evening that's under way.
-  if not @party.moves.is_empty() { return }
-
-  // A wide window's panel scrolls apart from the page.
-  Window.scroll_into_view("panel-top")
-  Window.scroll("html", 0, 0)
+  if @party.moves.is_empty() { spotlight.show_new_party() }
 }
 
 // Asks first in the middle of an evening, and returns false if the player would rather keep

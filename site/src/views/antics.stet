@@ -2,8 +2,9 @@
 import icons { Icon }
 import ../game
 import ../rules/house { Room }
-import ./choice { Choice }
 import ../rules/wording { names }
+import ../spotlight
+import ./choice { Choice }
 
 table temptation(room: Room) -> Str {
   :library     => "There’s a spot between your shoulders that has itched since August. And there’s a bookcase."
@@ -18,7 +19,7 @@ pub view Antics(room: Room) {
 
   <h2 tabindex="-1" aria-describedby="overheard" autofocus>{room.title}</h2>
   if @options.is_empty() {
-    <p id="offer" class="narration">
+    <p id={spotlight.offer} class="narration">
       "There’s nothing left but the garnish. You have been thorough."
     </p>
     return
@@ -28,7 +29,7 @@ pub view Antics(room: Room) {
   <div class="choices">
     for i, antic in @options key antic {
       <Choice
-        id={if i == 0 { some("offer") } else { none }}
+        id={if i == 0 { some(spotlight.offer) } else { none }}
         move={:antic(antic)}
         words={antic.label}
       />

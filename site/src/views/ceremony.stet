@@ -9,6 +9,7 @@ import ../rules/ending { entrant_name }
 import ../rules/guests { Guest }
 import ../rules/judging { Card, all_cards, prize, score, winners }
 import ../rules/mood { mood_of }
+import ../spotlight
 
 const rival_spacing = 112
 
@@ -29,7 +30,13 @@ pub view Ceremony() {
   // The bear and its friend move over to make room for a second winning rival.
   live shift = rival_spacing * max(0, @on_stage.size - 1)
 
-  <svg id="ceremony" class="ceremony" viewBox="0 0 840 360" role="img" aria-label={@caption}>
+  <svg
+    id={spotlight.ending_picture}
+    class="ceremony"
+    viewBox="0 0 840 360"
+    role="img"
+    aria-label={@caption}
+  >
     if @is_welcome { <Stage/> <Judges/> } else { <Driveway/> }
     <g transform="translate({-@shift} 0)">
       <WinningRivals rivals={@on_stage}/>

@@ -8,6 +8,7 @@ import ../rules/recap { confession }
 import ../rules/story { in_full }
 import ../script/lines { Question }
 import ../script/script { part_of }
+import ../spotlight
 import ./choice { Choice, MoveButton }
 import ./dossier { Dossier }
 import ./theories { Bars }
@@ -19,7 +20,7 @@ pub view Conversation(guest: Guest) {
   if game.party.next_question(guest) is some(question) {
     <Asking guest={guest} question={question}/>
   } else {
-    <p id="offer" class="speech">
+    <p id={spotlight.offer} class="speech">
       if game.party.is_frightened(guest) {
         "Please don’t eat me."
       } else {
@@ -72,7 +73,7 @@ view Asking(guest: Guest, question: Question) {
   if game.party.is_frightened(guest) {
     <p class="aside">"{guest.called} keeps talking, in a very small voice."</p>
   }
-  <p id="offer" class="speech">{question.words}</p>
+  <p id={spotlight.offer} class="speech">{question.words}</p>
   <p class="aside lie">
     <s>"“{question.lie.words}”"</s>
     " You can’t say that. {in_full(question.lie.contradicts)}"

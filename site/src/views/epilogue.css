@@ -1,6 +1,4 @@
 h2 { color: var(--primary-text); font-size: 1.8rem; font-style: italic; }
-/* If this slid in, the page would scroll to where it starts, and cut off the picture's top. */
-#winners { animation: none; }
 h3 { font-size: 1rem; }
 
 .outcomes { display: grid; gap: 0.9rem; margin: 0.4rem 0 0.6rem; padding: 0; list-style: none; }

@@ -7,16 +7,13 @@ import ../rules/ending {
 }
 import ../rules/plan { party_following }
 import ../rules/recap { new_events }
+import ../spotlight
 import ./lull { Gossip }
 
 pub view Epilogue() {
-  // The picture gives way to the heading, if the window is too short for both.
-  task show_result {
-    Window.scroll_into_view("ceremony")
-    Window.scroll_into_view("winners")
-  }
+  task on_opening { spotlight.show_ending() }
 
-  <h2 id="winners" tabindex="-1" autofocus>{announcement(game.party)}</h2>
+  <h2 id={spotlight.ending_heading} tabindex="-1" autofocus>{announcement(game.party)}</h2>
   <ul class="outcomes">
     <Result title="The prize" icon={icons.award} outcome={prize_outcome(game.party)}/>
     <Result title="Your welcome" icon={icons.heart} outcome={welcome_outcome(game.party)}/>

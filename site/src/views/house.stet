@@ -8,6 +8,7 @@ import ../rules/guests { Guest }
 import ../rules/house { Antic, Room }
 import ../rules/mood { mood_of }
 import ../rules/recap { new_events }
+import ../spotlight
 import ./theories { Bubble, theory_name }
 
 pub view House() {
@@ -18,7 +19,7 @@ pub view House() {
     Pose.standing
   }
 
-  <section id="house" class="house" class.close-up={game.is_engaged} aria-label="The party">
+  <section class="house" class.close-up={game.is_engaged} aria-label="The party">
     <div class="floors {game.bear_room.name}">
       <div class="roof"></div>
       for room in Room.all {
@@ -58,7 +59,7 @@ view AnticButton(room: Room) {
   (label, icon) = invitation(room)
 
   <button
-    id="antic-{room.name}"
+    id={spotlight.room_button(room)}
     class="antic"
     aria-pressed={game.attention == :room(room)}
     on.click={game.approach(:room(room))}
@@ -76,7 +77,7 @@ view Partygoer(guest: Guest) {
     new_events(game.before, game.party).any(event => event.source == :gossip(guest))
 
   <button
-    id="guest-{guest.name}"
+    id={spotlight.guest_button(guest)}
     class="guest plain {@spot.room.name} place-{@spot.place} {@mood.name}"
     aria-label="Talk to {guest.called}"
     aria-description="{@mood.label}, {@spot.room.where_in}. Leading theory: {@theory}."

@@ -7,6 +7,7 @@ import ../rules/guests { Guest }
 import ../rules/house { Room }
 import ../rules/judging { score_to_beat }
 import ../rules/recap { new_events, newly_frightened }
+import ../spotlight
 import ./clock { time_at }
 import ./contest { Contest }
 import ./reaction { Witnesses }
@@ -25,7 +26,9 @@ pub view Lull() {
   if game.party.turn == 0 {
     <Premise/>
   } else {
-    <h2 id="news" tabindex="-1">"{time_at(game.party.turn)}. The party shuffles."</h2>
+    <h2 id={spotlight.lull_heading} tabindex="-1">
+      "{time_at(game.party.turn)}. The party shuffles."
+    </h2>
     <Gossip/>
     <p class="aside"><b>"Tip:"</b> " {tips[(game.party.turn - 1) % tips.size]}"</p>
   }

@@ -5,7 +5,6 @@
   gap: 0.65rem;
   padding: 1rem 1.1rem;
   overflow-y: auto;
-  overflow-anchor: none; /* Its contents slide in, and a reload would scroll to follow them. */
   border-radius: 1rem;
   background: var(--paper);
   box-shadow: 0 0.5rem 2rem #0006;
@@ -14,5 +13,4 @@
 
 .panel > :global(*) { flex: none; animation: arrive 0.25s; }
 .alert:has(~ .back) { margin-inline-end: 1.5rem; }
-#panel-top { position: absolute; top: 0; width: 1px; height: 3rem; animation: none; pointer-events: none; }
 .back { position: absolute; top: 0.4rem; right: 0.4rem; }

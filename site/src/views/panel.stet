@@ -2,6 +2,7 @@
 import icons { Icon }
 import ../game
 import ../keepsakes
+import ../spotlight
 import ./antics { Antics }
 import ./conversation { Conversation }
 import ./epilogue { Epilogue }
@@ -40,6 +41,6 @@ pub view Panel() {
     } else {
       <Lull/>
     }
-    <div id="panel-top"></div>
+    <spotlight.PanelTop/>
   </section>
 }

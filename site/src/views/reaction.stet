@@ -6,6 +6,7 @@ import ../rules/mood { mood_of }
 import ../rules/party { Move, Party }
 import ../rules/plan { turn_count }
 import ../rules/recap { Takeaway, exchange, narration, new_events, takeaways }
+import ../spotlight
 import ./choice { MoveButton }
 import ./theories { Gains }
 import ../rules/wording { gists }
@@ -16,8 +17,7 @@ fn onward(party: Party) -> Str {
 }
 
 pub view Reaction(move: Move) {
-  // The focus goes to the button at the end, which takes a long reaction's top off the screen.
-  task show_top { Window.scroll_into_view("panel-top") }
+  task on_opening { spotlight.show_reaction() }
 
   <div id="reaction" class="stack">
     if move is :answer(guest, _) and game.before.next_question(guest) is some(question) {
