@@ -2,12 +2,10 @@
 import ../game
 import ../rules/party { Move }
 import ../rules/wording { names }
+import ./single_click { SingleClickButton }
 
-// The second half of a double click is ignored, since it would land on whatever is drawn next.
 pub view MoveButton(move: Move, children: view(), ...button) {
-  <button on.click={if event.click_count < 2 { game.play(move) }} ...>
-    children()
-  </button>
+  <SingleClickButton on.press={game.play(move)} ...>children()</SingleClickButton>
 }
 
 // Something to say or do, with the facts that it would give away.

@@ -9,6 +9,7 @@ import ../rules/plan { party_following }
 import ../rules/recap { new_events }
 import ../spotlight
 import ./lull { Gossip }
+import ./single_click { SingleClickButton }
 
 pub view Epilogue() {
   task on_opening { spotlight.show_ending() }
@@ -31,15 +32,10 @@ pub view Epilogue() {
     <Gossip/>
   }
   <div class="row">
-    <button
-      class="primary"
-      on.click={if event.click_count < 2 { game.start(party_following(game.number)) }}
-    >
+    <SingleClickButton class="primary" on.press={game.start(party_following(game.number))}>
       "Go to another party"
-    </button>
-    <button on.click={if event.click_count < 2 { game.start(game.number) }}>
-      "Try this one again"
-    </button>
+    </SingleClickButton>
+    <SingleClickButton on.press={game.start(game.number)}>"Try this one again"</SingleClickButton>
   </div>
 }
 
