@@ -1,5 +1,6 @@
 import widgets/dialog
 import widgets/tooltips
+import ./fresh_start
 import ./game
 import ./keys
 import ./spotlight
@@ -12,7 +13,7 @@ import ./views/toolbar { Toolbar }
 import ./views/warning { SaveWarning }
 
 // Another tab can change the evening while a question is open, and only this function checks that.
-claim never uses dialog.confirm except [game.start_if_sure]
+claim never uses dialog.confirm except [fresh_start.start_if_sure]
 
 view Page() {
   <div class="page light" on.keydown={keys.press(event)}>

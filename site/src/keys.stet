@@ -1,5 +1,6 @@
 // The keyboard shortcuts, and the drawers, two of which they open.
 import widgets/shortcuts { Command, Listener }
+import ./attention
 import ./game
 import ./rules/party { Move }
 
@@ -26,13 +27,13 @@ pub fn press(key: KeyEvent) {
   shortcut = @listener.press(key, commands) else return
   match shortcut {
     :choose(position) => if choice_at(position) is some(move) { game.play(move) }
-    :step_away => game.step_away()
+    :step_away => attention.step_away()
     :read(choice) => open(choice)
   }
 }
 
 fn choice_at(position: Int) -> Move? {
-  match try game.attention {
+  match try attention.target {
     :guest(guest) => :answer(guest, position)
     :room(room) => :antic(try game.party.antics_in(room).get(position))
   }

@@ -5,12 +5,16 @@
 // they hold with the record in saved/.
 import json { Json }
 import storage
-import ../game
 import ../rules/saves { Saved, read_save }
 import ../rules/scrapbook { Scrapbook }
+import ./stored_evening
 
-pub live evening =
-  storage.slot("party", Saved.of(1, []), from_text: read_save, on.outside_change: game.follow())
+pub live evening = storage.slot(
+  "party",
+  Saved.of(1, []),
+  from_text: read_save,
+  on.outside_change: stored_evening.follow(),
+)
 
 live evening_writer =
   storage.slot("party", Saved.of(1, []), from_text: read_save, shows_notice: false)

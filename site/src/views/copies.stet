@@ -1,8 +1,8 @@
 // The buttons that keep a copy of the scrapbook in a file, and bring one back.
 import icons { Icon }
 import uploads
-import ../game
 import ../keepsakes
+import ../saving/copy_files { load_copy, save_copy }
 
 type Report = loaded(entries: Int, friends: Int) | refused
 
@@ -13,7 +13,7 @@ action load(file: File) {
   queue if running
 
   @report = none
-  @report = match await game.load_copy(file) {
+  @report = match await load_copy(file) {
     some(held) => :loaded(entries: held.entries.size, friends: held.friends.size)
     none => :refused
   }
@@ -23,7 +23,7 @@ pub view Copies() {
   task forget_last_visit { @report = none }
 
   <div class="row">
-    <button disabled={keepsakes.scrapbook.is_empty()} on.click={game.save_copy()}>
+    <button disabled={keepsakes.scrapbook.is_empty()} on.click={save_copy()}>
       <Icon name={icons.download}/>"Save a copy"
     </button>
     <uploads.FileButton multiple={false} on.files={for file in value { load(file) }}>

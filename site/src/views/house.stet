@@ -3,6 +3,7 @@ import icons { Icon }
 import ../art/bear { Bear, Pose }
 import ../art/costumes { Figure }
 import ../art/rooms { Backdrop }
+import ../attention
 import ../game
 import ../rules/guests { Guest }
 import ../rules/house { Antic, Room }
@@ -61,7 +62,7 @@ view AnticButton(room: Room) {
   <button
     id={spotlight.room_button(room)}
     class="antic"
-    aria-pressed={game.attention == :room(room)}
+    aria-pressed={attention.target == :room(room)}
     on.click={game.approach(:room(room))}
   >
     <Icon name={icon}/>
@@ -81,7 +82,7 @@ view Partygoer(guest: Guest) {
     class="guest plain {@spot.room.name} place-{@spot.place} {@mood.name}"
     aria-label="Talk to {guest.called}"
     aria-description="{@mood.label}, {@spot.room.where_in}. Leading theory: {@theory}."
-    aria-pressed={game.attention == :guest(guest)}
+    aria-pressed={attention.target == :guest(guest)}
     on.click={game.approach(:guest(guest))}
   >
     <Bubble mind={game.party.mind(guest)}/>

@@ -1,5 +1,6 @@
 // The card beside the house, which shows whatever the player is doing now.
 import icons { Icon }
+import ../attention
 import ../game
 import ../keepsakes
 import ../spotlight
@@ -13,7 +14,7 @@ pub view Panel() {
   <section
     class="panel"
     aria-label="What’s happening"
-    key={(game.party.moves.size, game.attention)}
+    key={(game.party.moves.size, attention.target)}
   >
     if keepsakes.was_lost {
       <p class="alert warning" role="status">
@@ -29,13 +30,13 @@ pub view Panel() {
       <Epilogue/>
     } else if game.party.phase == :reacting and game.party.moves.last() is some(move) {
       <Reaction move={move}/>
-    } else if game.attention is some(target) {
-      if game.has_skipped_gossip { <Overheard/> }
+    } else if attention.target is some(target) {
+      if attention.has_skipped_gossip { <Overheard/> }
       match target {
         :guest(guest) => <Conversation guest={guest}/>
         :room(room) => <Antics room={room}/>
       }
-      <button class="back ghost icon" aria-label="Step away" on.click={game.step_away()}>
+      <button class="back ghost icon" aria-label="Step away" on.click={attention.step_away()}>
         <Icon name={icons.x}/>
       </button>
     } else {

@@ -3,7 +3,7 @@
 import fields
 import extra/data_table
 import ../art/costumes { Portrait }
-import ../game
+import ../fresh_start
 import ../keepsakes
 import ../keys
 import ../rules/guests { Guest }
@@ -16,7 +16,7 @@ import ./copies { Copies }
 action go_to(number: PartyNumber) {
   skip if running
 
-  is_sure = await game.start_if_sure(
+  is_sure = await fresh_start.start_if_sure(
     number,
     "Start party {number.with_commas()}?",
     detail: "This evening isn’t over, so it won’t go in your scrapbook.",

@@ -1,4 +1,5 @@
 import icons { Icon }
+import ../fresh_start
 import ../game
 import ../keys
 import ./drawer { Drawer }
@@ -9,7 +10,7 @@ import ./scrapbook { Scrapbook }
 action start_over() {
   skip if running
 
-  _ = await game.start_if_sure(
+  _ = await fresh_start.start_if_sure(
     game.number,
     "Start this party again?",
     detail: "Everyone will forget you.",
