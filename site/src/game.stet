@@ -1,11 +1,11 @@
 // The evening in play. Only its moves are saved, and the party is whatever they lead to.
 import ./attention
-import ./keepsakes
 import ./rules/guests { Jury }
 import ./rules/house { Room }
 import ./rules/party { Move, Party, replay }
 import ./rules/plan { PartyNumber }
 import ./rules/saves { Saved }
+import ./saving/keepsakes
 import ./saving/stored_evening
 import ./spotlight
 
@@ -30,9 +30,11 @@ pub live bear_room: Room = match attention.target {
   none => @party.bear_room
 }
 
-// The page may open at an ending whose entry couldn't be saved at the time.
 task open_scrapbook {
-  keepsakes.open()
+  keepsakes.check_for_damage()
+  keepsakes.recover_from_kill()
+
+  // The page may open at an ending whose entry couldn't be saved at the time.
   enter_ending()
 }
 
@@ -67,7 +69,7 @@ fn advance_to(next: Saved) {
   was_behind = stored_evening.catch_up()
   if not was_behind {
     stored_evening.save(next)
-    if next.moves.last() != :mingle { keepsakes.forget_loss() }
+    if next.moves.last() != :mingle { keepsakes.end_damage_notice() }
   }
 
   attention.clear()

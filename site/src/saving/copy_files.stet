@@ -1,6 +1,6 @@
 // Saves a copy of the scrapbook as a file, and loads one.
-import ../keepsakes
 import ../rules/scrapbook { Scrapbook, could_start_copy, read_copy, write_copy }
+import ./keepsakes
 import ./slots
 
 pub fn save_copy() {
@@ -23,6 +23,6 @@ pub fn load_copy(file: File) -> Scrapbook? {
   // A video that's chosen by mistake may not fit in memory, so its start is looked at first.
   if not could_start_copy(try await Files.read_bytes(Files.slice(file, 0, 16))) { return none }
   loaded = try read_copy(try await Files.read_text(file))
-  keepsakes.merge(loaded)
+  keepsakes.add_copy(loaded)
   loaded
 }

@@ -1,8 +1,8 @@
 // The buttons that keep a copy of the scrapbook in a file, and bring one back.
 import icons { Icon }
 import uploads
-import ../keepsakes
 import ../saving/copy_files { load_copy, save_copy }
+import ../saving/keepsakes
 
 type Report = loaded(entries: Int, friends: Int) | refused
 

@@ -1,12 +1,12 @@
 // The panel that says how the evening turned out.
 import icons { Icon }
 import ../game
-import ../keepsakes
 import ../rules/ending {
   Outcome, announcement, friend_outcome, prize_outcome, supper_outcome, welcome_outcome,
 }
 import ../rules/plan { party_following }
 import ../rules/recap { new_events }
+import ../saving/keepsakes
 import ../spotlight
 import ./lull { Gossip }
 import ./single_click { SingleClickButton }

@@ -2,7 +2,7 @@
 import icons { Icon }
 import ../attention
 import ../game
-import ../keepsakes
+import ../saving/keepsakes
 import ../spotlight
 import ./antics { Antics }
 import ./conversation { Conversation }
@@ -16,7 +16,7 @@ pub view Panel() {
     aria-label="What’s happening"
     key={(game.party.moves.size, attention.target)}
   >
-    if keepsakes.was_lost {
+    if keepsakes.has_damage_notice {
       <p class="alert warning" role="status">
         "Your scrapbook couldn't be read, so it starts again. If you saved a copy, you can load it."
       </p>

@@ -4,13 +4,13 @@ import fields
 import extra/data_table
 import ../art/costumes { Portrait }
 import ../fresh_start
-import ../keepsakes
 import ../keys
 import ../rules/guests { Guest }
 import ../rules/mood { Mood }
 import ../rules/plan { PartyNumber, party_count, read_party_number }
 import ../rules/scrapbook { Entry }
 import ../rules/wording { names }
+import ../saving/keepsakes
 import ./copies { Copies }
 
 action go_to(number: PartyNumber) {

@@ -1,19 +1,19 @@
 // Keeps the scrapbook in the browser, and shares it between tabs.
 import page
 import storage
-import ./rules/party { Party }
-import ./rules/scrapbook { Scrapbook, read_copy, write_copy }
-import ./saving/slots
-import ./saving/warning
+import ../rules/party { Party }
+import ../rules/scrapbook { Scrapbook, read_copy, write_copy }
+import ./slots
+import ./warning
 
 // The entries and friends that this tab hasn't been able to store.
 var unsaved = Scrapbook()
 
 // An ending that's entered again replaces the damage, so this has to outlast a reload by itself.
-live loss = storage.slot("loss", false, area: :session, shows_notice: false)
+live damage_notice = storage.slot("loss", false, area: :session, shows_notice: false)
 
 // Whether the player is being told that the scrapbook couldn't be read.
-pub live was_lost = @loss.value
+pub live has_damage_notice = @damage_notice.value
 
 pub live scrapbook: Scrapbook = if @unsaved.is_empty() {
   slots.scrapbook.value
@@ -27,13 +27,12 @@ fn merged(take scrapbook: Scrapbook, other: Scrapbook) -> Scrapbook {
 }
 
 // This has to come before anything is stored.
-pub fn open() {
-  if slots.scrapbook.is_unreadable { @loss.set(true) }
-  recover()
+pub fn check_for_damage() {
+  if slots.scrapbook.is_unreadable { @damage_notice.set(true) }
 }
 
-pub fn forget_loss() {
-  if @was_lost { @loss.set(false) }
+pub fn end_damage_notice() {
+  if @has_damage_notice { @damage_notice.set(false) }
 }
 
 // A tab that was frozen may have missed an ending in another.
@@ -41,13 +40,13 @@ pub fn catch_up() { slots.scrapbook.read_again() }
 
 pub fn enter(ended: Party) {
   @unsaved.enter(ended)
-  if store() { back_up() }
+  if store_unsaved() { back_up() }
 }
 
-pub fn merge(loaded: Scrapbook) {
-  forget_loss()
+pub fn add_copy(loaded: Scrapbook) {
+  end_damage_notice()
   @unsaved.merge(loaded)
-  if not store() { return }
+  if not store_unsaved() { return }
 
   // Storing works again. Any moves that weren't saved go with the next one.
   warning.withdraw(:evening)
@@ -55,7 +54,7 @@ pub fn merge(loaded: Scrapbook) {
 }
 
 // Adds what this tab holds to what's stored, and returns whether that worked.
-fn store() -> Bool {
+fn store_unsaved() -> Bool {
   catch_up()
   is_up_to_date = @scrapbook == slots.scrapbook.value and not slots.scrapbook.is_unreadable
   if not is_up_to_date and not slots.write_scrapbook(@scrapbook) {
@@ -76,17 +75,17 @@ const backup_key = "backup"
 action back_up() {
   queue if running
 
-  if not (await restore() and await write_backup()) { warning.raise(:scrapbook) }
+  if not (await take_in_backup() and await write_backup()) { warning.raise(:scrapbook) }
 }
 
-action recover() {
+pub action recover_from_kill() {
   skip if running
 
-  _ = await restore()
+  _ = await take_in_backup()
 }
 
 // Takes in the backup if the slot is behind it. Returns whether it's now safe to replace.
-fn restore() -> Bool {
+fn take_in_backup() -> Bool {
   file = match await Storage.get_file(backup_key) {
     :found(file) => file
     :missing => return true
@@ -96,7 +95,7 @@ fn restore() -> Bool {
   if Storage.get(:local, backup_key) == Files.name(file) { return true }
   bytes = await Files.read_bytes(file) else return false
   @unsaved.merge(read_copy(bytes) else return true)
-  if not store() { return false }
+  if not store_unsaved() { return false }
   note_backup(file)
   true
 }
