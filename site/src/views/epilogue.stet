@@ -8,7 +8,7 @@ import ../rules/plan { party_following }
 import ../rules/recap { new_events }
 import ../saving/keepsakes
 import ../spotlight
-import ./lull { Gossip }
+import ./gossip { Gossip }
 import ./single_click { SingleClickButton }
 
 pub view Epilogue() {

@@ -7,7 +7,8 @@ import ../spotlight
 import ./antics { Antics }
 import ./conversation { Conversation }
 import ./epilogue { Epilogue }
-import ./lull { Lull, Overheard }
+import ./gossip { Overheard }
+import ./lull { Lull }
 import ./reaction { Reaction }
 
 pub view Panel() {
