@@ -11,10 +11,10 @@ import ./rules/judging { all_cards, random_evening, score }
 import ./rules/mind { Mind }
 import ./rules/mood { mood_of }
 import ./rules/party { Move, Party, replay }
-import ./rules/plan { PartyNumber }
 import ./rules/story { Fact, in_full }
 import ./rules/wording { gists, names }
 import ./views/theories { theory_name }
+import ./rules/party_number { PartyNumber }
 
 with test_tabs
 

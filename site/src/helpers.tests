@@ -2,8 +2,8 @@ import json
 import test_tabs { BrowserTab, css, open_blank_tab, wait }
 import ./rules/house { Room }
 import ./rules/party { Move, Party }
-import ./rules/plan { PartyNumber }
 import ./rules/saves { Saved }
+import ./rules/party_number { PartyNumber }
 
 // Opens the page in a browser that has this save.
 pub fn open_save(saved: Str) -> BrowserTab {

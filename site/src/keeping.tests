@@ -7,9 +7,9 @@ import ./helpers {
   make_move, nearly_finished, open_ending, open_save, play_through, save, walk_up,
 }
 import ./rules/party { Move, Party, replay }
-import ./rules/plan { PartyNumber }
 import ./rules/saves { Saved, read_save }
 import ./rules/scrapbook { Scrapbook, read_copy, write_copy }
+import ./rules/party_number { PartyNumber }
 
 with test_tabs
 

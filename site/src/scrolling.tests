@@ -9,8 +9,8 @@ import ./helpers {
 import ./rules/guests { Guest }
 import ./rules/house { Antic }
 import ./rules/party { Move, Party, replay }
-import ./rules/plan { PartyNumber, party_count }
 import ./rules/saves { Saved }
+import ./rules/party_number { PartyNumber, party_count }
 
 with test_tabs
 

@@ -3,7 +3,7 @@ import ./guests { Theory }
 import ./house { Antic }
 import ./mind { mind_with }
 import ./party { Move, replay }
-import ./plan { PartyNumber }
+import ./party_number { PartyNumber }
 
 test "a judge scores the share of Actor and Bear, to the nearest whole number" {
   expect score(Mind(:odile)) == 3                                // That's 5 of 16 points.

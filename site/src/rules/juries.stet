@@ -1,6 +1,6 @@
 // Who judges each party.
 import ./guests { Jury }
-import ./plan { PartyNumber }
+import ./party_number { PartyNumber }
 
 // These are all the ways to choose three guests. Each shares at most one judge with the next, and
 // both the 25th, which judges the last party, and the 35th share at most one with the first.

@@ -1,5 +1,5 @@
 import ./guests { Guest }
-import ./plan { party_count, party_following }
+import ./party_number { party_count, party_following }
 
 test jury_at {
   1  => [:odile, :pruitt, :bea]

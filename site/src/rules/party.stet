@@ -6,7 +6,8 @@ import ./grapevine { Event, Grapevine }
 import ./guests { Guest }
 import ./house { Antic, Room }
 import ./mind { Mind, Source }
-import ./plan { PartyNumber, Plan, Turn, turn_count }
+import ./party_number { PartyNumber }
+import ./plan { Plan, Turn, turn_count }
 import ./story { Fact }
 
 // An answer is named by its position among the ones on offer, so a move has no words of its own.

@@ -1,16 +1,13 @@
 // All that's settled before the bear walks in: who is judging, where each guest will be through the
 // evening, and which of them can bear the truth.
 import random
-import unicode
 import ./guests { Guest, Jury, rivals_under }
 import ./house { Room }
 import ./juries { jury_at }
+import ./party_number { PartyNumber }
 
-pub const party_count = 10_000
 pub const turn_count = 12
 
-// A party's number chooses its judges, and is the seed for the rest of its plan.
-pub type PartyNumber = Int where 1 <= it <= party_count
 pub type Turn = Int where 0 <= it < turn_count
 pub data Spot { room: Room, place: Int }
 
@@ -30,22 +27,6 @@ pub type Plan {
 
 const movers_each_turn = 2
 const all_spots: List<Spot> = list_spots()
-
-pub fn party_following(number: PartyNumber) -> PartyNumber {
-  claim never panics
-
-  // The parties come in order, and after the last comes the first.
-  claim result == number % 10_000 + 1
-
-  if number == party_count { 1 } else { number + 1 }
-}
-
-// The page writes 10,000 with a comma, so it may be typed with one, though only in that place.
-pub fn read_party_number(typed: Str) -> PartyNumber? {
-  text = unicode.trim(typed)
-  number = try PartyNumber.of(try text.replace(",", "").to_int())
-  if text.has(',') and text != number.with_commas() { none } else { number }
-}
 
 // The same number always gives the same evening.
 pub fn Plan.new(number: PartyNumber) -> Plan {

@@ -22,36 +22,6 @@ test "each guest can bear the truth at one of the first 35 parties" {
   expect Set.of(List.filled_by(35, i => Plan(i + 1).confidant)).size == 7
 }
 
-test "every party's number can be typed, with or without its comma" {
-  for number in 1..=party_count {
-    expect read_party_number("{number}") == number
-    expect read_party_number(" {number.with_commas()} ") == number
-  }
-}
-
-test "nothing else is a party's number" {
-  typed = each(
-    "",
-    " ",
-    "0",
-    "-4",
-    "10001",
-    "10,001",
-    "2.5",
-    "2,5",
-    "1,00",
-    ",4",
-    "4,",
-    "1e3",
-    "0x10",
-    "4 4",
-    "4th",
-    "bear",
-    "18446744073709551620",
-  )
-  expect read_party_number(typed) is none
-}
-
 table initial(room: Room) -> Str {
   :library     => "L"
   :balcony     => "M"  // It has the moon.

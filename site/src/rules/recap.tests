@@ -1,5 +1,5 @@
 import ./party { party_after }
-import ./plan { PartyNumber }
+import ./party_number { PartyNumber }
 
 fn last_exchange(moves: [Move]) -> Exchange {
   before = party_after(moves[..moves.size - 1])

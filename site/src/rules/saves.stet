@@ -1,7 +1,7 @@
 // What's kept in the browser, and the evening that it opens.
 import json { Json }
 import ./party { Move }
-import ./plan { PartyNumber }
+import ./party_number { PartyNumber }
 
 // Raise this whenever the same moves at the same party could go differently. README.md has a list.
 pub const rules_version = 2

@@ -4,7 +4,7 @@ import ./ending { Aim, achieves }
 import ./guests { Guest }
 import ./judging { bear_card, score_to_beat }
 import ./party { Party }
-import ./plan { PartyNumber }
+import ./party_number { PartyNumber }
 import ./wording { joined }
 
 // This is what an ending showed. None of it is worked out again from the party's number, so new

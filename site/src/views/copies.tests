@@ -5,7 +5,7 @@ import ../helpers {
   open_save, play_through, save, shown_entries,
 }
 import ../rules/juries { jury_at }
-import ../rules/plan { party_count }
+import ../rules/party_number { party_count }
 
 with test_tabs
 

@@ -4,7 +4,7 @@ import ../game
 import ../rules/ending {
   Outcome, announcement, friend_outcome, prize_outcome, supper_outcome, welcome_outcome,
 }
-import ../rules/plan { party_following }
+import ../rules/party_number { party_following }
 import ../rules/recap { new_events }
 import ../saving/keepsakes
 import ../spotlight

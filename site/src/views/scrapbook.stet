@@ -7,7 +7,7 @@ import ../fresh_start
 import ../keys
 import ../rules/guests { Guest }
 import ../rules/mood { Mood }
-import ../rules/plan { PartyNumber, party_count, read_party_number }
+import ../rules/party_number { PartyNumber, party_count, read_party_number }
 import ../rules/scrapbook { Entry }
 import ../rules/wording { names }
 import ../saving/keepsakes

@@ -6,7 +6,6 @@ import ../helpers {
 }
 import ../rules/juries { jury_at }
 import ../rules/party { Move }
-import ../rules/plan { party_count }
 import ../rules/saves { Saved }
 
 with test_tabs
