@@ -73,11 +73,7 @@ pub fn Scrapbook.enter(edit self, party: Party) {
   }
 
   // No entry is ever lost, or traded for a worse one.
-  claim every at, earlier in before.entries {
-    @entries.get(at) is some(later)
-      and later.aims.size >= earlier.aims.size
-      and (later.aims.size > earlier.aims.size or later.total >= earlier.total)
-  }
+  claim keeps_up_with(self, before)
 
   if party.phase != :over { return }
   if party.friend() is some(friend) and not @friends.has(friend) { @friends.push(friend) }
