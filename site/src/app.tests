@@ -1,4 +1,4 @@
-import test_tabs { css, open_blank_tab, open_tab, wait }
+import test_tabs { css, open_tab, wait }
 import ./helpers {
   act, confess, open_save, perfect_evening, play_through, say, undone_by_gossip, won_in_absence,
 }
@@ -233,9 +233,7 @@ test "a double click doesn't skip the rumor, wherever its second half lands" {
 }
 
 test "when two rumors reach a room, the old one isn't shown changing a guest's mood" {
-  tab = open_blank_tab()
-  tab.store(:local, "party", `{"number": 2030}`)
-  tab.visit("/")
+  tab = open_save(`{"number": 2030}`)
   play_through(tab, [:answer(:odile, 0), :answer(:wendell, 1), :answer(:pruitt, 1)])
   expect tab.count(css(".rumor")) == 2
 

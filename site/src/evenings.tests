@@ -2,19 +2,20 @@
 // both, and compare them after every move and every round of gossip.
 import test_tabs { BrowserTab, css }
 import ./helpers {
-  make_move, open_save, perfect_evening, tied_evening, undone_by_gossip, walk_up, won_in_absence,
+  make_move, open_save, perfect_evening, random_evening, tied_evening, undone_by_gossip, walk_up,
+  won_in_absence,
 }
 import ./rules/grapevine { Event }
 import ./rules/guests { Guest, Theory }
 import ./rules/house { Room }
-import ./rules/judging { all_cards, random_evening, score }
+import ./rules/judging { all_cards, score }
 import ./rules/mind { Mind }
 import ./rules/mood { mood_of }
 import ./rules/party { Move, Party, replay }
+import ./rules/party_number { PartyNumber }
 import ./rules/story { Fact, in_full }
 import ./rules/wording { gists, names }
 import ./views/theories { theory_name }
-import ./rules/party_number { PartyNumber }
 
 with test_tabs
 

@@ -1,7 +1,8 @@
 import json
-import test_tabs { BrowserTab, css, open_blank_tab, open_tab, wait }
+import test_tabs { BrowserTab, css, open_tab, wait }
 import ./helpers {
-  act, dance_till_the_end, nearly_finished, open_save, play_through, say, undone_by_gossip,
+  act, dance_till_the_end, go_to_party, nearly_finished, open_save, play_through, say,
+  undone_by_gossip,
 }
 
 with test_tabs
@@ -22,9 +23,7 @@ test "a reload comes back to the same moment, and counts nothing again" {
 test "the moves of a first-version evening at party 1 still give the same scores" {
   moves = `{"antic":"trifle"},"mingle",{"answer":["lou",0]},"mingle",{"confess":"lou"},"mingle",`
     + `{"answer":["gary",0]},"mingle",{"antic":"salmon"},"mingle"`
-  tab = open_blank_tab()
-  tab.store(:local, "party", `{"version":2,"number":1,"moves":[` + moves + `]}`)
-  tab.visit("/")
+  tab = open_save(`{"version":2,"number":1,"moves":[` + moves + `]}`)
   expect tab.texts(css(".paddle")) == ["7", "7", "7"]
   expect tab.texts(css("[data-aim] small")) == ["Nobody’s scared", "2 of 3 dishes", "Lou"]
   expect tab.texts(css("#clock")) == ["10:15 pm 7 moves left"]
@@ -156,14 +155,9 @@ table Question | agreement: Str    | party: Str {
   another      | "Start the party" | "Party 3"
 }
 
-fn go_to(tab: BrowserTab, typed: Str) {
-  tab.click("Scrapbook")
-  tab.type("Party number", typed)
-  tab.click("Go")
-}
-
 fn ask(tab: BrowserTab, question: Question) {
-  if question == :again { tab.click("Start over") } else { go_to(tab, "3") }
+  tab.click(if question == :again { "Start over" } else { "Scrapbook" })
+  if question == :another { go_to_party(tab, "3") }
 }
 
 test "agreeing to a question about party 1 doesn't erase another tab's moves at party 2" {
@@ -173,7 +167,8 @@ test "agreeing to a question about party 1 doesn't erase another tab's moves at 
   act(first, "Dance", "Dance")
   ask(first, question)
   second = open_tab("/")
-  go_to(second, "2")
+  second.click("Scrapbook")
+  go_to_party(second, "2")
   second.click("Start the party")
   play_through(second, List.filled(5, Move.antic(:dance)))
   wait(1s)
@@ -220,9 +215,7 @@ test "agreeing starts a party just when nothing has changed the evening since th
 }
 
 test "a damaged save starts the first party" {
-  tab = open_blank_tab()
-  tab.store(:local, "party", `{"moves": [7`)
-  tab.visit("/")
+  tab = open_save(`{"moves": [7`)
   expect tab.is_visible("You are a bear.")
   say(tab, "Odile", film)
   tab.reload()
@@ -287,11 +280,12 @@ test "a save at a party that doesn't exist starts the first party" {
 
 const notice = "The party has changed since your last visit, so the evening starts again."
 
-const befriending_lou =
+// These are the moves that befriend Lou, kept as the text that browsers have saved.
+const three_saved_turns =
   `[{"antic":"trifle"},"mingle",{"answer":["lou",0]},"mingle",{"confess":"lou"},"mingle"]`
 
 test "a save of version 2 is replayed" {
-  tab = open_save(`{"version":2,"number":1,"moves":` + befriending_lou + `}`)
+  tab = open_save(`{"version":2,"number":1,"moves":` + three_saved_turns + `}`)
   expect tab.texts(css("#clock")) == ["9:45 pm 9 moves left"]
   expect tab.texts(css(".paddle")) == ["6", "6", "5"]
   expect tab.texts(css("[data-aim=Friend] small")) == ["Lou"] and not tab.is_visible(notice)
@@ -299,7 +293,7 @@ test "a save of version 2 is replayed" {
 
 test "a save from other rules starts again with a notice, and is kept until the first move" {
   version = each(0, 1, 3)
-  moves = each(befriending_lou, `[{"antic":"juggle"}, {"wink":{"at":"denise"}}]`)
+  moves = each(three_saved_turns, `[{"antic":"juggle"}, {"wink":{"at":"denise"}}]`)
   saved = `{"version": ` + "{version}" + `, "hat": true, "number": 7, "moves": ` + moves + `}`
   tab = open_save(saved)
   expect_fresh_party(tab, 7)

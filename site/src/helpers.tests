@@ -1,14 +1,19 @@
 import json
+import random
 import test_tabs { BrowserTab, css, open_blank_tab, wait }
-import ./rules/house { Room }
+import ./rules/guests { Guest }
+import ./rules/house { Antic, Room }
+import ./rules/juries { jury_at }
 import ./rules/party { Move, Party }
+import ./rules/party_number { PartyNumber, party_count }
 import ./rules/saves { Saved }
-import ./rules/party_number { PartyNumber }
+import ./rules/scrapbook { Scrapbook }
 
-// Opens the page in a browser that has this save.
-pub fn open_save(saved: Str) -> BrowserTab {
+// Opens the page in a browser that has this save, and perhaps a scrapbook.
+pub fn open_save(saved: Str, scrapbook: Str? = none) -> BrowserTab {
   tab = open_blank_tab()
   tab.store(:local, "party", saved)
+  if scrapbook is not none { tab.store(:local, "scrapbook", scrapbook) }
   tab.visit("/")
   tab
 }
@@ -21,7 +26,34 @@ pub fn finished(number: PartyNumber, moves: [Move]) -> Party {
   party
 }
 
-// The save of that evening, just before its last click.
+pub fn legal_moves(party: Party) -> List<Move> {
+  var moves = Antic.all.map(antic => Move.antic(antic))
+  for guest in Guest.all {
+    moves.extend([:answer(guest, 0), :answer(guest, 1), :answer(guest, 2), :confess(guest)])
+  }
+
+  moves.filter(move => party.allows(move))
+}
+
+// Plays a whole evening by moves that are picked at random from those allowed. A table in
+// rules/judging.tests records what these evenings score, so the picks have to stay as they are.
+pub fn random_evening(number: PartyNumber) -> Party {
+  var party = Party(number), rng = random.new(number)
+  while party.phase != :over {
+    moves = legal_moves(party)
+    expect party.play(moves[rng.below(moves.size)]) and party.play(:mingle)
+  }
+
+  party
+}
+
+pub fn scrapbook_of(evenings: [Party]) -> Scrapbook {
+  var scrapbook = Scrapbook()
+  for party in evenings { scrapbook.enter(party) }
+  scrapbook
+}
+
+// The save of a `finished` evening, just before its last click.
 pub fn nearly_finished(number: PartyNumber, moves: [Move]) -> Text {
   played = finished(number, moves).moves
   json.encode(Saved.of(number, played[..played.size - 1]))
@@ -100,6 +132,13 @@ pub fn scorecard(tab: BrowserTab) -> List<Text> {
   tab.texts(css(".scorecard tbody td")).chunks(5).map(row => row.join(" "))
 }
 
+// These are entries as the scrapbook shows them.
+pub const dancing_at_1 = "Party 1 | Odile, Pruitt and Bea | 16 | 22 | the welcome"
+pub const dancing_at_2 = "Party 2 | Gary, Imani and Wendell | 12 | 22 | the welcome"
+pub const dancing_at_3 = "Party 3 | Odile, Pruitt and Lou | 17 | 24 | the welcome"
+pub const lou_at_1 = "Party 1 | Odile, Pruitt and Bea | 19 | 22 | the welcome and a friend"
+pub const tie_at_2 = "Party 2 | Gary, Imani and Wendell | 22 | 22 | the prize and the welcome"
+
 // Reads the scrapbook's entries and its friends, and closes it again.
 pub fn expect_scrapbook(tab: BrowserTab, entries: [Text], friends: [Text]) {
   tab.click("Scrapbook")
@@ -117,8 +156,27 @@ pub fn shown_entries(tab: BrowserTab) -> List<Text> {
   tab.texts(css(".entries tbody td:not(:empty)")).chunks(6).map(row => row[..5].join(" | "))
 }
 
+// Asks for a party in the open scrapbook.
+pub fn go_to_party(tab: BrowserTab, typed: Str) {
+  tab.type("Party number", typed)
+  tab.click("Go")
+}
+
+// The longest entry for every other party, as they're stored, in reverse order.
+pub fn entries_for_all_but(left_out: PartyNumber) -> Text {
+  rest = `"total":25,"best_rival":22,"aims":["prize","welcome","supper","friend"]`
+  var entries = List<Text>()
+  for number in reverse 1..=party_count {
+    if number == left_out { continue }
+    judges = json.encode(jury_at(number).map(judge => Text(judge.name)))
+    entries.push("[{number}," + `{"judges":` + judges + "," + rest + `}]`)
+  }
+
+  entries.join(",")
+}
+
 // Saves a copy, and gives the text of the one file that that downloads.
-pub fn save(tab: BrowserTab) -> Text {
+pub fn save_a_copy(tab: BrowserTab) -> Text {
   (earlier, evening) = (tab.downloads().size, tab.stored(:local, "party"))
   tab.click("Scrapbook")
   tab.click("Save a copy")
@@ -130,7 +188,7 @@ pub fn save(tab: BrowserTab) -> Text {
 }
 
 // Chooses a file in the open scrapbook, and gives what the page says of it.
-pub fn choose(tab: BrowserTab, contents: [u8]) -> Text {
+pub fn choose_a_copy(tab: BrowserTab, contents: [u8]) -> Text {
   evening = tab.stored(:local, "party")
   tab.add_file("bear-scrapbook.json", "application/json", contents)
   tab.type("Load a copy", "bear-scrapbook.json")
@@ -139,9 +197,10 @@ pub fn choose(tab: BrowserTab, contents: [u8]) -> Text {
   tab.texts(css("#copy-report")).join("")
 }
 
-pub fn load_into(tab: BrowserTab, contents: [u8]) -> Text {
+// Opens the scrapbook to do that, and closes it again.
+pub fn load_a_copy(tab: BrowserTab, contents: [u8]) -> Text {
   tab.click("Scrapbook")
-  said = choose(tab, contents)
+  said = choose_a_copy(tab, contents)
   tab.click("Close")
   said
 }

@@ -1,20 +1,18 @@
 // What's kept when storage is full, is damaged or loses its last writes.
 import json
 import random
-import test_tabs { BrowserTab, css, open_blank_tab, open_tab, wait }
+import test_tabs { BrowserTab, css, open_tab, wait }
 import ./helpers {
-  act, befriending_lou, dance_till_the_end, expect_scrapbook, finish, finished, load_into,
-  make_move, nearly_finished, open_ending, open_save, play_through, save, walk_up,
+  act, befriending_lou, dance_till_the_end, dancing_at_2, dancing_at_3, expect_scrapbook, finish,
+  finished, go_to_party, load_a_copy, lou_at_1, make_move, nearly_finished, open_ending, open_save,
+  play_through, save_a_copy, scrapbook_of, walk_up,
 }
 import ./rules/party { Move, Party, replay }
+import ./rules/party_number { PartyNumber }
 import ./rules/saves { Saved, read_save }
 import ./rules/scrapbook { Scrapbook, read_copy, write_copy }
-import ./rules/party_number { PartyNumber }
 
 with test_tabs
-
-const lou_at_1 = "Party 1 | Odile, Pruitt and Bea | 19 | 22 | the welcome and a friend"
-const dancing_at_2 = "Party 2 | Gary, Imani and Wendell | 12 | 22 | the welcome"
 
 const the_copy = `{"kind":"bear_scrapbook","entries":[`
   + `[2,{"judges":["gary","imani","wendell"],"total":12,"best_rival":22,"aims":["welcome"]}]`
@@ -33,7 +31,7 @@ test "a tab that couldn't store a copy shows another tab's friend, and later sto
   set_time_limit(120s)
   first = open_tab("/")
   first.set_storage_full(true)
-  _ = load_into(first, the_copy)
+  _ = load_a_copy(first, the_copy)
   expect is_warned(first)
   first.set_storage_full(false)
   second = open_tab("/")
@@ -41,10 +39,10 @@ test "a tab that couldn't store a copy shows another tab's friend, and later sto
   wait(1s)
   expect_scrapbook(first, [lou_at_1, dancing_at_2], ["Lou"])
   phone = open_tab("/", browser: "phone")
-  expect load_into(phone, save(first)) == "Loaded a copy with 2 entries and 1 friend."
+  expect load_a_copy(phone, save_a_copy(first)) == "Loaded a copy with 2 entries and 1 friend."
   expect is_warned(first)
 
-  _ = load_into(first, the_copy)
+  _ = load_a_copy(first, the_copy)
   for tab in [first, second] {
     expect not is_warned(tab)
     expect_scrapbook(tab, [lou_at_1, dancing_at_2], ["Lou"])
@@ -116,7 +114,7 @@ test "a friend who couldn't be stored is stored by the next ending or load, and 
   make_move(tab, :mingle)
   expect is_warned(tab)
   tab.set_storage_full(false)
-  if by_loading { _ = load_into(tab, the_copy) } else { finish(tab, 2, []) }
+  if by_loading { _ = load_a_copy(tab, the_copy) } else { finish(tab, 2, []) }
   expect not is_warned(tab)
   tab.reload()
   expect_scrapbook(tab, [lou_at_1, dancing_at_2], ["Lou"])
@@ -150,19 +148,13 @@ fn Model.store_evening(edit self, evening: Party) {
 fn Model.play(edit self, tab: Int, evening: Party) {
   @held[tab].evening = if @is_full and evening != @evening { some(evening) } else { none }
   if not @is_full { @store_evening(evening) }
-  if evening.phase == :over { @add(tab, scrapbook_of(evening)) }
+  if evening.phase == :over { @add(tab, scrapbook_of([evening])) }
 }
 
 fn Model.add(edit self, tab: Int, news: Scrapbook) {
   @held[tab].scrapbook.merge(news)
   if not @is_full { @scrapbook = @scrapbook_in(tab) }
   if @scrapbook == @scrapbook_in(tab) { @held[tab].scrapbook = Scrapbook() }
-}
-
-fn scrapbook_of(evening: Party) -> Scrapbook {
-  var scrapbook = Scrapbook()
-  scrapbook.enter(evening)
-  scrapbook
 }
 
 fn any_ending(edit rng: random.Rng) -> Party {
@@ -192,7 +184,7 @@ fn expect_as_modeled(tab: BrowserTab, model: Model, position: Int) {
   if not held.scrapbook.is_empty() { expect is_warned(tab) }
   if held == Held {} { expect not is_warned(tab) }
   if not model.scrapbook_in(position).is_empty() {
-    expect read_copy(save(tab)) == model.scrapbook_in(position)
+    expect read_copy(save_a_copy(tab)) == model.scrapbook_in(position)
   }
 }
 
@@ -214,8 +206,8 @@ test "whenever storage fills, each tab's copy has what's stored and what it coul
     match rng.below(7) {
       0 | 1 => model.play(position, press_on(tab, model.evening_in(position)))
       2 | 3 => {
-        _ = load_into(tab, write_copy(scrapbook_of(ended)))
-        model.add(position, scrapbook_of(ended))
+        _ = load_a_copy(tab, write_copy(scrapbook_of([ended])))
+        model.add(position, scrapbook_of([ended]))
       }
       4 | 5 => {
         // A third tab plays all of that evening but its last click.
@@ -263,7 +255,7 @@ test "a friend and a loaded copy survive a kill that loses the evening's last mo
   kill_and_reopen(tab, disk)
   expect tab.texts(css("#clock")) == ["9:45 pm 9 moves left"]
   expect_scrapbook(tab, [lou_at_1], ["Lou"])
-  _ = load_into(tab, the_copy)
+  _ = load_a_copy(tab, the_copy)
   kill_and_reopen(tab, disk)
   expect_scrapbook(tab, [lou_at_1, dancing_at_2], ["Lou"])
   expect not is_warned(tab)
@@ -273,10 +265,10 @@ test "the page says so if an entry is stored, but can't be made safe from a kill
   tab = open_tab("/")
   tab.store(:local, "scrapbook", the_copy.replace(`"kind":"bear_scrapbook",`, ""))
   tab.set_storage_full(true)
-  _ = load_into(tab, the_copy)
+  _ = load_a_copy(tab, the_copy)
   expect is_warned(tab)
   tab.set_storage_full(false)
-  _ = load_into(tab, the_copy)
+  _ = load_a_copy(tab, the_copy)
   expect not is_warned(tab)
 }
 
@@ -284,7 +276,7 @@ test "what a kill took is kept through a visit that has no room for it" {
   set_time_limit(120s)
   tab = open_tab("/")
   disk = on_disk(tab)
-  _ = load_into(tab, the_copy)
+  _ = load_a_copy(tab, the_copy)
   tab.set_storage_full(true)
   kill_and_reopen(tab, disk)
   expect is_warned(tab)
@@ -315,7 +307,7 @@ test "however far back a kill goes, the scrapbook has every ending and copy sinc
     if rng.below(2) == 0 {
       finish(tab, ended.plan.number, ended.moves.filter(move => move != :mingle))
     } else {
-      _ = load_into(tab, write_copy(scrapbook_of(ended)))
+      _ = load_a_copy(tab, write_copy(scrapbook_of([ended])))
     }
 
     kept.enter(ended)
@@ -324,7 +316,7 @@ test "however far back a kill goes, the scrapbook has every ending and copy sinc
     if rng.below(3) == 0 { continue }
     disks.truncate(1 + rng.below(disks.size))
     kill_and_reopen(tab, disks[disks.size - 1])
-    expect read_copy(save(tab)) == kept and not is_warned(tab)
+    expect read_copy(save_a_copy(tab)) == kept and not is_warned(tab)
   }
 }
 
@@ -353,7 +345,7 @@ test "a scrapbook that can't be read starts again with a notice, until a copy is
   expect tab.texts(css("#party, #clock")) == ["Party 2", "9:00 pm 11 moves left"]
   expect_scrapbook(tab, [], [])
   expect has_notice(tab)
-  _ = load_into(tab, the_copy)
+  _ = load_a_copy(tab, the_copy)
   expect not has_notice(tab)
   tab.reload()
   expect_scrapbook(tab, [dancing_at_2], [])
@@ -394,17 +386,16 @@ test "any damage gets the notice on any panel, until a move, a fresh start or a 
     expect has_notice(tab)
   }
 
-  _ = load_into(tab, "bear")
+  _ = load_a_copy(tab, "bear")
   expect has_notice(tab)
   match next {
     "move" => tab.click(if is_over { "Try this one again" } else { css(".choice") })
     "start" => {
       tab.click("Scrapbook")
-      tab.type("Party number", "3")
-      tab.click("Go")
+      go_to_party(tab, "3")
       if tab.is_visible("Start the party") { tab.click("Start the party") }
     }
-    else => _ = load_into(tab, the_copy)
+    else => _ = load_a_copy(tab, the_copy)
   }
 
   expect not tab.is_visible(notice)
@@ -412,24 +403,19 @@ test "any damage gets the notice on any panel, until a move, a fresh start or a 
 
 test "what was stored before there was a backup opens whole, and outlasts another ending" {
   set_time_limit(120s)
-  tab = open_blank_tab()
   dances = List.filled(3, Text(`{"antic":"dance"},"mingle"`)).join(",")
-  tab.store(:local, "party", `{"version":2,"number":3,"moves":[` + dances + `]}`)
-  tab.store(
-    :local,
-    "scrapbook",
-    `{"entries":[`
+  tab = open_save(
+    `{"version":2,"number":3,"moves":[` + dances + `]}`,
+    scrapbook: `{"entries":[`
       + `[1,{"judges":["odile","pruitt","bea"],"total":19,"best_rival":22,"aims":["welcome","friend"]}],`
       + `[2,{"judges":["gary","imani","wendell"],"total":12,"best_rival":22,"aims":["welcome"]}]`
       + `],"friends":["lou"]}`,
   )
-  tab.visit("/")
   expect tab.texts(css("#party, #clock")) == ["Party 3", "9:45 pm 9 moves left"]
   expect_scrapbook(tab, [lou_at_1, dancing_at_2], ["Lou"])
   expect not has_notice(tab) and not is_warned(tab)
   dance_till_the_end(tab)
   tab.reload()
-  dancing_at_3 = "Party 3 | Odile, Pruitt and Lou | 17 | 24 | the welcome"
   expect_scrapbook(tab, [lou_at_1, dancing_at_2, dancing_at_3], ["Lou"])
   expect not has_notice(tab) and not is_warned(tab)
 }

@@ -1,5 +1,5 @@
 import test_tabs { css, open_tab, role }
-import ./helpers { play_through }
+import ./helpers { go_to_party, play_through }
 
 with test_tabs
 
@@ -69,8 +69,7 @@ test "L opens the life story, and neither it nor a declined fresh start disturbs
   expect tab.is_visible("Everyone will forget you.")
   tab.click("Keep playing")
   tab.click("Scrapbook")
-  tab.type("Party number", "3")
-  tab.click("Go")
+  go_to_party(tab, "3")
   expect tab.is_visible("This evening isn’t over, so it won’t go in your scrapbook.")
   tab.click("Keep playing")
   expect tab.texts(css("#party, #clock")) == ["Party 1", "9:15 pm 11 moves left"]

@@ -3,14 +3,12 @@ import json
 import random
 import test_tabs { BrowserTab, css, wait }
 import ./helpers {
-  dance_till_the_end, fits, make_move, open_window, play_through, shows, undone_by_gossip, walk_up,
-  windows,
+  dance_till_the_end, fits, go_to_party, make_move, open_window, play_through, random_evening,
+  shows, undone_by_gossip, walk_up, windows,
 }
-import ./rules/guests { Guest }
-import ./rules/house { Antic }
-import ./rules/party { Move, Party, replay }
-import ./rules/saves { Saved }
+import ./rules/party { Party, replay }
 import ./rules/party_number { PartyNumber, party_count }
+import ./rules/saves { Saved }
 
 with test_tabs
 
@@ -68,23 +66,15 @@ test "the ranger's truck and the winner are on the screen, after mingling or wal
   expect shows(tab, height, css("h2", text: lou_wins))
 }
 
-// A whole evening at any party, which may end at midnight or with the ranger.
-fn random_evening(edit rng: random.Rng) -> Saved {
-  number = PartyNumber.of(1 + rng.below(party_count)) else panic("it's a party")
-  moves = Guest.all.flat_map(guest => [0, 1, 2].map(choice => Move.answer(guest, choice)))
-    + Antic.all.map(antic => Move.antic(antic))
-  var party = Party(number)
-  while party.phase != :over {
-    allowed = moves.filter(move => party.allows(move))
-    expect party.play(allowed[rng.below(allowed.size)]) and party.play(:mingle)
-  }
-
-  Saved.of(number, party.moves)
-}
+fn any_party(edit rng: random.Rng) -> PartyNumber { PartyNumber(1 + rng.below(party_count)) }
 
 // Opens the page afresh, with this much of the evening played.
-fn resume(tab: BrowserTab, evening: Saved, move_count: Int) {
-  tab.store(:local, "party", json.encode(Saved.of(evening.number, evening.moves[..move_count])))
+fn resume(tab: BrowserTab, evening: Party, move_count: Int) {
+  tab.store(
+    :local,
+    "party",
+    json.encode(Saved.of(evening.plan.number, evening.moves[..move_count])),
+  )
   tab.reload()
   wait(1s)
 }
@@ -111,12 +101,12 @@ fn expect_ending_in_view(tab: BrowserTab, height: Int) {
 
 type LastPress = button | enter | guest | room
 
-fn end_evening(tab: BrowserTab, evening: Saved, press: LastPress, edit rng: random.Rng) {
+fn end_evening(tab: BrowserTab, evening: Party, press: LastPress, edit rng: random.Rng) {
   resume(tab, evening, evening.moves.size - 1)
   scroll_at_random(tab, edit rng)
 
   // A phone shows only the bear's room, where there may be nobody to walk up to.
-  room = replay(evening.number, evening.moves[..evening.moves.size - 1]).bear_room
+  room = replay(evening.plan.number, evening.moves[..evening.moves.size - 1]).bear_room
   guests = tab.texts(css(".guest.{room.name} .name"))
   match press {
     :button => make_move(tab, :mingle)
@@ -134,7 +124,7 @@ test "in any window, however a random evening ends, its winner shows, and its pi
   for press in LastPress.all {
     // The notice of a damaged scrapbook pushes the heading down.
     if rng.below(3) == 0 { tab.store(:local, "scrapbook", "damaged") }
-    end_evening(tab, random_evening(edit rng), press, edit rng)
+    end_evening(tab, random_evening(any_party(edit rng)), press, edit rng)
     expect_ending_in_view(tab, height)
     wait(2s)
     expect_ending_in_view(tab, height)
@@ -146,7 +136,7 @@ test "the picture shows in a window that's only just tall enough for it and the 
   press = each(LastPress.all)
   set_time_limit(120s)
   var rng = random.new(width)
-  evening = random_evening(edit rng)
+  evening = random_evening(any_party(edit rng))
   tab = open_window(width, 800)
   resume(tab, evening, evening.moves.size)
   height = height_of_ending(tab).ceil().to_int() else panic("it's a height")
@@ -207,8 +197,7 @@ test "starting over, and starting a party by its number, open it at the top of t
   expect_top_of_page(tab)
   play_through(tab, [:antic(:dance)])
   tab.click("Scrapbook")
-  tab.type("Party number", "3")
-  tab.click("Go")
+  go_to_party(tab, "3")
   tab.click("Start the party")
   expect_top_of_page(tab)
   judges = "Tonight’s judges are Odile, Pruitt and Lou. The one to beat is Bea, with 24."
@@ -218,7 +207,7 @@ test "starting over, and starting a party by its number, open it at the top of t
 type Start = another_party | again | by_entry | start_over | by_number | before_any_move
 
 // How much of an evening has been played when a party is started in this way.
-fn moves_before(start: Start, evening: Saved, edit rng: random.Rng) -> Int {
+fn moves_before(start: Start, evening: Party, edit rng: random.Rng) -> Int {
   match start {
     :another_party | :again => evening.moves.size
     :by_entry | :start_over | :by_number => 1 + rng.below(evening.moves.size)
@@ -255,7 +244,7 @@ test "in any window, however a party is started, neither the page nor its panel 
   tab = open_window(width, height)
   first_visit = tab.bounding_box(css(".panel > :first-child")).y
   for start in Start.all {
-    evening = random_evening(edit rng)
+    evening = random_evening(any_party(edit rng))
     resume(tab, evening, moves_before(start, evening, edit rng))
     scroll_at_random(tab, edit rng)
     start_party(tab, start)

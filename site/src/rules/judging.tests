@@ -1,8 +1,7 @@
-import random
+import ../helpers { legal_moves, random_evening }
 import ./guests { Theory }
-import ./house { Antic }
 import ./mind { mind_with }
-import ./party { Move, replay }
+import ./party { replay }
 import ./party_number { PartyNumber }
 
 test "a judge scores the share of Actor and Bear, to the nearest whole number" {
@@ -65,15 +64,6 @@ test "the ones to beat are those who win if the bear says nothing, and the stage
   }
 }
 
-fn legal_moves(party: Party) -> List<Move> {
-  var moves = Antic.all.map(antic => Move.antic(antic))
-  for guest in Guest.all {
-    moves.extend([:answer(guest, 0), :answer(guest, 1), :answer(guest, 2), :confess(guest)])
-  }
-
-  moves.filter(move => party.allows(move))
-}
-
 // A judge's score before it's rounded, in thousandths.
 fn fine_score(mind: Mind) -> Int {
   1000 * (mind.points(:actor) + mind.points(:bear)) / Theory.all.sum(theory => mind.points(theory))
@@ -117,17 +107,6 @@ test "each of the first 35 parties can end with the prize, a friend and the whol
     expect (number, party.friend()) == (number, some(party.plan.confidant))
     expect party.phase == :over and party.is_welcome()
   }
-}
-
-// Plays a whole evening by moves that are picked at random from those allowed.
-pub fn random_evening(number: PartyNumber) -> Party {
-  var party = Party(number), rng = random.new(number)
-  while party.phase != :over {
-    moves = legal_moves(party)
-    expect party.play(moves[rng.below(moves.size)]) and party.play(:mingle)
-  }
-
-  party
 }
 
 // The bear's three scores, and the sum of each guest's points, once those moves are replayed.

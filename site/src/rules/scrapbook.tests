@@ -1,13 +1,8 @@
 import json
-import ../helpers { befriending_lou, finished, undone_by_gossip, won_in_absence }
-import ./judging { random_evening }
-import ./party { replay }
-
-fn scrapbook_of(evenings: [Party]) -> Scrapbook {
-  var scrapbook = Scrapbook()
-  for party in evenings { scrapbook.enter(party) }
-  scrapbook
+import ../helpers {
+  befriending_lou, finished, random_evening, scrapbook_of, undone_by_gossip, won_in_absence,
 }
+import ./party { replay }
 
 test "an evening isn't entered until its last mingle" {
   moves = finished(1, befriending_lou).moves

@@ -1,7 +1,8 @@
 import random
-import test_tabs { BrowserTab, css, open_blank_tab, open_tab }
+import test_tabs { css, open_tab }
 import ../helpers {
-  confess, perfect_evening, play_through, scorecard, tied_evening, undone_by_gossip, won_in_absence,
+  confess, open_save, perfect_evening, play_through, scorecard, tied_evening, undone_by_gossip,
+  won_in_absence,
 }
 import ../rules/party { Move }
 import ../rules/wording { joined }
@@ -98,9 +99,7 @@ test "at other parties, the prize goes to the highest total on the scorecard" {
   number = each(2..=9)
   var rng = random.new(number)
   set_time_limit(120s)
-  tab = open_blank_tab()
-  tab.store(:local, "party", "\{\"number\": {number}}")
-  tab.visit("/")
+  tab = open_save("\{\"number\": {number}}")
   while tab.count(css(".house")) == 1 {
     tab.click("Talk to {Guest.all[rng.below(7)].called}")
     if tab.count(css(".choice")) == 0 { tab.click("Dance") }

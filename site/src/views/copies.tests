@@ -1,16 +1,11 @@
-import json
 import test_tabs { BrowserTab, css, open_blank_tab, open_tab, wait }
 import ../helpers {
-  befriending_lou, choose, dance_till_the_end, expect_scrapbook, finish, load_into, open_ending,
-  open_save, play_through, save, shown_entries,
+  befriending_lou, choose_a_copy, dance_till_the_end, dancing_at_2, dancing_at_3,
+  entries_for_all_but, expect_scrapbook, finish, go_to_party, load_a_copy, lou_at_1, open_ending,
+  open_save, play_through, save_a_copy, shown_entries, tie_at_2,
 }
-import ../rules/juries { jury_at }
-import ../rules/party_number { party_count }
 
 with test_tabs
-
-const lou_at_1 = "Party 1 | Odile, Pruitt and Bea | 19 | 22 | the welcome and a friend"
-const tie_at_2 = "Party 2 | Gary, Imani and Wendell | 22 | 22 | the prize and the welcome"
 
 // This is what the first test saves.
 const two_entries = `{"kind":"bear_scrapbook","entries":[`
@@ -30,7 +25,7 @@ test "a copy can be saved once there's an entry, and leaves the ending and the s
   play_through(tab, [:answer(:gary, 0), :antic(:scratch)])
   dance_till_the_end(tab)
   (ending, stored) = (tab.screen(), tab.stored(:local, "scrapbook"))
-  expect save(tab) == two_entries
+  expect save_a_copy(tab) == two_entries
   expect tab.texts(css("#party")) == ["Party 2"] and tab.has_text(css(".outcomes"), "You tie on 22")
   expect tab.screen() == ending and tab.stored(:local, "scrapbook") == stored
   expect_scrapbook(tab, [lou_at_1, tie_at_2], ["Lou"])
@@ -42,7 +37,7 @@ test "a tab that has fallen behind saves the newest scrapbook, and never an empt
   tab = open_tab("/")
   tab.store(:local, "scrapbook", two_entries_stored.replace("19", "17"))
   tab.store(:local, "scrapbook", two_entries_stored, is_heard: false)
-  expect save(tab) == two_entries
+  expect save_a_copy(tab) == two_entries
 
   tab.store(:local, "scrapbook", none, is_heard: false)
   tab.click("Scrapbook")
@@ -57,7 +52,7 @@ test "a copy has an entry that the browser had no room to store" {
   tab.set_storage_full(true)
   play_through(tab, befriending_lou)
   dance_till_the_end(tab)
-  expect save(tab) == two_entries
+  expect save_a_copy(tab) == two_entries
 }
 
 const loaded_two = "Loaded a copy with 2 entries and 1 friend."
@@ -69,7 +64,7 @@ test "a loaded copy shows in every tab, outlasts a reload, and can be loaded twi
   second.click("Scrapbook")
   first.click("Scrapbook")
   expect first.is_enabled("Load a copy")
-  expect choose(first, two_entries) == loaded_two
+  expect choose_a_copy(first, two_entries) == loaded_two
   for tab in [first, second] {
     expect shown_entries(tab) == [lou_at_1, tie_at_2]
     tab.reload()
@@ -78,7 +73,7 @@ test "a loaded copy shows in every tab, outlasts a reload, and can be loaded twi
 
   first.click("Scrapbook")
   for _ in 0..2 {
-    expect choose(first, two_entries) == loaded_two
+    expect choose_a_copy(first, two_entries) == loaded_two
     expect first.stored(:local, "scrapbook") == two_entries_stored
   }
 
@@ -98,7 +93,7 @@ test "loading leaves the evening alone, and a later copy has the old entries and
   tab = open_save(`{"number":3}`)
   play_through(tab, [:antic(:dance)])
   evening = tab.screen()
-  expect load_into(tab, two_entries) == loaded_two
+  expect load_a_copy(tab, two_entries) == loaded_two
   expect tab.texts(css("#party, #clock")) == ["Party 3", "9:15 pm 11 moves left"]
   expect tab.screen() == evening
   tab.click("Start over")
@@ -106,25 +101,20 @@ test "loading leaves the evening alone, and a later copy has the old entries and
   expect_scrapbook(tab, [lou_at_1, tie_at_2], ["Lou"])
   dance_till_the_end(tab)
   phone = open_tab("/", browser: "phone")
-  expect load_into(phone, save(tab)) == "Loaded a copy with 3 entries and 1 friend."
-  expect_scrapbook(
-    phone,
-    [lou_at_1, tie_at_2, "Party 3 | Odile, Pruitt and Lou | 17 | 24 | the welcome"],
-    ["Lou"],
-  )
+  expect load_a_copy(phone, save_a_copy(tab)) == "Loaded a copy with 3 entries and 1 friend."
+  expect_scrapbook(phone, [lou_at_1, tie_at_2, dancing_at_3], ["Lou"])
 }
 
 test "a copy has nothing from an unfinished evening" {
   set_time_limit(120s)
   tab = open_ending(2, [])
   tab.click("Scrapbook")
-  tab.type("Party number", "1")
-  tab.click("Go")
+  go_to_party(tab, "1")
   play_through(tab, befriending_lou)
   expect tab.texts(css("[data-aim=Friend] small")) == ["Lou"]
   phone = open_tab("/", browser: "phone")
-  expect load_into(phone, save(tab)) == "Loaded a copy with 1 entry and 0 friends."
-  expect_scrapbook(phone, ["Party 2 | Gary, Imani and Wendell | 12 | 22 | the welcome"], [])
+  expect load_a_copy(phone, save_a_copy(tab)) == "Loaded a copy with 1 entry and 0 friends."
+  expect_scrapbook(phone, [dancing_at_2], [])
   expect phone.texts(css("#party, #clock")) == ["Party 1", "9:00 pm 12 moves left"]
 }
 
@@ -133,15 +123,15 @@ test "a file that isn't a whole copy is refused, and changes nothing" {
   picture: List<u8> = [0x89, 'P', 'N', 'G', 0x0d, 0x0a, 0x1a, 0x0a, 0, 0, 0, 0x0d, 0xff]
   tab = open_tab("/")
   tab.click("Scrapbook")
-  expect choose(tab, picture) == refusal
+  expect choose_a_copy(tab, picture) == refusal
   for text in ["", "bear", `{}`, two_entries[..two_entries.size / 2]] {
-    expect choose(tab, text) == refusal
+    expect choose_a_copy(tab, text) == refusal
     expect tab.stored_keys(:local).is_empty() and tab.is_disabled("Save a copy")
   }
 
-  expect choose(tab, two_entries) == loaded_two and not tab.is_visible(refusal)
+  expect choose_a_copy(tab, two_entries) == loaded_two and not tab.is_visible(refusal)
   expect shown_entries(tab) == [lou_at_1, tie_at_2]
-  expect choose(tab, two_entries.replace("19", "29").replace("prize", "pudding")) == refusal
+  expect choose_a_copy(tab, two_entries.replace("19", "29").replace("prize", "pudding")) == refusal
   expect tab.stored(:local, "scrapbook") == two_entries_stored
 }
 
@@ -154,7 +144,7 @@ test "an old copy takes away no friend and no better entry, even those that a ta
     + `[3,{"judges":["odile","pruitt","lou"],"total":17,"best_rival":24,"aims":["friend"]}]`
     + `],"friends":["bea"]}`
   tab.store(:local, "scrapbook", newer, is_heard: false)
-  expect load_into(tab, two_entries) == loaded_two
+  expect load_a_copy(tab, two_entries) == loaded_two
   expect_scrapbook(
     tab,
     [
@@ -183,7 +173,6 @@ test "two tabs load copies while a third ends an evening, and all three keep eve
   tabs[1].type("Load a copy", "b.json")
   wait(1s)
   for tab in tabs[..2] { tab.click("Close") }
-  dancing_at_3 = "Party 3 | Odile, Pruitt and Lou | 17 | 24 | the welcome"
   for tab in tabs {
     expect_scrapbook(
       tab,
@@ -197,7 +186,7 @@ test "the page says so if it has no room to store a loaded copy" {
   tab = open_tab("/")
   tab.set_storage_full(true)
   tab.click("Scrapbook")
-  expect choose(tab, two_entries) == loaded_two
+  expect choose_a_copy(tab, two_entries) == loaded_two
   expect tab.has_text(css(".drawer"), "Your changes couldn't be saved on this device.")
 }
 
@@ -207,7 +196,7 @@ test "both buttons work by keyboard, and leave the guest behind the scrapbook wa
   tab.click("Talk to Bea")
   evening = tab.screen()
   tab.press_in("Scrapbook", key)
-  expect choose(tab, two_entries) == loaded_two
+  expect choose_a_copy(tab, two_entries) == loaded_two
   tab.press_in("Go", "tab")
   expect tab.is_focused("Save a copy")
   tab.press(key)
@@ -224,22 +213,6 @@ test "both buttons work by keyboard, and leave the guest behind the scrapbook wa
   expect tab.screen() == evening and tab.stored(:local, "party") is none
 }
 
-// Every party and every friend. Party 2's entry is from other rules.
-fn full_scrapbook() -> Text {
-  rest = `"total":25,"best_rival":22,"aims":["prize","welcome","supper","friend"]`
-  var entries: List<Text> = [
-    `[2,{"judges":["odile","bea","lou"],"total":27,"best_rival":19,"aims":["prize"]}]`,
-  ]
-  for number in reverse 1..=party_count {
-    if number == 2 { continue }
-    judges = json.encode(jury_at(number).map(judge => Text(judge.name)))
-    entries.push("[{number}," + `{"judges":` + judges + "," + rest + `}]`)
-  }
-
-  friends = `["wendell","odile","pruitt","bea","gary","imani","lou"]`
-  `{"entries":[` + entries.join(",") + `],"friends":` + friends + `}`
-}
-
 fn open_phone(browser: Str, scrapbook: Str?) -> BrowserTab {
   phone = open_blank_tab(browser: browser)
   phone.add_touch_screen()
@@ -253,13 +226,19 @@ fn open_phone(browser: Str, scrapbook: Str?) -> BrowserTab {
 
 test "all 10,000 entries and seven friends go from one phone to another" {
   set_time_limit(120s)
-  scrapbook = full_scrapbook()
+  from_other_rules =
+    `[2,{"judges":["odile","bea","lou"],"total":27,"best_rival":19,"aims":["prize"]}]`
+  scrapbook = `{"entries":[`
+    + from_other_rules
+    + ","
+    + entries_for_all_but(2)
+    + `],"friends":["wendell","odile","pruitt","bea","gary","imani","lou"]}`
   old_phone = open_phone("old", scrapbook)
   old_phone.tap("Save a copy")
   [file] = old_phone.downloads() else panic("there should be one download")
 
   phone = open_phone("new", none)
-  expect choose(phone, file.body) == "Loaded a copy with 10,000 entries and 7 friends."
+  expect choose_a_copy(phone, file.body) == "Loaded a copy with 10,000 entries and 7 friends."
   expect phone.stored(:local, "scrapbook") == scrapbook
   expect phone.texts(css("#friend-count")) == ["7 of 7 friends"]
   expect shown_entries(phone)[1] == "Party 2 | Odile, Bea and Lou | 27 | 19 | the prize"

@@ -1,17 +1,14 @@
 import json
-import test_tabs { BrowserTab, css, open_blank_tab, open_tab, wait }
+import test_tabs { css, open_tab, wait }
 import ../helpers {
-  act, befriending_lou, dance_till_the_end, expect_scrapbook, finish, finished, open_ending,
-  open_save, play_through, shown_entries, undone_by_gossip,
+  act, befriending_lou, dance_till_the_end, dancing_at_1, dancing_at_2, entries_for_all_but,
+  expect_scrapbook, finish, finished, go_to_party, open_ending, open_save, play_through,
+  shown_entries, tie_at_2, undone_by_gossip,
 }
-import ../rules/juries { jury_at }
 import ../rules/party { Move }
 import ../rules/saves { Saved }
 
 with test_tabs
-
-const dancing_at_1 = "Party 1 | Odile, Pruitt and Bea | 16 | 22 | the welcome"
-const dancing_at_2 = "Party 2 | Gary, Imani and Wendell | 12 | 22 | the welcome"
 
 test "a new browser shows party 1 and an empty scrapbook, which the first ending goes into" {
   tab = open_tab("/")
@@ -27,11 +24,7 @@ test "a new browser shows party 1 and an empty scrapbook, which the first ending
 
 test "a shared prize is entered as the prize" {
   tab = open_ending(2, [:answer(:gary, 0), :antic(:scratch)])
-  expect_scrapbook(
-    tab,
-    ["Party 2 | Gary, Imani and Wendell | 22 | 22 | the prize and the welcome"],
-    [],
-  )
+  expect_scrapbook(tab, [tie_at_2], [])
 }
 
 test "five evenings at one party leave one entry, for the best, and a friend stays" {
@@ -125,11 +118,6 @@ test "an entry from other rules keeps its own judges and totals" {
   )
 }
 
-fn type_number(tab: BrowserTab, typed: Str) {
-  tab.type("Party number", typed)
-  tab.click("Go")
-}
-
 const refusal = "Parties are numbered 1 to 10,000."
 
 test "a typed number starts that party, after asking if the evening has moves" {
@@ -138,16 +126,16 @@ test "a typed number starts that party, after asking if the evening has moves" {
   saved = tab.stored(:local, "party")
   tab.click("Scrapbook")
   for typed in ["", "0", "10001", "2.5", "bear", ""] {
-    type_number(tab, typed)
+    go_to_party(tab, typed)
     expect tab.is_visible(refusal) and not tab.is_visible("Keep playing")
     expect tab.stored(:local, "party") == saved
   }
 
-  type_number(tab, "4")
+  go_to_party(tab, "4")
   tab.click("Keep playing")
   expect not tab.is_visible(refusal) and tab.stored(:local, "party") == saved
   expect tab.texts(css("#party, #clock")) == ["Party 1", "9:15 pm 11 moves left"]
-  type_number(tab, "4")
+  go_to_party(tab, "4")
   tab.click("Start the party")
   expect tab.texts(css("#party, #clock")) == ["Party 4", "9:00 pm 12 moves left"]
   expect tab.count(css(".drawer")) == 0
@@ -191,29 +179,15 @@ test "a tab that has fallen behind doesn't start a party over an evening that it
   tab.click("Scrapbook")
   elsewhere = `{"version":2,"number":5,"moves":[{"antic":"dance"},"mingle"]}`
   tab.store(:local, "party", elsewhere, is_heard: false)
-  type_number(tab, "4")
+  go_to_party(tab, "4")
   expect tab.stored(:local, "party") == elsewhere and tab.texts(css("#party")) == ["Party 5"]
-}
-
-// Every party but the first, with the longest entries, in reverse order.
-fn open_full_scrapbook() -> BrowserTab {
-  rest = `"total":25,"best_rival":22,"aims":["prize","welcome","supper","friend"]`
-  var entries = List<Text>()
-  for number in reverse 2..=party_count {
-    judges = json.encode(jury_at(number).map(judge => Text(judge.name)))
-    entries.push("[{number}," + `{"judges":` + judges + "," + rest + `}]`)
-  }
-
-  tab = open_blank_tab()
-  tab.store(:local, "scrapbook", `{"entries":[` + entries.join(",") + `],"friends":["lou"]}`)
-  tab.visit("/")
-  tab
 }
 
 test "all 10,000 entries are saved, and only those in view are drawn, on a phone too" {
   width = each(1280, 720, 360)
   set_time_limit(120s)
-  tab = open_full_scrapbook()
+  scrapbook = `{"entries":[` + entries_for_all_but(1) + `],"friends":["lou"]}`
+  tab = open_save(`{"number":1}`, scrapbook: scrapbook)
   tab.resize(width, 740)
   finish(tab, 1, [])
   tab.click("Go to another party")
