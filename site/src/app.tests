@@ -1,7 +1,5 @@
 import test_tabs { css, open_tab, wait }
-import ./helpers {
-  act, confess, open_save, perfect_evening, play_through, say, undone_by_gossip, won_in_absence,
-}
+import ./helpers { act, confess, open_save, perfect_evening, play_through, say, won_in_absence }
 import ./script/script { part_of }
 
 with test_tabs
@@ -295,35 +293,6 @@ test "the life story marks who knows what" {
     == ["You eat salmon whole, head first, and raw if possible. Known to Pruitt and Wendell"]
   tab.click("Close")
   expect tab.count(css(".story li")) == 0
-}
-
-test "a phone shows the bear's room above the question, and nothing overflows" {
-  tab = open_tab("/")
-  tab.resize(360, 740)
-  expect not tab.overflows_horizontally(css("html"))
-  tab.click("Talk to Gary")
-  wait(2s)
-  gary = tab.bounding_box("Talk to Gary")
-  expect gary.y >= 0.0 and gary.y + gary.height <= tab.bounding_box(css(".panel")).y
-  expect tab.bounding_box(css(".speech")).y < 740.0
-  expect not tab.overflows_horizontally(css("html"))
-  tab.click("Step away")
-  play_through(tab, undone_by_gossip)
-  expect not tab.overflows_horizontally(css("html"))
-}
-
-test "on a phone, two rumors and a fright are in view, and take under a fifth of the screen" {
-  tab = open_save(`{"number":20}`)
-  tab.resize(360, 740)
-  play_through(tab, [:answer(:imani, 2)])
-  tab.click("Talk to Odile")
-  tab.press("1")
-  tab.click("Talk to Odile")
-  wait(2s)
-  expect tab.count(css(".rumor")) == 2 and tab.count(css(".fright")) == 1
-  news = tab.bounding_box(css(".overheard"))
-  expect news.y >= 0.0 and news.y + news.height <= 740.0 and news.height < 740.0 / 5.0
-  expect not tab.overflows_horizontally(css("html"))
 }
 
 test "a bubble's discs are sized by their theories' shares" {

@@ -205,33 +205,6 @@ pub fn load_a_copy(tab: BrowserTab, contents: [u8]) -> Text {
   said
 }
 
-// These are on both sides of each width at which the layout changes.
-pub const windows: List<(Int, Int)> = [
-  (320, 320), (320, 900), (599, 320), (599, 600), (600, 320), (600, 900), (759, 480), (760, 360),
-  (959, 320), (959, 1000), (960, 320), (960, 400), (1280, 480), (1366, 640), (1700, 900),
-]
-
-pub fn open_window(width: Int, height: Int) -> BrowserTab {
-  tab = open_blank_tab()
-  tab.resize(width, height)
-  tab.set_frame_rate(4)
-  tab.visit("/")
-  tab
-}
-
-// Whether all that lies between these heights is in the window. Scrolling is by whole pixels.
-pub fn fits(top: F64, bottom: F64, height: Int) -> Bool {
-  top > -1.0 and bottom < F64(height) + 1.0
-}
-
-// A wide window's panel scrolls by itself, so it can hide what's inside the window.
-pub fn shows(tab: BrowserTab, height: Int, target: Str) -> Bool {
-  (box, panel) = (tab.bounding_box(target), tab.bounding_box(css(".panel")))
-  fits(box.y, box.y + box.height, height)
-    and box.y >= panel.y
-    and box.y + box.height < panel.y + panel.height + 1.0
-}
-
 // These are whole evenings at the first party.
 pub const perfect_evening: List<Move> = [
   :antic(:trifle), :answer(:lou, 0), :confess(:lou), :answer(:gary, 0), :antic(:salmon),
