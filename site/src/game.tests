@@ -1,13 +1,11 @@
 import json
 import test_tabs { BrowserTab, css, open_tab, wait }
 import ./helpers {
-  act, dance_till_the_end, go_to_party, nearly_finished, open_save, play_through, say,
+  act, dance_till_the_end, film, go_to_party, nearly_finished, open_save, play_through, say,
   undone_by_gossip,
 }
 
 with test_tabs
-
-const film = "A film, for eleven seconds. I did my own stunt."
 
 test "a reload comes back to the same moment, and counts nothing again" {
   tab = open_tab("/")
@@ -341,29 +339,6 @@ test "a tab that missed a move under other rules leaves their save alone" {
   tab.click(css(".choice"))
   expect tab.stored(:local, "party") == elsewhere and tab.is_visible(notice)
   expect_fresh_party(tab, 7)
-}
-
-test "the game goes on when it can't be saved" {
-  tab = open_tab("/")
-  tab.set_storage_full(true)
-  say(tab, "Odile", film)
-  tab.click("Mingle on")
-  expect tab.texts(css("#clock")) == ["9:15 pm 11 moves left"]
-}
-
-test "an evening that filled the storage can be started over, and is saved once there's room" {
-  tab = open_tab("/")
-  play_through(tab, [:antic(:dance)])
-  tab.set_storage_full(true)
-  play_through(tab, [:antic(:roar), :antic(:cake)])
-  expect tab.texts(css("#clock")) == ["9:45 pm 9 moves left"]
-  tab.click("Start over")
-  tab.click("Start again")
-  expect tab.is_visible("You are a bear.")
-  tab.set_storage_full(false)
-  say(tab, "Odile", film)
-  tab.reload()
-  expect tab.is_visible(film) and tab.texts(css("#clock")) == ["9:00 pm 11 moves left"]
 }
 
 test "random clicking breaks nothing" {

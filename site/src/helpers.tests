@@ -53,6 +53,11 @@ pub fn scrapbook_of(evenings: [Party]) -> Scrapbook {
   scrapbook
 }
 
+pub fn any_ending(edit rng: random.Rng) -> Party {
+  if rng.below(4) == 0 { return finished(1, befriending_lou) }
+  finished(PartyNumber(1 + rng.below(6)), [])
+}
+
 // The save of a `finished` evening, just before its last click.
 pub fn nearly_finished(number: PartyNumber, moves: [Move]) -> Text {
   played = finished(number, moves).moves
@@ -70,6 +75,9 @@ pub fn open_ending(number: PartyNumber, moves: [Move]) -> BrowserTab {
   make_move(tab, :mingle)
   tab
 }
+
+// This is the second answer to Odile's first question.
+pub const film = "A film, for eleven seconds. I did my own stunt."
 
 // Gives the answer that has these words.
 pub fn say(tab: BrowserTab, guest: Str, words: Str) {
@@ -203,6 +211,38 @@ pub fn load_a_copy(tab: BrowserTab, contents: [u8]) -> Text {
   said = choose_a_copy(tab, contents)
   tab.click("Close")
   said
+}
+
+// A copy that has `lou_at_1`, `tie_at_2` and Lou.
+pub const two_entries = `{"kind":"bear_scrapbook","entries":[`
+  + `[1,{"judges":["odile","pruitt","bea"],"total":19,"best_rival":22,"aims":["welcome","friend"]}],`
+  + `[2,{"judges":["gary","imani","wendell"],"total":22,"best_rival":22,"aims":["prize","welcome"]}]`
+  + `],"friends":["lou"]}`
+
+pub const two_entries_stored = two_entries.replace(`"kind":"bear_scrapbook",`, "")
+
+// A copy that has just `dancing_at_2`.
+pub const one_entry = `{"kind":"bear_scrapbook","entries":[`
+  + `[2,{"judges":["gary","imani","wendell"],"total":12,"best_rival":22,"aims":["welcome"]}]`
+  + `],"friends":[]}`
+
+pub fn is_warned(tab: BrowserTab) -> Bool {
+  tab.has_text(css("body"), "Your changes couldn't be saved on this device.")
+}
+
+// The browser's texts, as they'd be on its disk if it wrote them now.
+pub fn on_disk(tab: BrowserTab) -> Map<Text, Text?> {
+  Map.of(tab.stored_keys(:local), key => (copy key, tab.stored(:local, key)))
+}
+
+// A browser that's killed goes back to the texts that it last wrote. slow/kill.mjs kills a real
+// one.
+pub fn kill_and_reopen(tab: BrowserTab, disk: Map<Text, Text?>) {
+  wait(5s)
+  for key in tab.stored_keys(:local) { tab.store(:local, key, none, is_heard: false) }
+  for key, text in disk { tab.store(:local, key, text, is_heard: false) }
+  tab.reload()
+  wait(1s)
 }
 
 // These are whole evenings at the first party.

@@ -2,16 +2,10 @@ import test_tabs { BrowserTab, css, open_blank_tab, open_tab, wait }
 import ../helpers {
   befriending_lou, choose_a_copy, dance_till_the_end, dancing_at_2, dancing_at_3,
   entries_for_all_but, expect_scrapbook, finish, go_to_party, load_a_copy, lou_at_1, open_ending,
-  open_save, play_through, save_a_copy, shown_entries, tie_at_2,
+  open_save, play_through, save_a_copy, shown_entries, tie_at_2, two_entries, two_entries_stored,
 }
 
 with test_tabs
-
-// This is what the first test saves.
-const two_entries = `{"kind":"bear_scrapbook","entries":[`
-  + `[1,{"judges":["odile","pruitt","bea"],"total":19,"best_rival":22,"aims":["welcome","friend"]}],`
-  + `[2,{"judges":["gary","imani","wendell"],"total":22,"best_rival":22,"aims":["prize","welcome"]}]`
-  + `],"friends":["lou"]}`
 
 test "a copy can be saved once there's an entry, and leaves the ending and the scrapbook alone" {
   set_time_limit(120s)
@@ -31,8 +25,6 @@ test "a copy can be saved once there's an entry, and leaves the ending and the s
   expect_scrapbook(tab, [lou_at_1, tie_at_2], ["Lou"])
 }
 
-const two_entries_stored = two_entries.replace(`"kind":"bear_scrapbook",`, "")
-
 test "a tab that has fallen behind saves the newest scrapbook, and never an empty one" {
   tab = open_tab("/")
   tab.store(:local, "scrapbook", two_entries_stored.replace("19", "17"))
@@ -43,16 +35,6 @@ test "a tab that has fallen behind saves the newest scrapbook, and never an empt
   tab.click("Scrapbook")
   tab.click("Save a copy")
   expect tab.downloads().size == 1 and tab.is_disabled("Save a copy")
-}
-
-test "a copy has an entry that the browser had no room to store" {
-  set_time_limit(120s)
-  tab = open_tab("/")
-  tab.store(:local, "scrapbook", two_entries_stored.replace("19", "17"))
-  tab.set_storage_full(true)
-  play_through(tab, befriending_lou)
-  dance_till_the_end(tab)
-  expect save_a_copy(tab) == two_entries
 }
 
 const loaded_two = "Loaded a copy with 2 entries and 1 friend."
@@ -180,14 +162,6 @@ test "two tabs load copies while a third ends an evening, and all three keep eve
       ["Bea", "Lou"],
     )
   }
-}
-
-test "the page says so if it has no room to store a loaded copy" {
-  tab = open_tab("/")
-  tab.set_storage_full(true)
-  tab.click("Scrapbook")
-  expect choose_a_copy(tab, two_entries) == loaded_two
-  expect tab.has_text(css(".drawer"), "Your changes couldn't be saved on this device.")
 }
 
 test "both buttons work by keyboard, and leave the guest behind the scrapbook waiting" {

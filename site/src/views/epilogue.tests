@@ -78,16 +78,3 @@ test "an ending that the page opens at is entered, if it wasn't before" {
   tab.click("Go to another party")
   expect (tab.stored(:local, "scrapbook") else "").contains(`"total":12`)
 }
-
-test "the best is kept while the storage is full, and saved once there's room" {
-  tab = open_save(nearly_finished(1, befriending_lou))
-  tab.set_storage_full(true)
-  tab.click("Hear the results")
-  expect tab.has_text(css(".best"), "19 against 22")
-  tab.set_storage_full(false)
-  tab.click("Go to another party")
-  dance_till_the_end(tab)
-  tab.reload()
-  finish(tab, 1, [])
-  expect tab.has_text(css(".best"), "19 against 22")
-}
