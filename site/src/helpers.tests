@@ -136,6 +136,19 @@ pub fn dance_till_the_end(tab: BrowserTab) {
   while tab.count(css(".house")) == 1 { play_through(tab, [:antic(:dance)]) }
 }
 
+// The party's number, as the page has saved it.
+pub fn saved_number(tab: BrowserTab) -> Int {
+  json.parse(tab.stored(:local, "party") else panic("nothing is saved")).at("number").int()
+}
+
+pub fn expect_fresh_party(tab: BrowserTab, number: PartyNumber) {
+  expect tab.texts(css("#clock")) == ["9:00 pm 12 moves left"]
+  for room in Room.all {
+    expect tab.texts(css(".guest.{room.name} .name"))
+      == Party(number).guests_in(room).map(guest => Text(guest.called))
+  }
+}
+
 pub fn scorecard(tab: BrowserTab) -> List<Text> {
   tab.texts(css(".scorecard tbody td")).chunks(5).map(row => row.join(" "))
 }

@@ -1,5 +1,6 @@
 // What happens when storage is full: first to the evening, then to the scrapbook, and then to both
-// in two tabs. Where the warning sits on the screen is in spotlight.tests.
+// in two tabs. Two tests of other rules fill it too: spotlight.tests sees that the warning leaves
+// the winner in view, and fresh_start.tests asks its questions about an unsaved evening.
 import json
 import random
 import test_tabs { BrowserTab, css, open_tab, wait }
