@@ -1,4 +1,4 @@
-// With seed 1, Imani and Wendell join Gary in the ballroom on turn 1. On turn 2, Lou, who is the
+// At party 1, Imani and Wendell join Gary in the ballroom on turn 1. On turn 2, Lou, who is the
 // confidant, joins Gary and Imani there.
 fn knowing(guest: Guest, facts: List<Fact>) -> Grapevine {
   var grapevine = Grapevine()

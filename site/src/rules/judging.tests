@@ -29,7 +29,8 @@ test "a bear who has said nothing loses" {
   expect bear_card(Party(1)).total() == 9 and prize(Party(1)) == :lost
 }
 
-// This is the ticket's table, a row for each costume and a column for each judge.
+// This is a record of the rivals' scores, so don't work it out from the code's table. It has a row
+// for each costume and a column for each judge.
 const published_scores = """
   -878777
   8-77886

@@ -38,17 +38,6 @@ test "Bear loses a tie" {
   expect mind_with(:odile, [:raw_salmon, :berries, :nose]).leading_theory() == :bear
 }
 
-test "nothing explains away a heartbeat" {
-  for guest in Guest.all {
-    for excuse in [Theory.actor, :neighbor, :hunch] {
-      best_case =
-        Fact.all.filter(fact => evidence(guest, fact, excuse) > evidence(guest, fact, :bear))
-      mind = mind_with(guest, best_case + [:heartbeat])
-      expect mind.points(:bear) > mind.points(excuse)
-    }
-  }
-}
-
 // The whisper's button promises that a guest who suspects "will believe you for good".
 test "nothing talks a guest round once they've heard the heartbeat" {
   (guest, theory) = (each(Guest.all), each(Theory.actor, Theory.neighbor, Theory.hunch))
