@@ -4,6 +4,26 @@ import ./script/script { part_of }
 
 with test_tabs
 
+test "the example in README.md goes just as it's shown" {
+  tab = open_tab("/")
+  expect tab.texts(css("#party, #total")) == ["Party 1", "9 23 to win"]
+  expect tab.texts(css(".paddles small")) == ["Odile", "Pruitt", "Bea"]
+  expect tab.texts(css(".paddle")) == ["3", "3", "3"]
+  expect tab.texts(css("#guest-bea.library .bubble")) == ["Neighbor?"]
+  tab.click("Talk to Bea")
+  expect tab.is_visible("I can’t find a single seam. Who made this?")
+  tab.click(css(".choice .words", text: "It’s been coming along for nine years now."))
+  expect tab.is_visible("Nine years on one piece! I could cry.")
+  expect tab.texts(css("#guest-bea .bubble, .paddle")) == ["Actor?", "3", "3", "5"]
+  tab.click("Mingle on")
+  expect tab.texts(css(".rumor"))
+    == ["Imani tells everyone in the ballroom that you have had that coat for nine years."]
+  act(tab, "Eat", "Eat the salmon")
+  expect tab.texts(css(".paddle")) == ["3", "6", "5"]
+  expect tab.texts(css("#clock, #total strong")) == ["9:15 pm 10 moves left", "14"]
+  expect tab.is_visible("1 of 3 dishes") and tab.is_visible("Nobody’s scared")
+}
+
 test "the guests stand in their rooms, and take the bear for a neighbor" {
   tab = open_tab("/")
   expect tab.texts(css(".guest.library .name")) == ["Bea", "Imani"]
