@@ -1,8 +1,8 @@
 // Asks before an evening is erased.
 import widgets/dialog
 import ./game
-import ./saving/stored_evening
 import ./rules/party_number { PartyNumber }
+import ./saving/stored_evening
 
 // Asks first in the middle of an evening, and returns false if the player would rather keep
 // playing. Their answer is about the evening that they were asked about, so it never erases a later

@@ -3,11 +3,11 @@ import ./attention
 import ./rules/guests { Jury }
 import ./rules/house { Room }
 import ./rules/party { Move, Party, replay }
+import ./rules/party_number { PartyNumber }
 import ./rules/saves { Saved }
 import ./saving/keepsakes
 import ./saving/stored_evening
 import ./spotlight
-import ./rules/party_number { PartyNumber }
 
 pub live number: PartyNumber = stored_evening.current.number
 

@@ -1,3 +1,4 @@
+// The steps, evenings and stored texts that several files of tests share.
 import json
 import random
 import test_tabs { BrowserTab, css, open_blank_tab, wait }
@@ -183,7 +184,7 @@ pub fn go_to_party(tab: BrowserTab, typed: Str) {
   tab.click("Go")
 }
 
-// The longest entry for every other party, as they're stored, in reverse order.
+// The longest entry for each party but that one, as they're stored, in reverse order.
 pub fn entries_for_all_but(left_out: PartyNumber) -> Text {
   rest = `"total":25,"best_rival":22,"aims":["prize","welcome","supper","friend"]`
   var entries = List<Text>()

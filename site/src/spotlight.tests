@@ -272,11 +272,8 @@ fn any_party(edit rng: random.Rng) -> PartyNumber { PartyNumber(1 + rng.below(pa
 
 // Opens the page afresh, with this much of the evening played.
 fn resume(tab: BrowserTab, evening: Party, move_count: Int) {
-  tab.store(
-    :local,
-    "party",
-    json.encode(Saved.of(evening.plan.number, evening.moves[..move_count])),
-  )
+  saved = Saved.of(evening.plan.number, evening.moves[..move_count])
+  tab.store(:local, "party", json.encode(saved))
   tab.reload()
   wait(1s)
 }

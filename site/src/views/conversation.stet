@@ -6,13 +6,13 @@ import ../rules/guests { Guest, sharp_eye, soft_spot }
 import ../rules/mood { mood_of }
 import ../rules/recap { confession }
 import ../rules/story { in_full }
+import ../rules/wording { names }
 import ../script/lines { Question }
 import ../script/script { part_of }
 import ../spotlight
 import ./choice { Choice, MoveButton }
 import ./dossier { Dossier }
 import ./theories { Bars }
-import ../rules/wording { names }
 
 pub view Conversation(guest: Guest) {
   <Introduction guest={guest}/>

@@ -6,10 +6,10 @@ import ../rules/mood { mood_of }
 import ../rules/party { Move, Party }
 import ../rules/plan { turn_count }
 import ../rules/recap { Takeaway, exchange, narration, new_events, takeaways }
+import ../rules/wording { gists }
 import ../spotlight
 import ./choice { MoveButton }
 import ./theories { Gains }
-import ../rules/wording { gists }
 
 fn onward(party: Party) -> Str {
   if not party.is_welcome() { return "Face the music" }
